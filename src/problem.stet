@@ -1,0 +1,16 @@
+// Why a record can't be used.
+
+pub table Problem | message: Str {
+  cut_short       | "the record ends too soon"
+  not_v2000       | "only V2000 records are supported"
+  bad_counts      | "expected a counts line"
+  atom_lists      | "the obsolete atom list block isn't supported"
+  bad_atom        | "expected an atom line"
+  bad_bond        | "expected a bond line"
+  no_such_atom    | "this names an atom that the record doesn't have"
+  bond_to_itself  | "this bond joins an atom to itself"
+  repeated_bond   | "these two atoms already have a bond"
+}
+
+// `line` counts from 0, at the record's title.
+pub data BadRecord { line: Int, problem: Problem }

@@ -1,0 +1,154 @@
+// Reads and writes the counts line, the atom lines and the bond lines.
+import ./columns
+import ./molecule {
+  Atom, Bond, BondType, Charge, Index, Isotope, MassDifference, Molecule, Valence,
+}
+import ./problem { BadRecord, Problem }
+
+// The counts line follows the title, the program line and the comment.
+pub const header_lines = 3
+
+const doublet = 2
+const doublet_code = 4
+const zero_valence_code = 15
+
+pub data Tables { molecule: Molecule, is_chiral: Bool }
+
+// Returns the position of the line that follows the last bond.
+pub fn Tables.end(self) -> Int {
+  header_lines + 1 + @molecule.atoms.size + @molecule.bonds.size
+}
+
+// Reads the tables from all of a record's lines.
+pub fn read(lines: [[u8]]) -> Tables {
+  var at = header_lines
+  {
+    counts = read_counts(lines.get(at) else fail Problem.cut_short)
+    var atoms = List<Atom>(), bonds = List<Bond>(), joined = Set<(Index, Index)>()
+    for _ in 0..counts.atoms {
+      at += 1
+      atoms.push(read_atom(lines.get(at) else fail Problem.cut_short) else fail Problem.bad_atom)
+    }
+
+    for _ in 0..counts.bonds {
+      at += 1
+      bond = read_bond(lines.get(at) else fail Problem.cut_short, atoms.size)
+      ends = (min(bond.first, bond.second), max(bond.first, bond.second))
+      if joined.has(ends) { fail Problem.repeated_bond }
+      joined.add(ends)
+      bonds.push(bond)
+    }
+
+    Tables { molecule: Molecule { atoms, bonds }, is_chiral: counts.is_chiral }
+  } catch problem {
+    fail BadRecord { line: at, problem }
+  }
+}
+
+data Counts { atoms: Size, bonds: Size, is_chiral: Bool }
+
+fn read_counts(line: [u8]) -> Counts {
+  if line.contains("V3000") { fail Problem.not_v2000 }
+  version = columns.rest(line, 33).trim()
+  if not version.is_empty() and not line.trim_end().ends_with("V2000") { fail Problem.bad_counts }
+
+  atoms = columns.number(line, 0) else fail Problem.bad_counts
+  bonds = columns.number(line, 3) else fail Problem.bad_counts
+  lists = columns.number_or_zero(line, 6) else fail Problem.bad_counts
+  chiral = columns.number_or_zero(line, 12) else fail Problem.bad_counts
+  if atoms < 0 or bonds < 0 { fail Problem.bad_counts }
+  if lists != 0 { fail Problem.atom_lists }
+  Counts { atoms, bonds, is_chiral: chiral != 0 }
+}
+
+fn read_atom(line: [u8]) -> Atom? {
+  name = columns.text(line, 31, 3).trim()
+  if name.is_empty() or name[0].is_digit() or name.has(' ') or line[30] != ' ' { return none }
+  for start in [0, 10, 20] { _ = try columns.text(line, start, 10).trim().to_float() }
+
+  var symbol: [u8; 3] = [' '; 3]
+  for at, letter in name { symbol[at] = letter }
+
+  difference = try MassDifference.of(try columns.number_or_zero(line, 34, 2))
+  code = try columns.number_or_zero(line, 36)
+  valence = try columns.number_or_zero(line, 48)
+  if not 0 <= code <= 7 { return none }
+
+  Atom {
+    coordinates: line[..30],
+    symbol,
+    // Codes 1 to 7 run from +3 down to -3, and the one in the middle marks a radical.
+    charge: if code == 0 { 0 } else { Charge(4 - code) },
+    radical: if code == doublet_code { doublet } else { 0 },
+    isotope: if difference == 0 { :natural } else { :difference(difference) },
+    valence: match valence {
+      0 => none
+      tables.zero_valence_code => 0
+      else => try Valence.of(valence)
+    },
+    other_columns: columns.rest(line, 39),
+  }
+}
+
+fn read_bond(line: [u8], atom_count: Size) -> Bond {
+  first = atom_index(columns.number(line, 0) else fail Problem.bad_bond, atom_count)
+  second = atom_index(columns.number(line, 3) else fail Problem.bad_bond, atom_count)
+  code = columns.number(line, 6) else fail Problem.bad_bond
+  kind = BondType.of(code) else fail Problem.bad_bond
+  if first == second { fail Problem.bond_to_itself }
+  Bond { first, second, kind, other_columns: columns.rest(line, 9) }
+}
+
+// Turns an atom's number in a file into its position.
+pub fn atom_index(number: Int, atom_count: Size) -> Index {
+  if not 1 <= number <= atom_count { fail Problem.no_such_atom }
+  Index(number - 1)
+}
+
+// Returns the counts line, the atom lines and the bond lines.
+pub fn Tables.lines(self) -> List<List<u8>> {
+  var lines: List<List<u8>> = [@counts_line()]
+  for atom in @molecule.atoms { lines.push(atom_line(atom)) }
+  for bond in @molecule.bonds { lines.push(bond_line(bond)) }
+  lines
+}
+
+// The obsolete counts are all 0, and 999 says that the properties run until M  END.
+fn Tables.counts_line(self) -> List<u8> {
+  var line = List<u8>()
+  line.extend(columns.three(@molecule.atoms.size))
+  line.extend(columns.three(@molecule.bonds.size))
+  line.extend(if @is_chiral { "  0  0  1" } else { "  0  0  0" })
+  line.extend("  0  0  0  0  0999 V2000")
+  line
+}
+
+fn atom_line(atom: Atom) -> List<u8> {
+  difference = if atom.isotope is :difference(amount) { amount } else { 0 }
+  concat([
+    atom.coordinates,
+    " ",
+    atom.symbol,
+    columns.three(difference)[1..],
+    columns.three(charge_code(atom)),
+    atom.other_columns,
+  ])
+}
+
+// What has no code here is only given by a property line.
+fn charge_code(atom: Atom) -> columns.Narrow {
+  if atom.charge == 0 {
+    return if atom.radical == doublet { doublet_code } else { 0 }
+  }
+
+  if -3 <= atom.charge <= 3 { 4 - atom.charge } else { 0 }
+}
+
+fn bond_line(bond: Bond) -> List<u8> {
+  var line = List<u8>()
+  line.extend(columns.three(bond.first + 1))
+  line.extend(columns.three(bond.second + 1))
+  line.extend(columns.three(bond.kind))
+  line.extend(bond.other_columns)
+  line
+}
