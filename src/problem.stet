@@ -10,6 +10,9 @@ pub table Problem | message: Str {
   no_such_atom    | "this names an atom that the record doesn't have"
   bond_to_itself  | "this bond joins an atom to itself"
   repeated_bond   | "these two atoms already have a bond"
+  bad_property    | "expected a property line or M  END"
+  no_end          | "there's no M  END line"
+  no_separator    | "a second M  END line: $$$$ is missing above it"
 }
 
 // `line` counts from 0, at the record's title.

@@ -1,3 +1,5 @@
+import ./drawing { lines_of }
+
 const sample = """
   methoxide
     drawn by hand
@@ -8,8 +10,6 @@ const sample = """
       3.0000    0.0000    0.0000 Na  0  3  0  0  0 15  0  0  0  0  0  0
     2  1  1  6  0  0  0
   """
-
-fn lines_of(text: Str) -> List<[u8]> { text.bytes.split('\n').list() }
 
 fn problem_with(part: Str, replacement: Str) -> (Int, Problem)? {
   text = sample.replace(part, replacement)

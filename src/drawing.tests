@@ -1,0 +1,27 @@
+// Writes records for tests from a short description, without using the program's own writer.
+
+// `atoms` is like "C O:5 Na:3", where a number after a colon fills the charge column. `bonds` is
+// like "1-2 2=3 3#4 4:5", for a single, a double, a triple and an aromatic bond.
+pub fn draw(atoms: Str, bonds: Str = "", properties: Str = "", title: Str = "") -> Text {
+  var text = "{title}\n\n\n{three(atoms.words().count())}{three(bonds.words().count())}"
+  text.add("  0  0  0  0  0  0  0  0999 V2000\n")
+  for atom in atoms.words() {
+    (symbol, code) = atom.cut(':')
+    text.add("    0.0000    0.0000    0.0000 {symbol.pad_end(3)} 0{(code else "0").pad_start(3)}\n")
+  }
+
+  for bond in bonds.words() {
+    for at, sign in "-=#:".bytes {
+      if bond.cut_text("{Char(sign)}") is (first, some(second)) {
+        text.add("{first.pad_start(3)}{second.pad_start(3)}{three(at + 1)}\n")
+      }
+    }
+  }
+
+  if not properties.is_empty() { text.add("{properties}\n") }
+  text + "M  END\n"
+}
+
+pub fn three(number: Int) -> Text { "{number}".pad_start(3) }
+
+pub fn lines_of(text: Str) -> List<[u8]> { text.lines().map(line => line.bytes) }

@@ -1,0 +1,61 @@
+// One SDF record: a header, the tables, property lines and named data fields. A record is read as
+// bytes, since catalogs' names and notes aren't always UTF-8.
+import ./charges
+import ./molecule { Molecule }
+import ./problem { BadRecord, Problem }
+import ./tables { Tables, header_lines }
+
+pub const separator = "$$$$"
+const end_of_properties = "M  END"
+
+pub data Record { header: [[u8]; 3], tables: Tables, data_lines: List<[u8]> }
+
+// Reads a record's lines, which don't include the separator.
+pub fn read(lines: [[u8]]) -> Record {
+  var found = tables.read(lines)
+  end = read_properties(lines, found.end(), edit found.molecule)
+  for at in end + 1..lines.size {
+    if is_end(lines[at]) { fail BadRecord { line: at, problem: :no_separator } }
+  }
+
+  Record {
+    header: [lines[0], lines[1], lines[2]],
+    tables: found,
+    data_lines: copy lines[end + 1..],
+  }
+}
+
+fn is_end(line: [u8]) -> Bool { line.trim_end() == end_of_properties.bytes }
+
+// Returns the position of the M  END line.
+fn read_properties(lines: [[u8]], start: Int, edit molecule: Molecule) -> Int {
+  var reader = charges.Reader.new(), at = start
+  {
+    loop {
+      line = lines.get(at) else fail Problem.no_end
+      if is_end(line) { return at }
+      kind = charges.kind_of(line) else fail Problem.bad_property
+      reader.read(kind, line, edit molecule.atoms)
+      at += 1
+    }
+  } catch problem {
+    fail BadRecord { line: at, problem }
+  }
+}
+
+// Returns the record with its separator. Lines end in LF.
+pub fn Record.text(self) -> List<u8> {
+  var out = List<u8>()
+  for line in @header { add_line(edit out, line) }
+  for line in @tables.lines() { add_line(edit out, line) }
+  charges.write(@tables.molecule.atoms, edit out)
+  add_line(edit out, end_of_properties)
+  for line in @data_lines { add_line(edit out, line) }
+  add_line(edit out, separator)
+  out
+}
+
+fn add_line(edit out: List<u8>, line: [u8]) {
+  out.extend(line)
+  out.push('\n')
+}

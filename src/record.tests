@@ -1,0 +1,57 @@
+import ./drawing { draw, lines_of }
+
+fn rewritten(text: Str) -> Text { read(lines_of(text)).text().utf8_lossy() }
+
+fn problem_in(text: Str) -> (Int, Problem)? {
+  _ = read(lines_of(text)) catch bad { return (bad.line, bad.problem) }
+  none
+}
+
+test "the header and the data fields pass through" {
+  text = draw("C O", "1-2", title: "methanol") + "> <ID>\nA-1\n\n> <NOTE>\ntwo\nlines\n\n"
+  expect rewritten(text) == text + "$$$$\n"
+}
+
+test "a charge is written both in its column and in a property line" {
+  both = draw("N:3 Cl:5", "", "M  CHG  2   1   1   2  -1") + "$$$$\n"
+  expect rewritten(draw("N:3 Cl:5")) == both
+  expect rewritten(draw("N Cl", "", "M  CHG  1   2  -1\nM  CHG  1   1   1")) == both
+}
+
+test "a charge that has no code is only in the property line" {
+  text = draw("Ti W", "", "M  CHG  2   1   4   2 -15")
+  expect rewritten(text) == text + "$$$$\n"
+}
+
+test "a charge or radical line overrules every charge column" {
+  expect rewritten(draw("N:3 C:4 Na", "", "M  CHG  1   3   1"))
+    == draw("N C Na:3", "", "M  CHG  1   3   1") + "$$$$\n"
+  expect rewritten(draw("N:3 C", "", "M  RAD  1   2   2"))
+    == draw("N C:4", "", "M  RAD  1   2   2") + "$$$$\n"
+}
+
+test "an isotope line overrules every mass column, and no charge column" {
+  text = draw("C N:3", "", "M  ISO  1   2  15").replace(" C   0", " C   1")
+  expect rewritten(text) == draw("C N:3", "", "M  CHG  1   2   1\nM  ISO  1   2  15") + "$$$$\n"
+}
+
+test "a property line holds at most eight entries" {
+  lines = rewritten(draw("K:3 ".repeat(9))).lines().map(line => Text(line))
+  expect lines[13].starts_with("M  CHG  8   1   1") and lines[14] == "M  CHG  1   9   1"
+}
+
+test "damaged property lines are refused" {
+  expect problem_in(draw("C", "", "M  CHG  1   2   1")) == (5, :no_such_atom)
+  expect problem_in(draw("C", "", "M  CHG  2   1   1")) == (5, :bad_property)
+  expect problem_in(draw("C", "", "M  CHG  1   1  16")) == (5, :bad_property)
+  expect problem_in(draw("C", "", "M  CHG")) == (5, :bad_property)
+  expect problem_in(draw("C").replace("M  END\n", "")) == (5, :no_end)
+}
+
+test "a bond that the counts line leaves out isn't dropped" {
+  expect problem_in(draw("C C", "", "  1  2  1  0")) == (6, :bad_property)
+}
+
+test "a record that follows without a separator isn't taken for data" {
+  expect problem_in(draw("C") + draw("N")) == (11, :no_separator)
+}
