@@ -13,6 +13,7 @@ pub table Problem | message: Str {
   bad_property    | "expected a property line or M  END"
   no_end          | "there's no M  END line"
   no_separator    | "a second M  END line: $$$$ is missing above it"
+  unfinished      | "the file ends in the middle of a data field"
 }
 
 // `line` counts from 0, at the record's title.

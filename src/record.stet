@@ -25,7 +25,7 @@ pub fn read(lines: [[u8]]) -> Record {
   }
 }
 
-fn is_end(line: [u8]) -> Bool { line.trim_end() == end_of_properties.bytes }
+pub fn is_end(line: [u8]) -> Bool { line.trim_end() == end_of_properties.bytes }
 
 // Returns the position of the M  END line.
 fn read_properties(lines: [[u8]], start: Int, edit molecule: Molecule) -> Int {

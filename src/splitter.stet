@@ -1,0 +1,48 @@
+// Cuts a file's lines into records. This comes before parsing, so that a damaged record can't spoil
+// the ones after it.
+import ./problem { BadRecord }
+import ./record { Record }
+
+// One record's lines, not yet parsed. `number` and `first_line` count from 1, within the file.
+pub data Entry { text: List<u8>, number: Int, first_line: Int, has_separator: Bool }
+
+pub fn Entry.parse(self) -> Record {
+  var lines = @text.split('\n').list()
+  _ = lines.pop()  // Nothing follows the last line's LF.
+  parsed = record.read(lines)
+
+  // A file may lack its last separator, as a plain molfile does, but a value may not be cut off.
+  last = lines[lines.size - 1]
+  if not (@has_separator or record.is_end(last) or last.trim().is_empty()) {
+    fail BadRecord { line: lines.size - 1, problem: :unfinished }
+  }
+
+  parsed
+}
+
+pub type Splitter { pending: Entry, lines_read: Int }
+
+pub fn Splitter.new() -> Splitter { Splitter { pending: empty_entry(1, 1), lines_read: 0 } }
+
+fn empty_entry(number: Int, first_line: Int) -> Entry {
+  Entry { text: [], number, first_line, has_separator: false }
+}
+
+// Takes the next line, without its ending, and returns the record that it completes.
+pub fn Splitter.add(edit self, line: [u8]) -> Entry? {
+  @lines_read += 1
+  if line.trim_end() == record.separator.bytes {
+    @pending.has_separator = true
+    next = empty_entry(@pending.number + 1, @lines_read + 1)
+    return replace(edit @pending, next)
+  }
+
+  @pending.text.extend(line)
+  @pending.text.push('\n')
+  none
+}
+
+// Returns what follows the last separator, unless that's blank.
+pub fn Splitter.finish(take self) -> Entry? {
+  if @pending.text.trim().is_empty() { none } else { @pending }
+}
