@@ -1,0 +1,108 @@
+// Finds a molecule's disconnected fragments, and renumbers what's kept of it.
+import graph
+import ./columns { max_count }
+import ./molecule { Atom, Bond, Index, Molecule }
+
+// Labels each atom with the position of its fragment's first atom.
+pub fn labels(molecule: Molecule) -> List<Size> {
+  claim result.size == molecule.atoms.size
+  claim every bond in molecule.bonds { result[bond.first] == result[bond.second] }
+
+  var sets = graph.UnionFind.new()
+  for bond in molecule.bonds { _ = sets.union(bond.first, bond.second) }
+  sets.labels(molecule.atoms.size)
+}
+
+// Where an item ends up: after the kept items that came before it.
+pub spec fn new_position(kept: [Bool], at: Int) -> Int {
+  if 0 <= at <= kept.size { kept[..at].count(is_kept => is_kept) } else { 0 }
+}
+
+// Returns each item's new position, or none for one that isn't kept.
+pub fn new_positions(kept: [Bool]) -> List<Index?> {
+  require kept.size <= max_count
+
+  claim result.size == kept.size
+  claim every at in 0..kept.size {
+    if kept[at] {
+      result[at] is some(moved) and moved == new_position(kept, at)
+    } else {
+      result[at] is none
+    }
+  }
+
+  var positions = List<Index?>(), next = 0
+  for is_kept in kept {
+    if is_kept {
+      positions.push(Index(next))
+      next += 1
+    } else {
+      positions.push(none)
+    }
+  }
+
+  positions
+}
+
+// Whether each bond's atoms are kept or removed together.
+pub fn cuts_no_bond(molecule: Molecule, kept: [Bool]) -> Bool {
+  kept.size == molecule.atoms.size
+    and molecule.bonds.all(bond => kept[bond.first] == kept[bond.second])
+}
+
+spec fn is_moved(after: Bond, before: Bond, kept: [Bool]) -> Bool {
+  after.first == new_position(kept, before.first)
+    and after.second == new_position(kept, before.second)
+    and after.kind == before.kind
+    and after.other_columns == before.other_columns
+}
+
+// Returns the kept atoms and their bonds, in their old order. That order, and each bond's
+// direction, give the stereo columns their meaning.
+pub fn keep(molecule: Molecule, kept: [Bool]) -> Molecule {
+  require cuts_no_bond(molecule, kept)
+
+  // Each kept atom, with its charge, is at its new position, and there's no other atom.
+  claim result.atoms.size == kept.count(is_kept => is_kept)
+  claim every at, atom in molecule.atoms {
+    if kept[at] { result.atoms[new_position(kept, at)] == atom }
+  }
+
+  // The bonds are just those of the kept atoms, and each one joins their new positions.
+  spec kept_bonds = molecule.bonds.filter(bond => kept[bond.first])
+  claim result.bonds.size == kept_bonds.size
+  claim every at, bond in result.bonds { is_moved(bond, kept_bonds[at], kept) }
+
+  // So no bond comes to join atoms of other elements, charges or coordinates.
+  claim every at, bond in result.bonds {
+    result.atoms[bond.first] == molecule.atoms[kept_bonds[at].first]
+      and result.atoms[bond.second] == molecule.atoms[kept_bonds[at].second]
+  }
+
+  positions = new_positions(kept)
+  bonds = molecule.bonds.filter(bond => kept[bond.first]).map(bond => Bond {
+    ..bond,
+    first: positions[bond.first] else panic("a kept bond's atoms are kept"),
+    second: positions[bond.second] else panic("a kept bond's atoms are kept"),
+  })
+
+  Molecule { atoms: select(molecule.atoms, kept), bonds }
+}
+
+fn select(atoms: [Atom], kept: [Bool]) -> List<Atom> {
+  require kept.size == atoms.size
+
+  claim result.size == kept.count(is_kept => is_kept)
+  claim every at, atom in atoms {
+    if kept[at] {
+      new_position(kept, at) < result.size and result[new_position(kept, at)] == atom
+    }
+  }
+
+  var selected = List<Atom>()
+  for at, atom in atoms {
+    if kept[at] { selected.push(atom) }
+  }
+
+  selected
+}
