@@ -1,0 +1,55 @@
+import ./drawing { draw, lines_of }
+import ./record
+
+fn of_text(text: Str) -> Structure { Structure.of(record.read(lines_of(text)).tables.molecule) }
+
+fn drawn(atoms: Str, bonds: Str = "", properties: Str = "") -> Structure {
+  of_text(draw(atoms, bonds, properties))
+}
+
+fn hydrogens(structure: Structure) -> List<Int> { structure.atoms.map(atom => Int(atom.hydrogens)) }
+
+test "hydrogens are implied by the usual valences" {
+  expect hydrogens(drawn("C C O O", "1-2 2=3 2-4")) == [3, 0, 0, 1]
+  expect hydrogens(drawn("C N", "1#2")) == [1, 0]
+  expect hydrogens(drawn("N:3 Cl:5 Cl O:5 B:5 C:4 Na")) == [4, 0, 1, 1, 4, 3, 0]
+  expect hydrogens(drawn("P O O O", "1=2 1-3 1-4")) == [1, 0, 1, 1]
+  expect hydrogens(drawn("S O O O C", "1=2 1=3 1-4 1-5")) == [0, 0, 0, 1, 3]
+  expect hydrogens(drawn("N C C C C C", "1:2 2:3 3:4 4:5 5:6 6:1")) == [0, 1, 1, 1, 1, 1]
+}
+
+test "it doesn't matter whether ordinary hydrogens are drawn" {
+  expect drawn("H O H", "1-2 2-3") == drawn("O")
+  expect drawn("H Cl", "2-1") == drawn("Cl")
+  expect drawn("C H O", "1-3 3-2") == drawn("C O", "1-2")
+}
+
+test "a hydrogen that changes the compound still counts" {
+  expect drawn("Na H", "1-2") != drawn("Na")
+  expect drawn("N C C C C H", "1:2 2:3 3:4 4:5 5:1 1-6")
+    != drawn("N C C C C", "1:2 2:3 3:4 4:5 5:1")
+  expect drawn("H H", "1-2").atoms.size == 2
+  expect drawn("D O D", "1-2 2-3").atoms.size == 3
+  expect drawn("B H B", "1-2 2-3").atoms.size == 3
+  expect drawn("H:3").atoms.size == 1
+}
+
+test "a stated valence only matters if it changes the hydrogens" {
+  expect of_text(draw("Na:3").replace("Na  0  3", "Na  0  3  0  0  0 15")) == drawn("Na:3")
+  expect of_text(draw("C").replace("C   0  0", "C   0  0  0  0  0  4")) == drawn("C")
+  expect of_text(draw("C").replace("C   0  0", "C   0  0  0  0  0 15")) != drawn("C")
+}
+
+test "an isotope is the same however it's spelled" {
+  expect drawn("D") == drawn("H", "", "M  ISO  1   1   2")
+  expect of_text(draw("H").replace("H   0", "H   2")) == drawn("T")
+  expect of_text(draw("C").replace("C   0", "C   1")) == drawn("C", "", "M  ISO  1   1  13")
+  expect drawn("C", "", "M  ISO  1   1  13") != drawn("C")
+}
+
+test "coordinates, wedges, parities and a bond's direction are left out" {
+  moved = draw("C N", "2-1")
+    .replace("0.0000 C   0  0", "1.5000 C   0  0  1")
+    .replace("  2  1  1", "  2  1  1  6")
+  expect of_text(moved) == drawn("C N", "1-2")
+}
