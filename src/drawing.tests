@@ -1,4 +1,6 @@
 // Writes records for tests from a short description, without using the program's own writer.
+import ./record
+import ./structure { Structure }
 
 // `atoms` is like "C O:5 Na:3", where a number after a colon fills the charge column. `bonds` is
 // like "1-2 2=3 3#4 4:5", for a single, a double, a triple and an aromatic bond.
@@ -25,3 +27,15 @@ pub fn draw(atoms: Str, bonds: Str = "", properties: Str = "", title: Str = "") 
 pub fn three(number: Int) -> Text { "{number}".pad_start(3) }
 
 pub fn lines_of(text: Str) -> List<[u8]> { text.lines().map(line => line.bytes) }
+
+pub fn structure_of(text: Str) -> Structure {
+  Structure.of(record.read(lines_of(text)).tables.molecule)
+}
+
+pub fn drawn(atoms: Str, bonds: Str = "", properties: Str = "") -> Structure {
+  structure_of(draw(atoms, bonds, properties))
+}
+
+// These two differ, though each atom of one has the same surroundings as an atom of the other.
+pub const decalin_bonds = "1-2 2-3 3-4 4-5 5-6 6-1 6-7 7-8 8-9 9-10 10-1"
+pub const bicyclopentyl_bonds = "1-2 2-3 3-4 4-5 5-1 1-6 6-7 7-8 8-9 9-10 10-6"

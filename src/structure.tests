@@ -1,11 +1,4 @@
-import ./drawing { draw, lines_of }
-import ./record
-
-fn of_text(text: Str) -> Structure { Structure.of(record.read(lines_of(text)).tables.molecule) }
-
-fn drawn(atoms: Str, bonds: Str = "", properties: Str = "") -> Structure {
-  of_text(draw(atoms, bonds, properties))
-}
+import ./drawing { draw, drawn, structure_of }
 
 fn hydrogens(structure: Structure) -> List<Int> { structure.atoms.map(atom => Int(atom.hydrogens)) }
 
@@ -35,15 +28,15 @@ test "a hydrogen that changes the compound still counts" {
 }
 
 test "a stated valence only matters if it changes the hydrogens" {
-  expect of_text(draw("Na:3").replace("Na  0  3", "Na  0  3  0  0  0 15")) == drawn("Na:3")
-  expect of_text(draw("C").replace("C   0  0", "C   0  0  0  0  0  4")) == drawn("C")
-  expect of_text(draw("C").replace("C   0  0", "C   0  0  0  0  0 15")) != drawn("C")
+  expect structure_of(draw("Na:3").replace("Na  0  3", "Na  0  3  0  0  0 15")) == drawn("Na:3")
+  expect structure_of(draw("C").replace("C   0  0", "C   0  0  0  0  0  4")) == drawn("C")
+  expect structure_of(draw("C").replace("C   0  0", "C   0  0  0  0  0 15")) != drawn("C")
 }
 
 test "an isotope is the same however it's spelled" {
   expect drawn("D") == drawn("H", "", "M  ISO  1   1   2")
-  expect of_text(draw("H").replace("H   0", "H   2")) == drawn("T")
-  expect of_text(draw("C").replace("C   0", "C   1")) == drawn("C", "", "M  ISO  1   1  13")
+  expect structure_of(draw("H").replace("H   0", "H   2")) == drawn("T")
+  expect structure_of(draw("C").replace("C   0", "C   1")) == drawn("C", "", "M  ISO  1   1  13")
   expect drawn("C", "", "M  ISO  1   1  13") != drawn("C")
 }
 
@@ -51,5 +44,5 @@ test "coordinates, wedges, parities and a bond's direction are left out" {
   moved = draw("C N", "2-1")
     .replace("0.0000 C   0  0", "1.5000 C   0  0  1")
     .replace("  2  1  1", "  2  1  1  6")
-  expect of_text(moved) == drawn("C N", "1-2")
+  expect structure_of(moved) == drawn("C N", "1-2")
 }
