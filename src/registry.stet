@@ -1,0 +1,42 @@
+// A numbered collection of distinct structures. It holds the salt list, and the groups.
+import ./coloring { Colored }
+import ./matching { is_same }
+import ./structure { Structure }
+
+// A fingerprint only picks the structures that are worth trying to match.
+pub type Registry { pub readonly structures: List<Structure>, by_fingerprint: Map<u64, List<Size>> }
+
+pub fn Registry.new() -> Registry { Registry { structures: [], by_fingerprint: Map() } }
+
+// Returns the position of the structure that matches this one.
+pub fn Registry.find(self, wanted: Structure) -> Size? {
+  claim if result is some(at) { at < @structures.size and is_same(wanted, @structures[at]) }
+
+  @find_colored(wanted, Colored.of(wanted))
+}
+
+fn Registry.find_colored(self, wanted: Structure, colored: Colored) -> Size? {
+  claim if result is some(at) { at < @structures.size and is_same(wanted, @structures[at]) }
+
+  for at in try @by_fingerprint.get(colored.fingerprint()) {
+    if matching.matches(wanted, colored, @structures[at]) { return at }
+  }
+
+  none
+}
+
+// Like `find`, but a structure that matches none is added at the end.
+pub fn Registry.find_or_add(edit self, take wanted: Structure) -> Size {
+  // A position is only given out again after a match, and always means the same structure.
+  claim if result < (old @structures).size {
+    is_same(old wanted, @structures[result]) and @structures == old @structures
+  } else {
+    result == (old @structures).size and @structures == old @structures + [old wanted]
+  }
+
+  colored = Colored.of(wanted)
+  if @find_colored(wanted, colored) is some(at) { return at }
+  @by_fingerprint.get_or_insert(colored.fingerprint(), []).push(@structures.size)
+  @structures.push(wanted)
+  @structures.size - 1
+}
