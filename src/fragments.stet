@@ -60,6 +60,7 @@ spec fn is_moved(after: Bond, before: Bond, kept: [Bool]) -> Bool {
 // Returns the kept atoms and their bonds, in their old order. That order, and each bond's
 // direction, give the stereo columns their meaning.
 pub fn keep(molecule: Molecule, kept: [Bool]) -> Molecule {
+  from molecule
   require cuts_no_bond(molecule, kept)
 
   // Each kept atom, with its charge, is at its new position, and there's no other atom.
@@ -90,6 +91,7 @@ pub fn keep(molecule: Molecule, kept: [Bool]) -> Molecule {
 }
 
 fn select(atoms: [Atom], kept: [Bool]) -> List<Atom> {
+  from atoms
   require kept.size == atoms.size
 
   claim result.size == kept.count(is_kept => is_kept)

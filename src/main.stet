@@ -2,18 +2,24 @@
 import cli
 import io
 import system
+import ./cleaner { Cleaner }
 import ./problem { BadRecord }
+import ./salts { Salts }
 import ./splitter { Entry, Splitter }
+import ./tables
 
-// Reads SDF catalogs, and writes their records.
+// Removes listed salts and solvents from SDF records.
 data Options {
   catalogs: Files,  // SDF files to read
+  salts: cli.File,  // an SDF file of the fragments to remove
   out: cli.File?,   // where to write the cleaned records, in place of standard output
 }
 
 type Files = List<cli.File> where it.size > 0
 
-Options is cli.Cli { catalogs as "CATALOG", out as "-o --out FILE" }
+Options is cli.Cli {
+  catalogs as "CATALOG", salts as "-s --salts FILE", out as "-o --out FILE"
+}
 
 const some_records_skipped = 1
 const could_not_run = 2
@@ -37,7 +43,8 @@ fn describe(file: cli.File, entry: Entry, bad: BadRecord) -> Text {
 fn say(message: Str) { Log.line("saltstrip: {system.unquoted_line(message)}") }
 
 fn is_input(file: cli.File, options: Options) -> Bool {
-  options.catalogs.any(catalog => io.is_same_file(file.path(), catalog.path()))
+  io.is_same_file(file.path(), options.salts.path())
+    or options.catalogs.any(catalog => io.is_same_file(file.path(), catalog.path()))
 }
 
 fn refuse_to_overwrite_inputs(options: Options) {
@@ -46,16 +53,37 @@ fn refuse_to_overwrite_inputs(options: Options) {
   }
 }
 
+// A damaged list stops the run, since going on would leave that salt in every record.
+fn read_salts(file: cli.File) -> Salts {
+  var salts = Salts.new()
+  for_each_entry(file, entry => {
+    {
+      salt = entry.parse()
+      if salt.tables.molecule.atoms.is_empty() {
+        fail BadRecord { line: tables.header_lines, problem: :empty_salt }
+      }
+
+      title = salt.title()
+      salts.add(if title.is_empty() { "salt {entry.number}" } else { title }, salt.tables.molecule)
+    } catch bad {
+      fail Stop { message: describe(file, entry, bad) }
+    }
+  })
+
+  salts
+}
+
 // Returns how many records were skipped.
 fn run(options: Options) -> Int {
   refuse_to_overwrite_inputs(options)
 
+  cleaner = Cleaner.new(read_salts(options.salts))
   var skipped = 0
   io.save_or_print(
     options.out?.path(),
     write => for file in options.catalogs {
       for_each_entry(file, entry => {
-        text = entry.parse().text() catch bad {
+        text = cleaner.clean(entry.parse()).text() catch bad {
           say("skipped {describe(file, entry, bad)}")
           skipped += 1
           return

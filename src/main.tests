@@ -2,11 +2,19 @@
 import server/scenarios { CommandResult, read_file, read_file_bytes, run_command, write_file }
 import ./drawing { draw }
 
-fn with_tool(scene: fn()) { scenarios.run(main, autostart: false, files: [], scene) }
+fn with_tool(scene: fn()) {
+  scenarios.run(main, autostart: false, files: [], () => {
+    write_file(
+      "salts.sdf",
+      [draw("O", title: "water"), draw("Na:3", title: "sodium"), draw("Cl")].join("$$$$\n"),
+    )
+    scene()
+  })
+}
 
 fn run_on(catalog: Str) -> CommandResult {
   write_file("in.sdf", catalog)
-  run_command("in.sdf")
+  run_command("-s salts.sdf in.sdf")
 }
 
 fn ethanol() -> Text { draw("C C O", "1-2 2-3", title: "ethanol") }
@@ -16,7 +24,7 @@ test "reads one catalog or several" with scenarios {
     catalog = ethanol() + "> <ID>\n7\n\n$$$$\n"
     write_file("a.sdf", catalog)
     expect run_on(catalog) == CommandResult { stdout: catalog }
-    expect run_command("a.sdf a.sdf -o out.sdf") == CommandResult {}
+    expect run_command("-s salts.sdf a.sdf a.sdf -o out.sdf") == CommandResult {}
     expect read_file("out.sdf") == catalog + catalog
     expect run_on("") == CommandResult {}
   })
@@ -36,7 +44,7 @@ test "keeps bytes that aren't UTF-8" with scenarios {
     micro: [u8] = [0xb5]
     catalog = concat([ethanol(), "> <AMOUNT>\n5 ", micro, "g\n\n$$$$\n"])
     write_file("a.sdf", catalog)
-    expect run_command("a.sdf -o out.sdf").exit_code == 0
+    expect run_command("-s salts.sdf a.sdf -o out.sdf").exit_code == 0
     expect read_file_bytes("out.sdf") == catalog
   })
 }
@@ -45,7 +53,7 @@ test "a damaged record is reported, and the rest are written" with scenarios {
   with_tool(() => {
     good = ethanol() + "$$$$\n"
     write_file("a.sdf", good + draw("C", "1-2") + "$$$$\n" + good + ethanol() + "> <ID>\nA-1")
-    expect run_command("a.sdf") == CommandResult {
+    expect run_command("-s salts.sdf a.sdf") == CommandResult {
       exit_code: 1,
       stdout: good + good,
       stderr: "saltstrip: skipped a.sdf:17: record 2: this names an atom that the record doesn't have\n"
@@ -58,7 +66,7 @@ test "a catalog that can't be read leaves the output as it was" with scenarios {
   with_tool(() => {
     write_file("a.sdf", ethanol())
     write_file("out.sdf", "old")
-    expect run_command("a.sdf b.sdf -o out.sdf")
+    expect run_command("-s salts.sdf a.sdf b.sdf -o out.sdf")
       == CommandResult { exit_code: 2, stderr: "saltstrip: b.sdf: no such file or folder\n" }
     expect read_file("out.sdf") == "old"
   })
@@ -67,11 +75,42 @@ test "a catalog that can't be read leaves the output as it was" with scenarios {
 test "an input is never overwritten" with scenarios {
   with_tool(() => {
     write_file("a.sdf", ethanol())
-    expect run_command("a.sdf -o ./a.sdf") == CommandResult {
+    expect run_command("-s salts.sdf a.sdf -o ./a.sdf") == CommandResult {
       exit_code: 2,
       stderr: "saltstrip: ./a.sdf is an input, so it can't be written to\n",
     }
 
     expect read_file("a.sdf") == ethanol()
+    expect run_command("-s salts.sdf a.sdf -o salts.sdf").exit_code == 2
+  })
+}
+
+test "removes salts, and renumbers what's left" with scenarios {
+  with_tool(() => {
+    salted = draw("Na O C H O C", "2-4 6-3 5-6", "M  CHG  2   1   1   5  -1\nM  ISO  1   6  13")
+    stripped = draw("C O:5 C", "3-1 2-3", "M  CHG  1   2  -1\nM  ISO  1   3  13")
+    expect run_on(salted) == CommandResult { stdout: stripped + "$$$$\n" }
+  })
+}
+
+test "an overruled charge doesn't come back when the last charged atom goes" with scenarios {
+  with_tool(() => {
+    expect run_on(draw("N:3 Na", "", "M  CHG  1   2   1")).stdout == draw("N") + "$$$$\n"
+  })
+}
+
+test "a record of nothing but salts is kept whole" with scenarios {
+  with_tool(() => {
+    expect run_on(draw("Cl O")).stdout == draw("Cl O") + "$$$$\n"
+  })
+}
+
+test "a damaged salt list stops the run" with scenarios {
+  with_tool(() => {
+    write_file("salts.sdf", draw("O") + "$$$$\n" + draw(""))
+    expect run_on(ethanol()) == CommandResult {
+      exit_code: 2,
+      stderr: "saltstrip: salts.sdf:11: record 2: a listed salt has to have an atom\n",
+    }
   })
 }

@@ -14,6 +14,7 @@ pub table Problem | message: Str {
   no_end          | "there's no M  END line"
   no_separator    | "a second M  END line: $$$$ is missing above it"
   unfinished      | "the file ends in the middle of a data field"
+  empty_salt      | "a listed salt has to have an atom"
 }
 
 // `line` counts from 0, at the record's title.

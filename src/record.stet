@@ -1,6 +1,7 @@
 // One SDF record: a header, the tables, property lines and named data fields. A record is read as
 // bytes, since catalogs' names and notes aren't always UTF-8.
 import ./charges
+import ./fragments
 import ./molecule { Molecule }
 import ./problem { BadRecord, Problem }
 import ./tables { Tables, header_lines }
@@ -41,6 +42,15 @@ fn read_properties(lines: [[u8]], start: Int, edit molecule: Molecule) -> Int {
   } catch problem {
     fail BadRecord { line: at, problem }
   }
+}
+
+pub fn Record.title(self) -> Text { @header[0].trim().utf8_lossy() }
+
+// Returns the record with only the kept atoms, renumbered.
+pub fn Record.keep(self, kept: [Bool]) -> Record {
+  from self
+
+  Record { ..self, tables: Tables { ..@tables, molecule: fragments.keep(@tables.molecule, kept) } }
 }
 
 // Returns the record with its separator. Lines end in LF.

@@ -43,7 +43,9 @@ pub fn Salts.choose(self, molecule: Molecule) -> Choice {
   var is_listed = List.filled(labels.size, false), removed = List<Text>()
   for at, label in labels {
     invariant every first, is_found in is_listed {
-      if is_found { any salt in @listed.structures { is_same(fragment(molecule, labels, first), salt) } }
+      if is_found {
+        any salt in @listed.structures { is_same(fragment(molecule, labels, first), salt) }
+      }
     }
 
     if label == at and @listed.find(fragment(molecule, labels, label)) is some(salt) {

@@ -11,14 +11,15 @@ water
 M  END
 $$$$
 END
+: > salts.sdf
 
-"$PROGRAM" in.sdf -o out.sdf
+"$PROGRAM" -s salts.sdf in.sdf -o out.sdf
 diff in.sdf out.sdf
-cat in.sdf | "$PROGRAM" /dev/stdin -o out.sdf
+cat in.sdf | "$PROGRAM" -s salts.sdf /dev/stdin -o out.sdf
 diff in.sdf out.sdf
 
 # A file that's redirected to standard input is an input too.
 code=0
-"$PROGRAM" /dev/stdin -o in.sdf < in.sdf 2> err || code=$?
+"$PROGRAM" -s salts.sdf /dev/stdin -o in.sdf < in.sdf 2> err || code=$?
 [ "$code" = 2 ]
 grep -q 'is an input' err
