@@ -1,13 +1,28 @@
-// What's done to each record.
+// What's done to each record: it's stripped, and then grouped by what remains.
 import ./record { Record }
+import ./registry { Registry }
 import ./salts { Salts }
+import ./structure { Structure }
 
-pub type Cleaner { salts: Salts }
+pub type Cleaner { salts: Salts, groups: Registry }
 
-pub fn Cleaner.new(take salts: Salts) -> Cleaner { Cleaner { salts } }
+pub fn Cleaner.new(take salts: Salts) -> Cleaner { Cleaner { salts, groups: Registry.new() } }
 
-pub fn Cleaner.clean(self, record: Record) -> Record {
+// Groups are numbered from 1, as they first appear. A record with no atoms is in none, since
+// nothing says that it's the same compound as another.
+pub data Cleaned { record: Record, group: Int?, removed: List<Text>, is_all_listed: Bool }
+
+pub fn Cleaner.clean(edit self, record: Record) -> Cleaned {
   from record
 
-  record.keep(@salts.choose(record.tables.molecule).kept)
+  choice = @salts.choose(record.tables.molecule)
+  stripped = record.keep(choice.kept)
+  remaining = stripped.tables.molecule
+  group = if remaining.atoms.is_empty() {
+    none
+  } else {
+    some(@groups.find_or_add(Structure.of(remaining)) + 1)
+  }
+
+  Cleaned { record: stripped, group, removed: choice.removed, is_all_listed: choice.is_all_listed }
 }

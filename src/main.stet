@@ -8,7 +8,7 @@ import ./salts { Salts }
 import ./splitter { Entry, Splitter }
 import ./tables
 
-// Removes listed salts and solvents from SDF records.
+// Removes listed salts and solvents from SDF records, and groups the records by what remains.
 data Options {
   catalogs: Files,  // SDF files to read
   salts: cli.File,  // an SDF file of the fragments to remove
@@ -77,19 +77,18 @@ fn read_salts(file: cli.File) -> Salts {
 fn run(options: Options) -> Int {
   refuse_to_overwrite_inputs(options)
 
-  cleaner = Cleaner.new(read_salts(options.salts))
-  var skipped = 0
+  var cleaner = Cleaner.new(read_salts(options.salts)), skipped = 0
   io.save_or_print(
     options.out?.path(),
     write => for file in options.catalogs {
       for_each_entry(file, entry => {
-        text = cleaner.clean(entry.parse()).text() catch bad {
+        cleaned = cleaner.clean(entry.parse()) catch bad {
           say("skipped {describe(file, entry, bad)}")
           skipped += 1
           return
         }
 
-        write(text)
+        write(cleaned.record.text(cleaned.group))
       })
     },
   )

@@ -17,11 +17,13 @@ fn run_on(catalog: Str) -> CommandResult {
   run_command("-s salts.sdf in.sdf")
 }
 
+fn in_group(number: Int) -> Text { "> <SALTSTRIP_GROUP>\n{number}\n\n$$$$\n" }
+
 fn ethanol() -> Text { draw("C C O", "1-2 2-3", title: "ethanol") }
 
 test "reads one catalog or several" with scenarios {
   with_tool(() => {
-    catalog = ethanol() + "> <ID>\n7\n\n$$$$\n"
+    catalog = ethanol() + "> <ID>\n7\n\n" + in_group(1)
     write_file("a.sdf", catalog)
     expect run_on(catalog) == CommandResult { stdout: catalog }
     expect run_command("-s salts.sdf a.sdf a.sdf -o out.sdf") == CommandResult {}
@@ -32,7 +34,7 @@ test "reads one catalog or several" with scenarios {
 
 test "accepts CR LF, blank lines at the end, and a missing last separator" with scenarios {
   with_tool(() => {
-    clean = ethanol() + "$$$$\n"
+    clean = ethanol() + in_group(1)
     for input in [clean.replace("\n", "\r\n"), clean + "\n \n", ethanol(), Text(clean.trim())] {
       expect run_on(input) == CommandResult { stdout: clean }
     }
@@ -42,7 +44,7 @@ test "accepts CR LF, blank lines at the end, and a missing last separator" with 
 test "keeps bytes that aren't UTF-8" with scenarios {
   with_tool(() => {
     micro: [u8] = [0xb5]
-    catalog = concat([ethanol(), "> <AMOUNT>\n5 ", micro, "g\n\n$$$$\n"])
+    catalog = concat([ethanol(), "> <AMOUNT>\n5 ", micro, "g\n\n", in_group(1)])
     write_file("a.sdf", catalog)
     expect run_command("-s salts.sdf a.sdf -o out.sdf").exit_code == 0
     expect read_file_bytes("out.sdf") == catalog
@@ -51,13 +53,13 @@ test "keeps bytes that aren't UTF-8" with scenarios {
 
 test "a damaged record is reported, and the rest are written" with scenarios {
   with_tool(() => {
-    good = ethanol() + "$$$$\n"
+    good = ethanol() + in_group(1)
     write_file("a.sdf", good + draw("C", "1-2") + "$$$$\n" + good + ethanol() + "> <ID>\nA-1")
     expect run_command("-s salts.sdf a.sdf") == CommandResult {
       exit_code: 1,
       stdout: good + good,
-      stderr: "saltstrip: skipped a.sdf:17: record 2: this names an atom that the record doesn't have\n"
-        + "saltstrip: skipped a.sdf:42: record 4: the file ends in the middle of a data field\n",
+      stderr: "saltstrip: skipped a.sdf:20: record 2: this names an atom that the record doesn't have\n"
+        + "saltstrip: skipped a.sdf:48: record 4: the file ends in the middle of a data field\n",
     }
   })
 }
@@ -89,19 +91,19 @@ test "removes salts, and renumbers what's left" with scenarios {
   with_tool(() => {
     salted = draw("Na O C H O C", "2-4 6-3 5-6", "M  CHG  2   1   1   5  -1\nM  ISO  1   6  13")
     stripped = draw("C O:5 C", "3-1 2-3", "M  CHG  1   2  -1\nM  ISO  1   3  13")
-    expect run_on(salted) == CommandResult { stdout: stripped + "$$$$\n" }
+    expect run_on(salted) == CommandResult { stdout: stripped + in_group(1) }
   })
 }
 
 test "an overruled charge doesn't come back when the last charged atom goes" with scenarios {
   with_tool(() => {
-    expect run_on(draw("N:3 Na", "", "M  CHG  1   2   1")).stdout == draw("N") + "$$$$\n"
+    expect run_on(draw("N:3 Na", "", "M  CHG  1   2   1")).stdout == draw("N") + in_group(1)
   })
 }
 
 test "a record of nothing but salts is kept whole" with scenarios {
   with_tool(() => {
-    expect run_on(draw("Cl O")).stdout == draw("Cl O") + "$$$$\n"
+    expect run_on(draw("Cl O")).stdout == draw("Cl O") + in_group(1)
   })
 }
 
@@ -112,5 +114,33 @@ test "a damaged salt list stops the run" with scenarios {
       exit_code: 2,
       stderr: "saltstrip: salts.sdf:11: record 2: a listed salt has to have an atom\n",
     }
+  })
+}
+
+test "records are grouped by what remains" with scenarios {
+  with_tool(() => {
+    ether = draw("C O C", "1-2 2-3")
+    hydrate = draw("O O H C C", "2-3 2-4 5-4")
+    expect run_on([ethanol(), ether, hydrate].join("$$$$\n")).stdout
+      == ethanol()
+        + in_group(1)
+        + ether
+        + in_group(2)
+        + draw("O H C C", "1-2 1-3 4-3")
+        + in_group(1)
+  })
+}
+
+test "records without atoms are written, but not grouped" with scenarios {
+  with_tool(() => {
+    catalog = (draw("") + "$$$$\n").repeat(2)
+    expect run_on(catalog).stdout == catalog
+  })
+}
+
+test "an earlier run's group is replaced, and an unended field is ended" with scenarios {
+  with_tool(() => {
+    expect run_on(ethanol() + "> <SALTSTRIP_GROUP>\n9\n\n> <ID>\n7\n$$$$\n").stdout
+      == ethanol() + "> <ID>\n7\n\n" + in_group(1)
   })
 }

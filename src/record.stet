@@ -1,15 +1,17 @@
 // One SDF record: a header, the tables, property lines and named data fields. A record is read as
 // bytes, since catalogs' names and notes aren't always UTF-8.
 import ./charges
+import ./fields { Field }
 import ./fragments
 import ./molecule { Molecule }
 import ./problem { BadRecord, Problem }
 import ./tables { Tables, header_lines }
 
 pub const separator = "$$$$"
+const group_field = "SALTSTRIP_GROUP"
 const end_of_properties = "M  END"
 
-pub data Record { header: [[u8]; 3], tables: Tables, data_lines: List<[u8]> }
+pub data Record { header: [[u8]; 3], tables: Tables, fields: List<Field> }
 
 // Reads a record's lines, which don't include the separator.
 pub fn read(lines: [[u8]]) -> Record {
@@ -22,7 +24,7 @@ pub fn read(lines: [[u8]]) -> Record {
   Record {
     header: [lines[0], lines[1], lines[2]],
     tables: found,
-    data_lines: copy lines[end + 1..],
+    fields: fields.read(lines[end + 1..]),
   }
 }
 
@@ -53,14 +55,19 @@ pub fn Record.keep(self, kept: [Bool]) -> Record {
   Record { ..self, tables: Tables { ..@tables, molecule: fragments.keep(@tables.molecule, kept) } }
 }
 
-// Returns the record with its separator. Lines end in LF.
-pub fn Record.text(self) -> List<u8> {
+// Returns the record with its separator. Lines end in LF. A group from an earlier run is dropped,
+// since its number means nothing in this one.
+pub fn Record.text(self, group: Int? = none) -> List<u8> {
   var out = List<u8>()
   for line in @header { add_line(edit out, line) }
   for line in @tables.lines() { add_line(edit out, line) }
   charges.write(@tables.molecule.atoms, edit out)
   add_line(edit out, end_of_properties)
-  for line in @data_lines { add_line(edit out, line) }
+  for field in @fields {
+    if not field.is_named(group_field) { field.write(edit out) }
+  }
+
+  if group is some(number) { out.extend("> <{group_field}>\n{number}\n\n") }
   add_line(edit out, separator)
   out
 }

@@ -9,6 +9,9 @@ water
   1  0  0  0  0  0  0  0  0  0999 V2000
     0.0000    0.0000    0.0000 O   0  0
 M  END
+> <SALTSTRIP_GROUP>
+1
+
 $$$$
 END
 : > salts.sdf
