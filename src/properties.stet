@@ -1,0 +1,175 @@
+// The property lines other than charges, radicals and isotopes. They're passed through, with the
+// atoms and bonds that they name renumbered.
+import ./columns
+import ./fragments
+import ./layouts { Layout }
+import ./molecule { Index, Molecule }
+import ./problem { BadRecord, Problem }
+import ./tables
+
+pub type Part = text([u8]) | atom(Index) | bond(Index) | sgroup(columns.Narrow)
+
+pub data Property {
+  line: Int,  // its position in the record, for messages
+  layout: Layout,
+  head: List<Part>,
+  entries: List<List<Part>>,
+  rest: [u8],
+  text_line: [u8]?,
+}
+
+pub fn read(lines: [[u8]], at: Int, molecule: Molecule) -> Property {
+  from lines
+
+  layout = layouts.layout_of(lines[at]) else fail Problem.bad_property
+  var cursor = Cursor {
+    rest: lines[at][layout.tag.size..],
+    atoms: molecule.atoms.size,
+    bonds: molecule.bonds.size,
+  }
+
+  head = cursor.parts(layout.head)
+  var entries = List<List<Part>>()
+  if not layout.entry.is_empty() {
+    count = number_in(cursor.next(3))
+    for _ in 0..count { entries.push(cursor.parts(layout.entry)) }
+    if count < 0 or not cursor.rest.trim().is_empty() { fail Problem.bad_property }
+  } else if not head.is_empty() and cursor.rest.first() is some('0'..='9') {
+    fail Problem.bad_property  // The head's last number runs past its columns.
+  }
+
+  text_line = if layout.has_text_line() {
+    some(lines.get(at + 1) else fail Problem.no_end)
+  } else {
+    none
+  }
+
+  Property { line: at, layout, head, entries, rest: cursor.rest, text_line }
+}
+
+// What's left of a line, and how many atoms and bonds there are for it to name.
+type Cursor { rest: [u8], atoms: Size, bonds: Size }
+
+fn Cursor.next(edit self, width: Size) -> [u8] {
+  text = @rest.first_items(width)
+  @rest = columns.rest(@rest, width)
+  text
+}
+
+fn Cursor.parts(edit self, layout: Str) -> List<Part> {
+  var parts = List<Part>()
+  for letter in layout.bytes {
+    text = @next(match letter {
+      ' ' => 1
+      'c' => 2
+      else => 3
+    })
+
+    parts.push(match letter {
+      ' ' if not text.trim().is_empty() => fail Problem.bad_property
+      'o' if number_in(text) == 0 => :text(text)
+      'a' | 'o' => :atom(tables.atom_index(number_in(text), @atoms))
+      'b' => :bond(bond_index(number_in(text), @bonds))
+      's' => :sgroup(number_in(text))
+      else => :text(text)
+    })
+  }
+
+  parts
+}
+
+fn number_in(text: [u8]) -> Int { columns.number(text, 0) else fail Problem.bad_property }
+
+fn bond_index(number: Int, bond_count: Size) -> Index {
+  if not 1 <= number <= bond_count { fail Problem.no_such_bond }
+  Index(number - 1)
+}
+
+// Returns the Sgroup that the whole line is about.
+pub fn Property.sgroup(self) -> Int? { sgroup_in(@head) }
+
+pub fn sgroup_in(parts: [Part]) -> Int? {
+  for part in parts {
+    if part is :sgroup(number) { return number }
+  }
+
+  none
+}
+
+// Sgroups keep their numbers, which the format allows to have gaps.
+type Renumbering { atoms: List<Index?>, bonds: List<Index?>, removed_sgroups: Set<Int> }
+
+// Returns none if the part names something that's removed.
+fn Renumbering.part(self, part: Part) -> Part? {
+  from part
+
+  match part {
+    :text(_) => part
+    :atom(at) => :atom(try @atoms[at])
+    :bond(at) => :bond(try @bonds[at])
+    :sgroup(number) => if @removed_sgroups.has(number) { none } else { part }
+  }
+}
+
+fn Renumbering.parts(self, parts: [Part]) -> List<Part>? {
+  from parts
+
+  var moved = List<Part>()
+  for part in parts { moved.push(try @part(part)) }
+  moved
+}
+
+// An Sgroup goes if it had atoms or bonds, and they all do.
+fn Renumbering.emptied_sgroups(self, properties: [Property]) -> Set<Int> {
+  var lost_one = Set<Int>(), kept_one = Set<Int>()
+  for property in properties {
+    sgroup = property.sgroup() else continue
+    for entry in property.entries {
+      if @parts(entry) is none { lost_one.add(sgroup) } else { kept_one.add(sgroup) }
+    }
+  }
+
+  lost_one.difference(kept_one)
+}
+
+// Returns the properties of the kept atoms, for the molecule that `fragments.keep` returns.
+pub fn keep(properties: [Property], molecule: Molecule, kept: [Bool]) -> List<Property> {
+  from properties
+
+  if kept.has(false) and properties.first_where(each => each.layout is :unknown) is some(unknown) {
+    fail BadRecord { line: unknown.line, problem: :unknown_property }
+  }
+
+  var renumbering = Renumbering {
+    atoms: fragments.new_positions(kept),
+    bonds: fragments.new_positions(molecule.bonds.map(bond => kept[bond.first])),
+    removed_sgroups: Set(),
+  }
+
+  renumbering.removed_sgroups = renumbering.emptied_sgroups(properties)
+  properties.filter_map(property => {
+    entries = property.entries.filter_map(entry => renumbering.parts(entry))
+    if entries.is_empty() and not property.entries.is_empty() { return none }
+    Property { ..property, head: try renumbering.parts(property.head), entries }
+  })
+}
+
+pub fn Property.write(self, edit out: List<u8>) {
+  out.extend(@layout.tag)
+  write_parts(@head, edit out)
+  if not @layout.entry.is_empty() { out.extend(columns.three(@entries.size)) }
+  for entry in @entries { write_parts(entry, edit out) }
+  out.extend(@rest)
+  out.push('\n')
+  if @text_line is some(text) { out.extend(concat([text, "\n"])) }
+}
+
+fn write_parts(parts: [Part], edit out: List<u8>) {
+  for part in parts {
+    match part {
+      :text(text) => out.extend(text)
+      :atom(at) | :bond(at) => out.extend(columns.three(at + 1))
+      :sgroup(number) => out.extend(columns.three(number))
+    }
+  }
+}

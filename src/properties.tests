@@ -1,0 +1,77 @@
+import ./drawing { draw, lines_of }
+import ./record
+
+// Returns the property lines that are left of a water with one hydrogen drawn and an ethanol, when
+// the water is removed. Atoms 3 to 5 become 1 to 3, and bonds 2 and 3 become 1 and 2.
+fn without_water(lines: Str) -> Text {
+  text = draw("O H C C O", "1-2 3-4 4-5", lines)
+  written = record.read(lines_of(text)).keep([false, false, true, true, true]).text().utf8_lossy()
+  all = written.lines()
+  all[9..all.size - 2].join("\n")
+}
+
+test "a line about one atom follows it, or goes with it" {
+  expect without_water("A    1\nH2O\nA    5\nOH\nV    2 wet\nV    3 first")
+    == "A    3\nOH\nV    1 first"
+  expect without_water("G    3  4\nMe\nM  ALS   5  2 F O   S   ")
+    == "G    1  2\nMe\nM  ALS   3  2 F O   S   "
+}
+
+test "an alias's text isn't read as a property" {
+  expect without_water("A    4\nM  CHG  1   1   1") == "A    2\nM  CHG  1   1   1"
+}
+
+test "a list loses the removed entries, and its count follows" {
+  expect without_water("M  RGP  3   5   1   1   2   3   3") == "M  RGP  2   3   1   1   3"
+  expect without_water("M  SUB  1   1  -1\nM  ZBO  2   1   0   3   0") == "M  ZBO  1   2   0"
+  expect without_water("M  LIN  1   4   3   3   0") == "M  LIN  1   2   3   1   0"
+}
+
+test "an Sgroup goes with its last atom" {
+  before = """
+    M  STY  4   1 SUP   2 SUP   3 MIX   4 DAT
+    M  SPL  2   1   3   2   3
+    M  SAL   1  2   1   2
+    M  SMT   1 H2O
+    M  SAL   2  2   3   4
+    M  SBL   2  1   3
+    M  SMT   2 Et
+    M  SBV   2   3    0.5000    0.8000
+    M  SAP   2  1   4   5  1
+    M  SDS EXP  1   1
+    M  SAL   3  2   1   2
+    M  SAL   3  3   3   4   5
+    M  SED   4 about the whole record
+    """
+  expect without_water(before) == """
+    M  STY  3   2 SUP   3 MIX   4 DAT
+    M  SPL  1   2   3
+    M  SAL   2  2   1   2
+    M  SBL   2  1   2
+    M  SMT   2 Et
+    M  SBV   2   2    0.5000    0.8000
+    M  SAP   2  1   2   3  1
+    M  SAL   3  3   1   2   3
+    M  SED   4 about the whole record
+    """
+}
+
+test "an unknown line passes through, unless it would have to be renumbered" {
+  text = draw("C", "", "M  XYZ  1   1   7")
+  expect record.read(lines_of(text)).keep([true]).text() == (text + "$$$$\n").bytes
+  expect without_water("M  XYZ  1   3   7") fails BadRecord { line: 12, problem: :unknown_property }
+}
+
+test "a damaged or misaligned line is refused" {
+  for line in [
+    "M  RGP  2   1   1",
+    "M  RGP  1   1   1   2   1",
+    "M  SAL   1  1    3",
+    "V    12 x",
+  ] {
+    expect without_water(line) fails BadRecord { problem: :bad_property, .. }
+  }
+
+  expect without_water("V    6 x") fails BadRecord { problem: :no_such_atom, .. }
+  expect without_water("M  SBL   1  1   4") fails BadRecord { problem: :no_such_bond, .. }
+}
