@@ -1,5 +1,6 @@
 // Colors each atom with a hash of what surrounds it. Numbering has no effect on the colors, so only
 // atoms of one color can match. Equal colors don't show that they do.
+import fnv
 import graph
 import splitmix { mix }
 import ./structure { AtomKind, Structure }
@@ -37,7 +38,7 @@ fn color_of(kind: AtomKind) -> u64 {
     :difference(difference) => difference
   }
 
-  var color: u64 = 0
+  var color: u64 = if kind.annotation is some(text) { fnv.hash_64(text) } else { 0 }
   for letter in kind.symbol { color = combine(color, letter) }
   for part in [isotope, kind.charge, kind.radical, kind.hydrogens] {
     color = combine(color, u64.wrap(part))

@@ -13,6 +13,9 @@ pub type MassDifference = i8 where -9 <= it <= 99
 
 pub type Isotope = natural | mass(Mass) | difference(MassDifference)
 
+// What property lines say an atom stands for. It's only compared, and never written.
+pub type Annotation = Frozen<List<u8>>
+
 // An atom holds its own charge, radical and isotope, wherever the file gave them, so renumbering
 // can't part it from them.
 pub data Atom {
@@ -21,7 +24,8 @@ pub data Atom {
   charge: Charge,
   radical: Radical,
   isotope: Isotope,
-  valence: Valence?,    // none unless the file states it
+  valence: Valence?,  // none unless the file states it
+  annotation: Annotation? = none,
   other_columns: [u8],  // all that follows the charge, as it was read
 }
 

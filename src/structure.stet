@@ -1,7 +1,7 @@
 // What a molecule is compared by: its atoms and bonds, without their arrangement in space.
 import ./columns { max_count }
 import ./elements
-import ./molecule { Atom, Bond, BondType, Charge, Index, Isotope, Molecule, Radical }
+import ./molecule { Annotation, Atom, Bond, BondType, Charge, Index, Isotope, Molecule, Radical }
 
 // Two atoms can be matched only if these are equal.
 pub data AtomKind {
@@ -10,6 +10,7 @@ pub data AtomKind {
   radical: Radical,
   isotope: Isotope,
   hydrogens: u16,  // both drawn and implied
+  annotation: Annotation?,
 }
 
 // A bond, without a direction.
@@ -83,6 +84,7 @@ fn is_plain_hydrogen(atom: Atom) -> Bool {
     and atom.charge == 0
     and atom.radical == 0
     and atom.isotope is :natural
+    and atom.annotation is none
 }
 
 fn kind_of(atom: Atom, tally: Tally) -> AtomKind {
@@ -94,5 +96,6 @@ fn kind_of(atom: Atom, tally: Tally) -> AtomKind {
     radical: atom.radical,
     isotope,
     hydrogens: tally.hydrogens + u16(implied),
+    annotation: atom.annotation,
   }
 }
