@@ -4,21 +4,28 @@ import io
 import system
 import ./cleaner { Cleaner }
 import ./problem { BadRecord }
+import ./report { Report, Source }
 import ./salts { Salts }
 import ./splitter { Entry, Splitter }
 import ./tables
 
 // Removes listed salts and solvents from SDF records, and groups the records by what remains.
 data Options {
-  catalogs: Files,  // SDF files to read
-  salts: cli.File,  // an SDF file of the fragments to remove
-  out: cli.File?,   // where to write the cleaned records, in place of standard output
+  catalogs: Files,    // SDF files to read
+  salts: cli.File,    // an SDF file of the fragments to remove
+  out: cli.File?,     // where to write the cleaned records, in place of standard output
+  groups: cli.File?,  // where to write a CSV table of the groups
+  name_field: Text?,  // the data field that names a record in that table, in place of its title
 }
 
 type Files = List<cli.File> where it.size > 0
 
 Options is cli.Cli {
-  catalogs as "CATALOG", salts as "-s --salts FILE", out as "-o --out FILE"
+  catalogs as "CATALOG",
+  salts as "-s --salts FILE",
+  out as "-o --out FILE",
+  groups as "-g --groups FILE",
+  name_field as "--name-field NAME"
 }
 
 const some_records_skipped = 1
@@ -47,9 +54,18 @@ fn is_input(file: cli.File, options: Options) -> Bool {
     or options.catalogs.any(catalog => io.is_same_file(file.path(), catalog.path()))
 }
 
-fn refuse_to_overwrite_inputs(options: Options) {
-  if options.out is some(out) and is_input(out, options) {
-    fail Stop { message: "{out.text()} is an input, so it can't be written to" }
+fn check_outputs(options: Options) {
+  for output in [options.out, options.groups] {
+    if output is some(file) and is_input(file, options) {
+      fail Stop { message: "{file.text()} is an input, so it can't be written to" }
+    }
+  }
+
+  // Neither may exist yet, and `is_within` sees through that.
+  if options.out is some(out)
+      and options.groups is some(groups)
+      and io.is_within(groups.path(), out.path()) {
+    fail Stop { message: "--out and --groups have to be different files" }
   }
 }
 
@@ -63,7 +79,7 @@ fn read_salts(file: cli.File) -> Salts {
         fail BadRecord { line: tables.header_lines, problem: :empty_salt }
       }
 
-      title = salt.title()
+      title = entry.title()
       salts.add(if title.is_empty() { "salt {entry.number}" } else { title }, salt.tables.molecule)
     } catch bad {
       fail Stop { message: describe(file, entry, bad) }
@@ -73,39 +89,56 @@ fn read_salts(file: cli.File) -> Salts {
   salts
 }
 
-// Returns how many records were skipped.
-fn run(options: Options) -> Int {
-  refuse_to_overwrite_inputs(options)
-
-  var cleaner = Cleaner.new(read_salts(options.salts)), skipped = 0
-  io.save_or_print(
-    options.out?.path(),
-    write => for file in options.catalogs {
-      for_each_entry(file, entry => {
-        cleaned = cleaner.clean(entry.parse()) catch bad {
-          say("skipped {describe(file, entry, bad)}")
-          skipped += 1
-          return
+// Writes each record as soon as it's cleaned, so that a catalog needn't fit in memory.
+fn clean_catalogs(options: Options, take salts: Salts, write: fn([u8]) fails io.Error) -> Report {
+  var cleaner = Cleaner.new(salts), report = Report.new(options.catalogs.map(file => file.text()))
+  for position, file in options.catalogs {
+    for_each_entry(file, entry => {
+      var source = Source { file: position, number: entry.number, name: entry.title() }
+      {
+        record = entry.parse()
+        if options.name_field is some(field) and record.field(field) is some(name) {
+          source.name = name
         }
 
+        cleaned = cleaner.clean(record)
         write(cleaned.record.text(cleaned.group))
-      })
-    },
-  )
+        report.add(source, cleaned)
+      } catch BadRecord(bad) {
+        say("skipped {describe(file, entry, bad)}")
+        report.add_skipped(source, bad.problem)
+      }
+    })
+  }
 
-  skipped
+  report
+}
+
+fn run(options: Options) -> u8 {
+  check_outputs(options)
+  salts = read_salts(options.salts)
+
+  // The table is saved first, so that if it can't be, the old records still go with the old table.
+  var report = Report.new([])
+  io.save_or_print(options.out?.path(), write => {
+    report = clean_catalogs(options, salts, write)
+    if options.groups is some(groups) {
+      io.save_or_print(groups.path(), write_row => report.write_csv(write_row))
+    }
+  })
+
+  say(report.summary())
+  if report.has_skipped() { some_records_skipped } else { 0 }
 }
 
 fn main() -> u8 {
   options = cli.read<Options>("saltstrip") catch e { return cli.report(e) }
-  skipped = run(options) catch failure {
+  run(options) catch failure {
     match failure {
       Stop(stop) => say(stop.message)
       io.Error(error) => say("{error.unquoted()}")
     }
 
-    return could_not_run
+    could_not_run
   }
-
-  if skipped > 0 { some_records_skipped } else { 0 }
 }

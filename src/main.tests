@@ -19,16 +19,23 @@ fn run_on(catalog: Str) -> CommandResult {
 
 fn in_group(number: Int) -> Text { "> <SALTSTRIP_GROUP>\n{number}\n\n$$$$\n" }
 
+fn wrote(summary: Str, stdout: Str = "") -> CommandResult {
+  CommandResult { stdout, stderr: "saltstrip: wrote {summary}\n" }
+}
+
+const one_unchanged = "1 record in 1 group (0 stripped, 0 all salt)"
+
 fn ethanol() -> Text { draw("C C O", "1-2 2-3", title: "ethanol") }
 
 test "reads one catalog or several" with scenarios {
   with_tool(() => {
     catalog = ethanol() + "> <ID>\n7\n\n" + in_group(1)
     write_file("a.sdf", catalog)
-    expect run_on(catalog) == CommandResult { stdout: catalog }
-    expect run_command("-s salts.sdf a.sdf a.sdf -o out.sdf") == CommandResult {}
+    expect run_on(catalog) == wrote(one_unchanged, catalog)
+    expect run_command("-s salts.sdf a.sdf a.sdf -o out.sdf")
+      == wrote("2 records in 1 group (0 stripped, 0 all salt)")
     expect read_file("out.sdf") == catalog + catalog
-    expect run_on("") == CommandResult {}
+    expect run_on("") == wrote("0 records in 0 groups (0 stripped, 0 all salt)")
   })
 }
 
@@ -36,7 +43,7 @@ test "accepts CR LF, blank lines at the end, and a missing last separator" with 
   with_tool(() => {
     clean = ethanol() + in_group(1)
     for input in [clean.replace("\n", "\r\n"), clean + "\n \n", ethanol(), Text(clean.trim())] {
-      expect run_on(input) == CommandResult { stdout: clean }
+      expect run_on(input) == wrote(one_unchanged, clean)
     }
   })
 }
@@ -59,7 +66,8 @@ test "a damaged record is reported, and the rest are written" with scenarios {
       exit_code: 1,
       stdout: good + good,
       stderr: "saltstrip: skipped a.sdf:20: record 2: this names an atom that the record doesn't have\n"
-        + "saltstrip: skipped a.sdf:48: record 4: the file ends in the middle of a data field\n",
+        + "saltstrip: skipped a.sdf:48: record 4: the file ends in the middle of a data field\n"
+        + "saltstrip: wrote 2 records in 1 group (0 stripped, 0 all salt), and skipped 2\n",
     }
   })
 }
@@ -84,6 +92,7 @@ test "an input is never overwritten" with scenarios {
 
     expect read_file("a.sdf") == ethanol()
     expect run_command("-s salts.sdf a.sdf -o salts.sdf").exit_code == 2
+    expect run_command("-s salts.sdf a.sdf -g a.sdf").exit_code == 2
   })
 }
 
@@ -91,7 +100,8 @@ test "removes salts, and renumbers what's left" with scenarios {
   with_tool(() => {
     salted = draw("Na O C H O C", "2-4 6-3 5-6", "M  CHG  2   1   1   5  -1\nM  ISO  1   6  13")
     stripped = draw("C O:5 C", "3-1 2-3", "M  CHG  1   2  -1\nM  ISO  1   3  13")
-    expect run_on(salted) == CommandResult { stdout: stripped + in_group(1) }
+    expect run_on(salted)
+      == wrote("1 record in 1 group (1 stripped, 0 all salt)", stripped + in_group(1))
   })
 }
 
@@ -142,5 +152,45 @@ test "an earlier run's group is replaced, and an unended field is ended" with sc
   with_tool(() => {
     expect run_on(ethanol() + "> <SALTSTRIP_GROUP>\n9\n\n> <ID>\n7\n$$$$\n").stdout
       == ethanol() + "> <ID>\n7\n\n" + in_group(1)
+  })
+}
+
+test "the table has a row for every record, with each group's together" with scenarios {
+  with_tool(() => {
+    write_file("a.sdf", [ethanol(), draw(""), draw("Cl O", title: "acid, 37%")].join("$$$$\n"))
+    write_file(
+      "b.sdf",
+      [
+        draw("C", "1-1", title: "bad"),
+        draw("Cl C O C O", "2-3 2-4", title: "wet") + "> <ID>\nB-2\n\n",
+      ].join("$$$$\n"),
+    )
+
+    result = run_command("-s salts.sdf a.sdf b.sdf -g groups.csv --name-field ID")
+    expect result.stderr.ends_with(
+      "wrote 4 records in 2 groups (1 stripped, 1 all salt), and skipped 1\n"
+    )
+    expect read_file("groups.csv") == """
+      group,group_size,file,record,name,removed,status
+      1,2,a.sdf,1,ethanol,,unchanged
+      1,2,b.sdf,2,B-2,salt 3; water,stripped
+      2,1,a.sdf,3,"acid, 37%",,kept whole: every fragment is listed
+      ,,a.sdf,2,,,no atoms
+      ,,b.sdf,1,bad,,skipped: this bond joins an atom to itself
+
+      """
+  })
+}
+
+test "the records aren't replaced unless their table is" with scenarios {
+  with_tool(() => {
+    write_file("a.sdf", ethanol())
+    expect run_command("-s salts.sdf a.sdf -o out -g ./out") == CommandResult {
+      exit_code: 2,
+      stderr: "saltstrip: --out and --groups have to be different files\n",
+    }
+
+    expect run_command("-s salts.sdf a.sdf -o out -g missing/groups.csv").exit_code == 2
+    expect read_file("out") is none
   })
 }

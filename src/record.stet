@@ -63,7 +63,9 @@ fn read_properties(lines: [[u8]], start: Int, edit molecule: Molecule) -> (List<
   }
 }
 
-pub fn Record.title(self) -> Text { @header[0].trim().utf8_lossy() }
+pub fn Record.field(self, name: Str) -> Text? {
+  (try @fields.first_where(field => field.is_named(name))).value().trim().utf8_lossy()
+}
 
 // Returns the record with only the kept atoms, renumbered.
 pub fn Record.keep(self, kept: [Bool]) -> Record {

@@ -6,6 +6,9 @@ import ./record { Record }
 // One record's lines, not yet parsed. `number` and `first_line` count from 1, within the file.
 pub data Entry { text: List<u8>, number: Int, first_line: Int, has_separator: Bool }
 
+// Even a damaged record has a title.
+pub fn Entry.title(self) -> Text { @text.cut('\n').0.trim().utf8_lossy() }
+
 pub fn Entry.parse(self) -> Record {
   var lines = @text.split('\n').list()
   _ = lines.pop()  // Nothing follows the last line's LF.
