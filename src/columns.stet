@@ -22,8 +22,24 @@ pub fn number_or_zero(line: [u8], start: Size, width: Size = 3) -> Int? {
   if text(line, start, width).trim().is_empty() { 0 } else { number(line, start, width) }
 }
 
+// Whether the three columns from `start` are spaces and then the digits of `value`.
+pub spec fn shows(line: [u8], start: Int, value: Int) -> Bool {
+  if not 0 <= start <= line.size - 3 { return false }
+  (hundreds, tens, ones) = (line[start], line[start + 1], line[start + 2])
+  ones is '0'..='9'
+    and (tens is '0'..='9' or (tens == ' ' and hundreds == ' '))
+    and hundreds is '0'..='9' | ' '
+    and 100 * worth(hundreds) + 10 * worth(tens) + worth(ones) == value
+}
+
+spec fn worth(column: u8) -> Int {
+  if column == ' ' { 0 } else { column - '0' }
+}
+
 // Returns the number, aligned to the right of three columns.
 pub fn three(value: Narrow) -> [u8; 3] {
+  claim if value >= 0 { shows(result, 0, value) }
+
   size = value.abs()
   sign: u8 = if value < 0 { '-' } else { ' ' }
   if size < 10 { return [' ', sign, digit(size)] }

@@ -107,10 +107,26 @@ pub fn atom_index(number: Int, atom_count: Size) -> Index {
 
 // Returns the counts line, the atom lines and the bond lines.
 pub fn Tables.lines(self) -> List<List<u8>> {
+  // The counts line is exact.
+  spec atoms = @molecule.atoms
+  spec bonds = @molecule.bonds
+  claim result.size == 1 + atoms.size + bonds.size
+  claim columns.shows(result[0], 0, atoms.size) and columns.shows(result[0], 3, bonds.size)
+
+  // The lines that it counts are the atoms' and then the bonds', in order.
+  claim every at, atom in atoms { result[1 + at] == atom_line(atom) }
+  claim every at, bond in bonds { shows_bond(result[1 + atoms.size + at], bond) }
+
   var lines: List<List<u8>> = [@counts_line()]
   for atom in @molecule.atoms { lines.push(atom_line(atom)) }
   for bond in @molecule.bonds { lines.push(bond_line(bond)) }
   lines
+}
+
+spec fn shows_bond(line: [u8], bond: Bond) -> Bool {
+  columns.shows(line, 0, bond.first + 1)
+    and columns.shows(line, 3, bond.second + 1)
+    and columns.shows(line, 6, bond.kind)
 }
 
 // The obsolete counts are all 0, and 999 says that the properties run until M  END.
@@ -145,6 +161,8 @@ fn charge_code(atom: Atom) -> columns.Narrow {
 }
 
 fn bond_line(bond: Bond) -> List<u8> {
+  claim shows_bond(result, bond)
+
   var line = List<u8>()
   line.extend(columns.three(bond.first + 1))
   line.extend(columns.three(bond.second + 1))
