@@ -26,11 +26,12 @@ fn Search.pair(edit self, left: Colored, right: Colored) -> Bool {
   }
 
   pieces = left.undecided_pieces()
+  var unpaired = right.undecided_pieces()
+  if pieces.size != unpaired.size { return false }
   if pieces is [whole] and whole.nodes.size == left.nodes.size {
     return @guess(left, right, counts)
   }
 
-  var unpaired = right.undecided_pieces()
   for piece in pieces {
     fingerprint = piece.fingerprint()
     at = unpaired.find_where(other => other.fingerprint() == fingerprint and @pair(piece, other))
