@@ -1,4 +1,5 @@
 // What's done to each record: it's stripped, and then grouped by what remains.
+import ./matching { is_same }
 import ./record { Record }
 import ./registry { Registry }
 import ./salts { Salts }
@@ -14,6 +15,25 @@ pub data Cleaned { record: Record, group: Int?, removed: List<Text>, is_all_list
 
 pub fn Cleaner.clean(edit self, record: Record) -> Cleaned {
   from record
+
+  // A record is never stripped to nothing.
+  claim if succeeds and record.tables.molecule.atoms.size > 0 {
+    result.record.tables.molecule.atoms.size > 0
+  }
+
+  // What's written either starts a new group, or matches the structure that started its group.
+  spec before = old @groups.structures
+  claim if succeeds and result.group is some(number) {
+    if number <= before.size {
+      is_same(Structure.of(result.record.tables.molecule), before[number - 1])
+        and @groups.structures == before
+    } else {
+      number == before.size + 1
+        and @groups.structures == before + [Structure.of(result.record.tables.molecule)]
+    }
+  } else {
+    @groups.structures == before
+  }
 
   choice = @salts.choose(record.tables.molecule)
   stripped = record.keep(choice.kept)
