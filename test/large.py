@@ -1,7 +1,8 @@
 #!/usr/bin/env python3
 """Runs the built program, $PROGRAM, on a large catalog and on the largest records.
 
-The output is checked by this script's own reader. An argument sets the number of compounds.
+The output is checked by this script's own reader. Two arguments set the number of compounds and the
+size of the cages, as slow/full_size.sh does.
 """
 import csv
 import os
@@ -54,7 +55,7 @@ def ring(size, start=0):
     return [(start + at, start + (at + 1) % size) for at in range(size)]
 
 
-def largest():
+def largest(cage_sides):
     """Different molecules, at or near the limit of 999 atoms or bonds."""
     rungs = [(at, at + 333) for at in range(333)]
     return [
@@ -66,8 +67,8 @@ def largest():
         carbons(45, [(first, second) for first in range(45) for second in range(first)]),
         carbons(666, ring(333) + ring(333, 333) + rungs),
         carbons(666, ring(666) + rungs),
-        cage(33, False),
-        cage(33, True),
+        cage(cage_sides, False),
+        cage(cage_sides, True),
     ]
 
 
@@ -129,7 +130,7 @@ def check(name, count, molecule_of, salts_for):
 with open("salts.sdf", "w") as salts:
     salts.writelines(record_text([salt]) for salt in SALTS)
 
-compounds = int(sys.argv[1]) if len(sys.argv) > 1 else 5000
+compounds, sides = map(int, sys.argv[1:] or [5000, 20])
 check("catalog", compounds, compound, lambda _: rng.choices(SALTS, k=rng.randrange(4)))
-extremes = largest()
+extremes = largest(sides)
 check("largest", len(extremes), extremes.__getitem__, lambda molecule: [SALTS[0]] * (999 - len(molecule[0])))
