@@ -18,3 +18,20 @@ The spec leaves these open. Where two answers were possible, the one that never 
 5. Two records are grouped only after an atom-for-atom match is found.
 6. Records with the same atoms and bonds are grouped, however they're numbered or arranged in space.
 7. No record goes missing without my being told, and my input files are never overwritten.
+
+## Other rules
+- An `M  CHG` or `M  RAD` line overrules every atom line's charge column, and an `M  ISO` line every mass column, as the format says. The output has each charge in `M  CHG`, and in its column too if it fits.
+- The header, coordinates, stereo columns and data fields pass through, in any encoding. So a field such as a weight or a formula still describes the salt.
+- Output lines end in LF. The counts line keeps the chiral flag, and its obsolete columns are reset.
+- A `SALTSTRIP_GROUP` field in the input is replaced. Groups are numbered from 1 as they first appear, so numbers from different runs can't be compared.
+- A record with no atoms is written, and is in no group. In the salt list, it's an error.
+- An empty salt list removes nothing, and the records are still grouped.
+- A salt with no title is called `salt N`, after its record. One that's listed twice keeps its first name.
+- Known property lines are renumbered, and go when their atoms do. An Sgroup goes with its last atom, and the others keep their numbers.
+- An unknown `M` line is passed through and plays no part in matching. If its record would lose atoms, the record is skipped, since the line may name some.
+- An atom with an alias, an R-group label or a query, or in a polymer's brackets, only matches one with the same. That holds for removing salts too.
+- D and T match hydrogen of mass 2 and 3. A mass difference matches the same mass in `M  ISO`, for the elements that have a mass in src/elements.stet.
+- A record is skipped if it's V3000, or has an atom list block, an `S  SKP` line, a bond type outside 1 to 8, or two bonds between the same atoms.
+- A file's last `$$$$` may be missing, unless the file ends inside a data field.
+- Each output file is replaced whole or not at all, and the table before the records.
+- The table has names exactly as they were read, apart from bytes that aren't UTF-8, so a spreadsheet may take one for a formula.

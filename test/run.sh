@@ -1,28 +1,26 @@
 #!/bin/sh
-# Tries the built program, $PROGRAM, on real files. It runs in an empty folder.
+# Tries the built program, $PROGRAM, on the samples and through pipes. It runs in an empty folder.
 set -eu
 
-cat > in.sdf <<'END'
-water
+samples=$(dirname "$0")/../samples
+cp "$samples/catalog.sdf" "$samples/salts.sdf" .
 
-
-  1  0  0  0  0  0  0  0  0  0999 V2000
-    0.0000    0.0000    0.0000 O   0  0
-M  END
-> <SALTSTRIP_GROUP>
-1
-
-$$$$
+"$PROGRAM" catalog.sdf --salts salts.sdf --out clean.sdf --groups groups.csv --name-field ID
+diff - groups.csv <<'END'
+group,group_size,file,record,name,removed,status
+1,2,catalog.sdf,1,C-1,,unchanged
+1,2,catalog.sdf,3,C-3,hydrogen chloride; water,stripped
+2,2,catalog.sdf,2,C-2,sodium,stripped
+2,2,catalog.sdf,4,C-4,potassium,stripped
+3,1,catalog.sdf,5,C-5,,kept whole: every fragment is listed
 END
-: > salts.sdf
 
-"$PROGRAM" -s salts.sdf in.sdf -o out.sdf
-diff in.sdf out.sdf
-cat in.sdf | "$PROGRAM" -s salts.sdf /dev/stdin -o out.sdf
-diff in.sdf out.sdf
+# Cleaning the output again changes nothing.
+cat clean.sdf | "$PROGRAM" /dev/stdin -s salts.sdf > again.sdf
+diff clean.sdf again.sdf
 
 # A file that's redirected to standard input is an input too.
 code=0
-"$PROGRAM" -s salts.sdf /dev/stdin -o in.sdf < in.sdf 2> err || code=$?
+"$PROGRAM" /dev/stdin -s salts.sdf -o catalog.sdf < catalog.sdf 2> err || code=$?
 [ "$code" = 2 ]
 grep -q 'is an input' err
