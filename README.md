@@ -27,12 +27,12 @@ It exits with 0 if every record was written. It exits with 1 if some were damage
 
 Two atoms match if they have the same element, charge, isotope, radical and number of hydrogens, and two bonds if they have the same type. So stereoisomers are grouped, but an acid isn't grouped with its anion. [NOTES.md](NOTES.md) has the finer rules.
 
-100,000 different records of 30 atoms took 5 s and 130 MB, and both grow in step with the catalog. A pair of 660-atom cages that were built to defeat the search took 20 s.
+A million different records of 30 atoms took 43 s and 1.2 GB, since each group's structure stays in memory. A pair of 660-atom cages that were built to defeat the search took 20 s.
 
 ## What's proved
 These are about a record once it has been read.
 - A record that has atoms still has some after stripping.
-- No bond is cut, and an atom is only removed if its fragment matches one on the list.
+- No bond is cut, and an atom is only removed if the structure found for its fragment has passed the check below against one on the list.
 - Renumbering keeps each remaining atom with its charge, and each remaining bond between the same two atoms. It adds and loses nothing else.
 - The counts line that's built for a record shows how many atom lines and bond lines are built with it, and each bond line shows its bond's atoms and type.
 
@@ -41,6 +41,7 @@ These are about a record once it has been read.
 
 ## What's only tested
 - Reading SDF, writing atom lines and charge lines, joining the lines into a file, and renumbering other property lines, such as aliases and Sgroups.
+- That atoms with no path between them are found to be separate fragments.
 - Reducing a fragment or a record to the structure that's compared, which includes counting hydrogens.
 - That a match is found whenever there is one, so that every listed fragment goes and no group is split. The search is compared with trying every pairing.
 - The table, the messages, the exit codes, and that inputs aren't overwritten.

@@ -1,4 +1,5 @@
 // What's done to each record: it's stripped, and then grouped by what remains.
+import ./fragments
 import ./matching { is_same }
 import ./record { Record }
 import ./registry { Registry }
@@ -19,6 +20,12 @@ pub fn Cleaner.clean(edit self, record: Record) -> Cleaned {
   // A record is never stripped to nothing.
   claim if succeeds and record.tables.molecule.atoms.size > 0 {
     result.record.tables.molecule.atoms.size > 0
+  }
+
+  // The record's atoms and bonds are the chosen ones, renumbered.
+  claim if succeeds {
+    result.record.tables.molecule
+      == fragments.keep(record.tables.molecule, (old @salts).choose(record.tables.molecule).kept)
   }
 
   // What's written either starts a new group, or matches the structure that started its group.
