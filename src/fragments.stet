@@ -3,14 +3,56 @@ import graph
 import ./columns { max_count }
 import ./molecule { Atom, Bond, Index, Molecule }
 
+// Whether a path of bonds joins two atoms, which is so if they can't be parted without cutting one.
+pub spec fn is_joined(molecule: Molecule, first: Int, second: Int) -> Bool {
+  0 <= first < molecule.atoms.size
+    and 0 <= second < molecule.atoms.size
+    and every kept: List<Bool> {
+      if cuts_no_bond(molecule, kept) { kept[first] == kept[second] }
+    }
+}
+
 // Labels each atom with the position of its fragment's first atom.
 pub fn labels(molecule: Molecule) -> List<Size> {
   claim result.size == molecule.atoms.size
   claim every bond in molecule.bonds { result[bond.first] == result[bond.second] }
 
+  // So atoms of one fragment share a label, and no others do.
+  claim every first in 0..result.size {
+    every second in 0..result.size {
+      (result[first] == result[second]) == is_joined(molecule, first, second)
+    }
+  }
+
+  // A label is the first of the atoms that have it.
+  claim every at, label in result { label <= at and result[label] == label }
+
   var sets = graph.UnionFind.new()
-  for bond in molecule.bonds { _ = sets.union(bond.first, bond.second) }
-  sets.labels(molecule.atoms.size)
+  for bond in molecule.bonds {
+    invariant every at in 0..molecule.atoms.size {
+      is_joined(molecule, at, sets.smallest_in_set(at))
+    }
+
+    _ = sets.union(bond.first, bond.second)
+  }
+
+  found = sets.labels(molecule.atoms.size)
+
+  prove every first in 0..found.size {
+    cuts_no_bond(molecule, found.map(label => label == found[first]))
+  } by {
+    one_label_cuts_no_bond(molecule, found, found[first])
+  }
+
+  found
+}
+
+// Keeping just the atoms that have one label parts them from all the others.
+proof fn one_label_cuts_no_bond(molecule: Molecule, found: [Size], wanted: Size) {
+  require found.size == molecule.atoms.size
+  require every bond in molecule.bonds { found[bond.first] == found[bond.second] }
+
+  claim cuts_no_bond(molecule, found.map(label => label == wanted))
 }
 
 // Where an item ends up: after the kept items that came before it.

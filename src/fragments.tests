@@ -12,3 +12,23 @@ test "charges and bonds follow their atoms" {
   expect keep(tables.read(lines_of(before)).molecule, [false, true, false, true, false, true])
     == tables.read(lines_of(after)).molecule
 }
+
+type Place = Int where 1 <= it <= 7
+
+test "each atom's label is the first atom that a walk along the bonds reaches" (
+  pairs: List<(Place, Place)>,
+) {
+  bonds = Set.of(pairs.filter(((a, b)) => a != b).map(((a, b)) => (min(a, b), max(a, b)))).keys()
+  text = draw("C ".repeat(7), bonds.map(((low, high)) => "{high}-{low}").join(" "))
+  for at, label in labels(tables.read(lines_of(text)).molecule) {
+    var reached: List<Int> = [at + 1]
+    for _ in 0..7 {
+      for (low, high) in bonds {
+        if reached.has(low) { reached.push_unique(high) }
+        if reached.has(high) { reached.push_unique(low) }
+      }
+    }
+
+    expect reached.min() == label + 1
+  }
+}
