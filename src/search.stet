@@ -47,6 +47,9 @@ fn Search.guess(edit self, left: Colored, right: Colored, counts: Map<u64, Int>)
   chosen = left.nodes.find_min_by(node => counts[node.color]) else panic("a piece has a node")
   marked = left.with_marked(chosen)
   var dead_ends = List<Colored>()
+
+  // Looking for a symmetry pairs the right's atoms with each other, so it has its own partners.
+  var scratch = Search { partners: List.filled(@partners.size, Size(0)) }
   for at, node in right.nodes {
     if node.color != left.nodes[chosen].color { continue }
     candidate = right.with_marked(at)
@@ -54,15 +57,10 @@ fn Search.guess(edit self, left: Colored, right: Colored, counts: Map<u64, Int>)
 
     // A partner that's symmetric to one that failed would fail too. Finding that out again at each
     // level would take exponential time in a cage of many like rings.
-    if dead_ends.any(dead_end => @is_symmetric(dead_end, candidate)) { continue }
+    if dead_ends.any(dead_end => scratch.pair(dead_end, candidate)) { continue }
     if @pair(marked, candidate) { return true }
     dead_ends.push(candidate)
   }
 
   false
-}
-
-fn Search.is_symmetric(self, first: Colored, second: Colored) -> Bool {
-  var scratch = Search { partners: List.filled(@partners.size, Size(0)) }
-  scratch.pair(first, second)
 }
