@@ -39,6 +39,11 @@ pub spec fn is_same(left: Structure, right: Structure) -> Bool {
 pub fn matches(left: Structure, colored: Colored, right: Structure) -> Bool {
   claim if result { is_same(left, right) }
 
+  // A pairing that the search finds is never turned down.
+  claim if search.propose(colored, Colored.of(right)) is some(partners) {
+    result == is_pairing(left, right, partners)
+  }
+
   partners = search.propose(colored, Colored.of(right)) else return false
   check(left, right, partners)
 }

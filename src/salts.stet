@@ -2,21 +2,56 @@
 import ./fragments { cuts_no_bond }
 import ./matching { is_same }
 import ./molecule { Molecule }
-import ./registry { Registry }
+import ./registry { Registry, is_recognized }
 import ./structure { Structure }
 
 // Each structure in `listed` has its name at the same position in `names`.
 pub type Salts { listed: Registry, names: List<Text> }
+  claim @names.size == @listed.structures.size
 
-pub fn Salts.new() -> Salts { Salts { listed: Registry.new(), names: [] } }
+pub fn Salts.new() -> Salts {
+  claim result.listed.structures.is_empty()
+
+  Salts { listed: Registry.new(), names: [] }
+}
 
 // Lists each of the molecule's fragments. One that's already listed keeps its first name.
 pub fn Salts.add(edit self, name: Str, molecule: Molecule) {
+  spec before = old @listed.structures
+  spec own = fragments.labels(molecule)
+
+  // The list only grows, and only by this molecule's fragments.
+  claim before.is_prefix_of(@listed.structures)
+  claim every at in before.size..@listed.structures.size {
+    any label in own { @listed.structures[at] == fragment(molecule, own, label) }
+  }
+
+  // Each of them is now on it, or matches one that is.
+  claim every label in own { is_among(fragment(molecule, own, label), @listed.structures) }
+
   labels = fragments.labels(molecule)
   for at, label in labels {
+    invariant before.is_prefix_of(@listed.structures)
+    invariant @names.size == @listed.structures.size
+    invariant every salt in before.size..@listed.structures.size {
+      any first in labels {
+        @listed.structures[salt] == fragment(molecule, labels, first)
+      }
+    }
+
+    invariant every first in 0..at {
+      if labels[first] == first {
+        is_among(fragment(molecule, labels, first), @listed.structures)
+      }
+    }
+
     if label != at { continue }
     if @listed.find_or_add(fragment(molecule, labels, label)) == @names.size { @names.push(name) }
   }
+}
+
+spec fn is_among(wanted: Structure, listed: [Structure]) -> Bool {
+  any salt in listed { salt == wanted or is_same(wanted, salt) }
 }
 
 fn fragment(molecule: Molecule, labels: [Size], wanted: Size) -> Structure {
@@ -33,9 +68,22 @@ pub fn Salts.choose(self, molecule: Molecule) -> Choice {
   claim cuts_no_bond(molecule, result.kept)
 
   // An atom only goes if its fragment matches one on the list.
-  claim every at, label in fragments.labels(molecule) {
-    result.kept[at] or any salt in @listed.structures {
-      is_same(fragment(molecule, fragments.labels(molecule), label), salt)
+  spec own = fragments.labels(molecule)
+  claim every at, label in own {
+    result.kept[at]
+      or any salt in @listed.structures { is_same(fragment(molecule, own, label), salt) }
+  }
+
+  // A fragment that's recognized only stays if every fragment is on the list, and then they all do.
+  claim every at, label in own {
+    if result.kept[at] and not result.is_all_listed {
+      every salt in @listed.structures { not is_recognized(fragment(molecule, own, label), salt) }
+    }
+  }
+
+  claim if result.is_all_listed {
+    not result.kept.has(false) and every label in own {
+      any salt in @listed.structures { is_same(fragment(molecule, own, label), salt) }
     }
   }
 
@@ -45,6 +93,14 @@ pub fn Salts.choose(self, molecule: Molecule) -> Choice {
     invariant every first, is_found in is_listed {
       if is_found {
         any salt in @listed.structures { is_same(fragment(molecule, labels, first), salt) }
+      }
+    }
+
+    invariant every first in 0..at {
+      if labels[first] == first and not is_listed[first] {
+        every salt in @listed.structures {
+          not is_recognized(fragment(molecule, labels, first), salt)
+        }
       }
     }
 
