@@ -22,6 +22,10 @@ table Element | symbol: Str | outer_electrons: Int | can_expand: Bool | mass: In
 
 pub const hydrogen: [u8; 3] = ['H', ' ', ' ']
 
+pub spec fn is_hydrogen(symbol: [u8; 3]) -> Bool {
+  symbol[0] is 'H' | 'D' | 'T' and symbol[1] == ' ' and symbol[2] == ' '
+}
+
 fn element_of(symbol: [u8]) -> Element? {
   Element.all.first_where(element => element.symbol.bytes == symbol)
 }
@@ -29,6 +33,16 @@ fn element_of(symbol: [u8]) -> Element? {
 // Returns the symbol and the isotope in one spelling, so that D is hydrogen of mass 2, and carbon
 // with a mass difference of 1 is carbon of mass 13.
 pub fn nuclide(atom: Atom) -> ([u8; 3], Isotope) {
+  // The element never changes, and an isotope is never taken for the natural mix.
+  claim if atom.symbol[..] == "D  ".bytes {
+    result.0[..] == "H  ".bytes and result.1 == :mass(2)
+  } else if atom.symbol[..] == "T  ".bytes {
+    result.0[..] == "H  ".bytes and result.1 == :mass(3)
+  } else {
+    result.0 == atom.symbol
+      and (result.1 == atom.isotope or (atom.isotope is :difference(_) and result.1 is :mass(_)))
+  }
+
   if atom.symbol[..] == "D  ".bytes { return (hydrogen, :mass(2)) }
   if atom.symbol[..] == "T  ".bytes { return (hydrogen, :mass(3)) }
   if atom.isotope is :difference(difference) and mass_of(atom.symbol, difference) is some(mass) {

@@ -1,6 +1,7 @@
 // What a molecule is compared by: its atoms and bonds, without their arrangement in space.
 import ./columns { max_count }
-import ./elements
+import ./elements { is_hydrogen }
+import ./fragments { new_position }
 import ./molecule { Annotation, Atom, Bond, BondType, Charge, Index, Isotope, Molecule, Radical }
 
 // Two atoms can be matched only if these are equal.
@@ -34,12 +35,108 @@ table half_orders(kind: BondType) -> Int {
 // What an atom's bonds add up to.
 data Tally { bonds: Int = 0, half_orders: Int = 0, hydrogens: u16 = 0, is_folded: Bool = false }
 
+// How many ends of this bond are at the atom.
+spec fn ends_at(bond: Bond, at: Int) -> Int { Int(bond.first == at) + Int(bond.second == at) }
+
+spec fn bonds_at(bonds: [Bond], at: Int) -> Int { bonds.sum(bond => ends_at(bond, at)) }
+
+spec fn half_orders_at(bonds: [Bond], at: Int) -> Int {
+  bonds.sum(bond => {
+    halves = if bond.kind <= 3 { 2 * bond.kind } else if bond.kind == 4 { 3 } else { 2 }
+    (if bond.first == at { halves } else { 0 }) + (if bond.second == at { halves } else { 0 })
+  })
+}
+
+spec fn is_ordinary_hydrogen(atom: Atom) -> Bool {
+  atom.symbol[..] == "H  ".bytes
+    and atom.charge == 0
+    and atom.radical == 0
+    and atom.isotope is :natural
+    and atom.annotation is none
+}
+
+// Whether `end` is an ordinary hydrogen, and this is its only bond: a single one, to `neighbor`,
+// which is something else.
+spec fn hangs_from(molecule: Molecule, bond: Bond, end: Int, neighbor: Int) -> Bool {
+  0 <= end < molecule.atoms.size
+    and 0 <= neighbor < molecule.atoms.size
+    and bond.kind == 1
+    and bonds_at(molecule.bonds, end) == 1
+    and is_ordinary_hydrogen(molecule.atoms[end])
+    and not is_ordinary_hydrogen(molecule.atoms[neighbor])
+}
+
+spec fn folds(molecule: Molecule, bond: Bond, at: Int) -> Bool {
+  (bond.first == at and hangs_from(molecule, bond, at, bond.second))
+    or (bond.second == at and hangs_from(molecule, bond, at, bond.first))
+}
+
+spec fn adds_hydrogen(molecule: Molecule, bond: Bond, at: Int) -> Bool {
+  (bond.first == at and hangs_from(molecule, bond, bond.second, at))
+    or (bond.second == at and hangs_from(molecule, bond, bond.first, at))
+}
+
+// Says of each atom whether it's in the structure. Only a hydrogen that hangs from another isn't.
+spec fn counted(molecule: Molecule) -> [Bool] {
+  range_list(0, molecule.atoms.size)
+    .map(at => not molecule.bonds.any(bond => folds(molecule, bond, at)))
+}
+
+spec fn drawn_hydrogens(molecule: Molecule, at: Int) -> Int {
+  molecule.bonds.count(bond => adds_hydrogen(molecule, bond, at))
+}
+
 // An ordinary hydrogen is folded into its neighbor's count, so it doesn't matter if it was drawn.
 pub fn Structure.of(molecule: Molecule) -> Structure {
+  // The atoms are the molecule's, in order, apart from those hydrogens.
+  spec kept = counted(molecule)
+  claim result.atoms.size == kept.count(is_kept => is_kept)
+  claim every at, atom in molecule.atoms {
+    if kept[at] {
+      kind = result.atoms[new_position(kept, at)]
+      kind.charge == atom.charge
+        and kind.radical == atom.radical
+        and kind.annotation == atom.annotation
+        and (kind.symbol, kind.isotope) == elements.nuclide(atom)
+        and kind.hydrogens
+          == drawn_hydrogens(molecule, at)
+            + elements.implied_hydrogens(atom, half_orders_at(molecule.bonds, at) / 2)
+    }
+  }
+
+  // The links are just the bonds between those atoms, each of its own type.
+  spec kept_bonds = molecule.bonds.filter(bond => kept[bond.first] and kept[bond.second])
+  claim result.links.size == kept_bonds.size
+  claim every at, bond in kept_bonds {
+    (first, second) = (new_position(kept, bond.first), new_position(kept, bond.second))
+    link = result.links[at]
+    link.low == min(first, second) and link.high == max(first, second) and link.kind == bond.kind
+  }
+
+  // So whatever is folded, no charge is lost, and no atom of another element.
+  claim result.atoms.sum(kind => kind.charge) == molecule.atoms.sum(atom => atom.charge)
+  claim result.atoms.count(kind => not is_hydrogen(kind.symbol))
+    == molecule.atoms.count(atom => not is_hydrogen(atom.symbol))
+
   tallies = tally_bonds(molecule)
   var atoms = List<AtomKind>(), positions = List<Index?>()
   atoms.reserve(tallies.count(tally => not tally.is_folded))
   for at, atom in molecule.atoms {
+    invariant positions.size == at and atoms.size == new_position(kept, at)
+    invariant atoms.sum(kind => kind.charge) == molecule.atoms[..at].sum(each => each.charge)
+    invariant atoms.count(kind => not is_hydrogen(kind.symbol))
+      == molecule.atoms[..at].count(each => not is_hydrogen(each.symbol))
+    invariant every before, position in positions {
+      if kept[before] {
+        position is some(moved)
+          and moved == new_position(kept, before)
+          and moved < atoms.size
+          and atoms[moved] == kind_of(molecule.atoms[before], tallies[before])
+      } else {
+        position is none
+      }
+    }
+
     if tallies[at].is_folded {
       positions.push(none)
     } else {
@@ -56,30 +153,81 @@ pub fn Structure.of(molecule: Molecule) -> Structure {
 }
 
 fn tally_bonds(molecule: Molecule) -> List<Tally> {
-  var tallies = List.filled(molecule.atoms.size, Tally {})
-  for bond in molecule.bonds {
-    for end in [bond.first, bond.second] {
-      tallies[end].bonds += 1
-      tallies[end].half_orders += half_orders(bond.kind)
-    }
+  claim result.size == molecule.atoms.size
+  claim every at, tally in result {
+    tally.half_orders == half_orders_at(molecule.bonds, at)
+      and tally.hydrogens == drawn_hydrogens(molecule, at)
+      and tally.is_folded == not counted(molecule)[at]
   }
 
-  for bond in molecule.bonds {
-    if bond.kind != 1 { continue }
-    for (end, neighbor) in [(bond.first, bond.second), (bond.second, bond.first)] {
-      if tallies[end].bonds == 1
-          and is_plain_hydrogen(molecule.atoms[end])
-          and not is_plain_hydrogen(molecule.atoms[neighbor]) {
-        tallies[end].is_folded = true
-        tallies[neighbor].hydrogens += 1
-      }
+  var tallies = count_bonds(molecule)
+  for done, bond in molecule.bonds {
+    invariant tallies.size == molecule.atoms.size
+    invariant every at, tally in tallies {
+      tally.bonds == bonds_at(molecule.bonds, at)
+        and tally.half_orders == half_orders_at(molecule.bonds, at)
     }
+
+    invariant every at, tally in tallies {
+      tally.hydrogens == molecule.bonds[..done].count(other => adds_hydrogen(molecule, other, at))
+    }
+
+    invariant every at, tally in tallies {
+      tally.is_folded == molecule.bonds[..done].any(other => folds(molecule, other, at))
+    }
+
+    if bond.kind != 1 { continue }
+    fold(edit tallies, molecule.atoms, bond.first, bond.second)
+    fold(edit tallies, molecule.atoms, bond.second, bond.first)
   }
 
   tallies
 }
 
+fn count_bonds(molecule: Molecule) -> List<Tally> {
+  claim result.size == molecule.atoms.size
+  claim every at, tally in result {
+    tally.bonds == bonds_at(molecule.bonds, at)
+      and tally.half_orders == half_orders_at(molecule.bonds, at)
+      and tally.hydrogens == 0
+      and not tally.is_folded
+  }
+
+  var tallies = List.filled(molecule.atoms.size, Tally {})
+  for done, bond in molecule.bonds {
+    invariant tallies.size == molecule.atoms.size
+    invariant every at, tally in tallies { tally.bonds == bonds_at(molecule.bonds[..done], at) }
+    invariant every at, tally in tallies {
+      tally.half_orders == half_orders_at(molecule.bonds[..done], at)
+    }
+
+    invariant every tally in tallies { tally.hydrogens == 0 and not tally.is_folded }
+
+    tallies[bond.first].add(bond)
+    tallies[bond.second].add(bond)
+  }
+
+  tallies
+}
+
+fn Tally.add(edit self, bond: Bond) {
+  @bonds += 1
+  @half_orders += half_orders(bond.kind)
+}
+
+// Folds one end of a single bond into the other, if it's a hydrogen that hangs from it.
+fn fold(edit tallies: [Tally], atoms: [Atom], end: Index, neighbor: Index) {
+  if tallies[end].bonds == 1
+      and is_plain_hydrogen(atoms[end])
+      and not is_plain_hydrogen(atoms[neighbor]) {
+    tallies[end].is_folded = true
+    tallies[neighbor].hydrogens += 1
+  }
+}
+
 fn is_plain_hydrogen(atom: Atom) -> Bool {
+  claim result == is_ordinary_hydrogen(atom)
+
   atom.symbol == elements.hydrogen
     and atom.charge == 0
     and atom.radical == 0
