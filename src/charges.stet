@@ -50,29 +50,80 @@ fn Reader.overrule_columns(edit self, kind: Kind, edit atoms: [Atom]) {
   }
 }
 
-// Adds the lines for these atoms, numbered as they stand now.
-pub fn write(atoms: [Atom], edit out: List<u8>) {
-  for kind in Kind.all {
-    var entries = List<(Int, Int)>()
-    for at, atom in atoms {
-      value = value_of(kind, atom)
-      if value != 0 { entries.push((at + 1, value)) }
-    }
+// What a line with this kind's tag says of the atom. It has no entry for a 0.
+spec fn stated(kind: Kind, atom: Atom) -> Int {
+  if kind.tag == "M  CHG" { return atom.charge }
+  if kind.tag == "M  RAD" { return atom.radical }
+  if kind.tag == "M  ISO" and atom.isotope is :mass(mass) { mass } else { 0 }
+}
 
-    for line in entries.chunks(entries_per_line) {
-      out.extend(kind.tag)
-      out.extend(columns.three(line.size))
-      for (number, value) in line {
-        out.extend(concat([" ", columns.three(number), " ", columns.three(value)]))
-      }
+// The positions of the atoms that have an entry.
+spec fn with_entries(kind: Kind, atoms: [Atom]) -> [Int] {
+  range_list(0, atoms.size).filter(at => stated(kind, atoms[at]) != 0)
+}
 
-      out.push('\n')
-    }
+spec fn shows_entry(line: [u8], start: Int, kind: Kind, atoms: [Atom], at: Int) -> Bool {
+  0 <= at < atoms.size
+    and columns.shows(line, start + 1, at + 1)
+    and columns.shows(line, start + 5, stated(kind, atoms[at]))
+    and line[start + 4] == ' '
+    and start >= 0
+    and line[start] == ' '
+}
+
+// Whether the line is a tag, a count, and the number and the value of just the atoms in `listed`.
+spec fn shows_line(line: [u8], kind: Kind, atoms: [Atom], listed: [Int]) -> Bool {
+  line.size == 9 + 8 * listed.size
+    and line[..6] == kind.tag.bytes
+    and columns.shows(line, 6, listed.size)
+    and every slot, at in listed { shows_entry(line, 9 + 8 * slot, kind, atoms, at) }
+}
+
+pub spec fn line_count(kind: Kind, atoms: [Atom]) -> Int {
+  (with_entries(kind, atoms).size + 7) / 8
+}
+
+// Whether the lines from `start` on give each atom's value under its number, eight to a line.
+pub spec fn shows(lines: [[u8]], start: Int, kind: Kind, atoms: [Atom]) -> Bool {
+  listed = with_entries(kind, atoms)
+  0 <= start <= lines.size - line_count(kind, atoms) and every row in 0..line_count(kind, atoms) {
+    shows_line(lines[start + row], kind, atoms, listed[8 * row..min(8 * row + 8, listed.size)])
   }
+}
+
+// Returns the lines of one kind for these atoms, numbered as they stand now.
+pub fn lines(kind: Kind, atoms: [Atom]) -> List<List<u8>> {
+  claim result.size == line_count(kind, atoms) and shows(result, 0, kind, atoms)
+
+  var listed = List<Int>()
+  for at, atom in atoms {
+    if value_of(kind, atom) != 0 { listed.push(at) }
+  }
+
+  List.filled_by(listed.size.ceil_div(entries_per_line), row => {
+    line_of(kind, atoms, listed[entries_per_line * row..].first_items(entries_per_line))
+  })
+}
+
+fn line_of(kind: Kind, atoms: [Atom], listed: [Int]) -> List<u8> {
+  claim shows_line(result, kind, atoms, listed)
+
+  var line = copy kind.tag.bytes
+  line.extend(columns.three(listed.size))
+  for at in listed {
+    line.push(' ')
+    line.extend(columns.three(at + 1))
+    line.push(' ')
+    line.extend(columns.three(value_of(kind, atoms[at])))
+  }
+
+  line
 }
 
 // Returns 0 if the atom needs no entry.
 fn value_of(kind: Kind, atom: Atom) -> Int {
+  claim result == stated(kind, atom)
+
   match kind {
     :charge => atom.charge
     :radical => atom.radical

@@ -22,10 +22,16 @@ pub fn number_or_zero(line: [u8], start: Size, width: Size = 3) -> Int? {
   if text(line, start, width).trim().is_empty() { 0 } else { number(line, start, width) }
 }
 
-// Whether the three columns from `start` are spaces and then the digits of `value`.
+// Whether the three columns from `start` are spaces, any minus sign, and the digits of `value`.
 pub spec fn shows(line: [u8], start: Int, value: Int) -> Bool {
   if not 0 <= start <= line.size - 3 { return false }
   (hundreds, tens, ones) = (line[start], line[start + 1], line[start + 2])
+  if value < 0 {
+    return ones is '0'..='9'
+      and ((hundreds == ' ' and tens == '-' and worth(ones) == -value)
+        or (hundreds == '-' and tens is '0'..='9' and 10 * worth(tens) + worth(ones) == -value))
+  }
+
   ones is '0'..='9'
     and (tens is '0'..='9' or (tens == ' ' and hundreds == ' '))
     and hundreds is '0'..='9' | ' '
@@ -38,7 +44,7 @@ spec fn worth(column: u8) -> Int {
 
 // Returns the number, aligned to the right of three columns.
 pub fn three(value: Narrow) -> [u8; 3] {
-  claim if value >= 0 { shows(result, 0, value) }
+  claim shows(result, 0, value)
 
   size = value.abs()
   sign: u8 = if value < 0 { '-' } else { ' ' }

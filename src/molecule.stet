@@ -27,7 +27,7 @@ pub data Atom {
   valence: Valence?,  // none unless the file states it
   annotation: Annotation? = none,
   other_columns: [u8],  // all that follows the charge, as it was read
-}
+} where coordinates.size == 30
 
 pub data Bond { first: Index, second: Index, kind: BondType, other_columns: [u8] }
 

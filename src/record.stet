@@ -84,7 +84,10 @@ pub fn Record.text(self, group: Int? = none) -> List<u8> {
   var out = List<u8>()
   for line in @header { add_line(edit out, line) }
   for line in @tables.lines() { add_line(edit out, line) }
-  charges.write(@tables.molecule.atoms, edit out)
+  for kind in charges.Kind.all {
+    for line in charges.lines(kind, @tables.molecule.atoms) { add_line(edit out, line) }
+  }
+
   for property in @properties { property.write(edit out) }
   add_line(edit out, end_of_properties)
   for field in @fields {

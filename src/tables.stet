@@ -114,13 +114,38 @@ pub fn Tables.lines(self) -> List<List<u8>> {
   claim columns.shows(result[0], 0, atoms.size) and columns.shows(result[0], 3, bonds.size)
 
   // The lines that it counts are the atoms' and then the bonds', in order.
-  claim every at, atom in atoms { result[1 + at] == atom_line(atom) }
+  claim every at, atom in atoms { shows_atom(result[1 + at], atom) }
   claim every at, bond in bonds { shows_bond(result[1 + atoms.size + at], bond) }
 
   var lines: List<List<u8>> = [@counts_line()]
   for atom in @molecule.atoms { lines.push(atom_line(atom)) }
   for bond in @molecule.bonds { lines.push(bond_line(bond)) }
   lines
+}
+
+// The format's codes for the charge column. A 4 marks a radical, which has no charge.
+table charge_of_code(code: u8) -> Int? {
+  '0' or '4' => 0
+  '1'        => 3
+  '2'        => 2
+  '3'        => 1
+  '5'        => -1
+  '6'        => -2
+  '7'        => -3
+  else       => none
+}
+
+// The column has the atom's charge if there's a code for it, and never shows another.
+spec fn shows_atom(line: [u8], atom: Atom) -> Bool {
+  line.size >= 39
+    and line[..30] == atom.coordinates
+    and line[30] == ' '
+    and line[31..34] == atom.symbol[..]
+    and line[36] == ' '
+    and line[37] == ' '
+    and charge_of_code(line[38]) == (if -3 <= atom.charge <= 3 { Int(atom.charge) } else { 0 })
+    and (line[38] == '4') == (atom.charge == 0 and atom.radical == 2)
+    and line[39..] == atom.other_columns
 }
 
 spec fn shows_bond(line: [u8], bond: Bond) -> Bool {
@@ -140,15 +165,18 @@ fn Tables.counts_line(self) -> List<u8> {
 }
 
 fn atom_line(atom: Atom) -> List<u8> {
+  claim shows_atom(result, atom)
+
   difference = if atom.isotope is :difference(amount) { amount } else { 0 }
-  concat([
-    atom.coordinates,
-    " ",
-    atom.symbol,
-    columns.three(difference)[1..],
-    columns.three(charge_code(atom)),
-    atom.other_columns,
-  ])
+  var line = List<u8>()
+  line.reserve(39 + atom.other_columns.size)
+  line.extend(atom.coordinates)
+  line.push(' ')
+  line.extend(atom.symbol)
+  line.extend(columns.three(difference)[1..])
+  line.extend(columns.three(charge_code(atom)))
+  line.extend(atom.other_columns)
+  line
 }
 
 // What has no code here is only given by a property line.
