@@ -94,6 +94,7 @@ pub spec fn shows(lines: [[u8]], start: Int, kind: Kind, atoms: [Atom]) -> Bool 
 // Returns the lines of one kind for these atoms, numbered as they stand now.
 pub fn lines(kind: Kind, atoms: [Atom]) -> List<List<u8>> {
   claim result.size == line_count(kind, atoms) and shows(result, 0, kind, atoms)
+  claim every line in result { not line.has('\n') }
 
   var listed = List<Int>()
   for at, atom in atoms {
@@ -106,7 +107,7 @@ pub fn lines(kind: Kind, atoms: [Atom]) -> List<List<u8>> {
 }
 
 fn line_of(kind: Kind, atoms: [Atom], listed: [Int]) -> List<u8> {
-  claim shows_line(result, kind, atoms, listed)
+  claim shows_line(result, kind, atoms, listed) and not result.has('\n')
 
   var line = copy kind.tag.bytes
   line.extend(columns.three(listed.size))

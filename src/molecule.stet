@@ -27,9 +27,12 @@ pub data Atom {
   valence: Valence?,  // none unless the file states it
   annotation: Annotation? = none,
   other_columns: [u8],  // all that follows the charge, as it was read
-} where coordinates.size == 30
+}
+  where coordinates.size == 30,
+    not coordinates.has('\n') and not symbol.has('\n') and not other_columns.has('\n')
 
 pub data Bond { first: Index, second: Index, kind: BondType, other_columns: [u8] }
+  where not other_columns.has('\n')
 
 pub data Molecule { atoms: List<Atom>, bonds: List<Bond> }
   where atoms.size <= max_count and bonds.size <= max_count,

@@ -155,6 +155,8 @@ pub fn keep(properties: [Property], molecule: Molecule, kept: [Bool]) -> List<Pr
 }
 
 pub fn Property.write(self, edit out: List<u8>) {
+  claim (old out + @layout.tag.bytes).is_prefix_of(out)
+
   out.extend(@layout.tag)
   write_parts(@head, edit out)
   if not @layout.entry.is_empty() { out.extend(columns.three(@entries.size)) }

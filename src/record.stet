@@ -5,6 +5,7 @@ import ./charges
 import ./fields { Field }
 import ./fragments
 import ./molecule { Molecule }
+import ./output { add_line }
 import ./problem { BadRecord, Problem }
 import ./properties { Property }
 import ./tables { Tables, header_lines }
@@ -18,7 +19,7 @@ pub data Record {
   tables: Tables,
   properties: List<Property>,
   fields: List<Field>,
-}
+} where every line in header { not line.has('\n') }
 
 // Reads a record's lines, which don't include the separator.
 pub fn read(lines: [[u8]]) -> Record {
@@ -81,25 +82,78 @@ pub fn Record.keep(self, kept: [Bool]) -> Record {
 // Returns the record with its separator. Lines end in LF. A group from an earlier run is dropped,
 // since its number means nothing in this one.
 pub fn Record.text(self, group: Int? = none) -> List<u8> {
-  var out = List<u8>()
-  for line in @header { add_line(edit out, line) }
-  for line in @tables.lines() { add_line(edit out, line) }
-  for kind in charges.Kind.all {
-    for line in charges.lines(kind, @tables.molecule.atoms) { add_line(edit out, line) }
-  }
+  spec written = output.lines_in(result)
+  spec molecule = @tables.molecule
+  claim written.size > 3 and written[..3] == @header[..]
+  claim shows(written, molecule)
+
+  // The counts line is exact: what follows the lines that it counts is a property line.
+  claim written.size > @tables.end() and is_property(written[@tables.end()])
+
+  lines = @first_lines()
+  var out = output.joined(lines)
+  spec size = out.size
+  @add_properties(edit out)
+  @add_fields(group, edit out)
+  prove out == output.ended(lines) + out[size..]
+  proof output.reads_back(lines, out[size..])
+  proof output.first_line_starts(out[size..])
+  proof still_shows(lines, output.lines_in(out[size..]), molecule)
+  out
+}
+
+// Whether the header is followed by the molecule's tables, and they by its charges, radicals and
+// isotopes.
+spec fn shows(lines: [[u8]], molecule: Molecule) -> Bool {
+  atoms = molecule.atoms
+  charges_at = 4 + atoms.size + molecule.bonds.size
+  radicals_at = charges_at + charges.line_count(:charge, atoms)
+  isotopes_at = radicals_at + charges.line_count(:radical, atoms)
+  tables.shows(lines, 3, molecule)
+    and charges.shows(lines, charges_at, :charge, atoms)
+    and charges.shows(lines, radicals_at, :radical, atoms)
+    and charges.shows(lines, isotopes_at, :isotope, atoms)
+}
+
+// An atom line or a bond line begins with a number.
+spec fn is_property(line: [u8]) -> Bool { line.size > 0 and line[0] is 'A' | 'G' | 'M' | 'V' }
+
+proof fn still_shows(lines: [[u8]], more: [[u8]], molecule: Molecule) {
+  require shows(lines, molecule)
+
+  claim shows(lines + more, molecule)
+}
+
+// Returns the header, and the lines that the molecule is written in.
+fn Record.first_lines(self) -> List<List<u8>> {
+  claim shows(result, @tables.molecule)
+  claim result.size >= @tables.end() and result[..3] == @header[..]
+  claim every line in result[@tables.end()..] { is_property(line) }
+  claim every line in result { not line.has('\n') }
+
+  atoms = @tables.molecule.atoms
+  var lines = @header.map(line => copy line)
+  lines.append(@tables.lines())
+  lines.append(charges.lines(:charge, atoms))
+  lines.append(charges.lines(:radical, atoms))
+  lines.append(charges.lines(:isotope, atoms))
+  lines
+}
+
+fn Record.add_properties(self, edit out: List<u8>) {
+  claim (old out).is_prefix_of(out) and is_property(out[(old out).size..])
 
   for property in @properties { property.write(edit out) }
   add_line(edit out, end_of_properties)
+}
+
+fn Record.add_fields(self, group: Int?, edit out: List<u8>) {
+  claim (old out).is_prefix_of(out)
+
   for field in @fields {
     if not field.is_named(group_field) { field.write(edit out) }
   }
 
   if group is some(number) { out.extend("> <{group_field}>\n{number}\n\n") }
   add_line(edit out, separator)
-  out
-}
-
-fn add_line(edit out: List<u8>, line: [u8]) {
-  out.extend(line)
-  out.push('\n')
 }

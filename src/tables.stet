@@ -105,17 +105,22 @@ pub fn atom_index(number: Int, atom_count: Size) -> Index {
   Index(number - 1)
 }
 
+// Whether the line at `start` gives the numbers of atoms and bonds, and the lines that it counts
+// are the atoms' and then the bonds', in order.
+pub spec fn shows(lines: [[u8]], start: Int, molecule: Molecule) -> Bool {
+  (atoms, bonds) = (molecule.atoms, molecule.bonds)
+  0 <= start < lines.size - atoms.size - bonds.size
+    and columns.shows(lines[start], 0, atoms.size)
+    and columns.shows(lines[start], 3, bonds.size)
+    and every at, atom in atoms { shows_atom(lines[start + 1 + at], atom) }
+    and every at, bond in bonds { shows_bond(lines[start + 1 + atoms.size + at], bond) }
+}
+
 // Returns the counts line, the atom lines and the bond lines.
 pub fn Tables.lines(self) -> List<List<u8>> {
-  // The counts line is exact.
-  spec atoms = @molecule.atoms
-  spec bonds = @molecule.bonds
-  claim result.size == 1 + atoms.size + bonds.size
-  claim columns.shows(result[0], 0, atoms.size) and columns.shows(result[0], 3, bonds.size)
-
-  // The lines that it counts are the atoms' and then the bonds', in order.
-  claim every at, atom in atoms { shows_atom(result[1 + at], atom) }
-  claim every at, bond in bonds { shows_bond(result[1 + atoms.size + at], bond) }
+  claim result.size == 1 + @molecule.atoms.size + @molecule.bonds.size
+  claim shows(result, 0, @molecule)
+  claim every line in result { not line.has('\n') }
 
   var lines: List<List<u8>> = [@counts_line()]
   for atom in @molecule.atoms { lines.push(atom_line(atom)) }
@@ -165,7 +170,7 @@ fn Tables.counts_line(self) -> List<u8> {
 }
 
 fn atom_line(atom: Atom) -> List<u8> {
-  claim shows_atom(result, atom)
+  claim shows_atom(result, atom) and not result.has('\n')
 
   difference = if atom.isotope is :difference(amount) { amount } else { 0 }
   var line = List<u8>()
@@ -189,7 +194,7 @@ fn charge_code(atom: Atom) -> columns.Narrow {
 }
 
 fn bond_line(bond: Bond) -> List<u8> {
-  claim shows_bond(result, bond)
+  claim shows_bond(result, bond) and not result.has('\n')
 
   var line = List<u8>()
   line.extend(columns.three(bond.first + 1))
