@@ -14,11 +14,19 @@ pub fn rest(line: [u8], start: Size) -> [u8] { line[min(start, line.size)..] }
 
 // Returns none if the columns are blank, or aren't a number.
 pub fn number(line: [u8], start: Size, width: Size = 3) -> Int? {
+  claim every value: Narrow {
+    if width == 3 and shows(line, start, value) { result == value }
+  }
+
   text(line, start, width).trim().to_int()
 }
 
 // The format says that blank columns mean 0.
 pub fn number_or_zero(line: [u8], start: Size, width: Size = 3) -> Int? {
+  claim every value: Narrow {
+    if width == 3 and shows(line, start, value) { result == value }
+  }
+
   if text(line, start, width).trim().is_empty() { 0 } else { number(line, start, width) }
 }
 

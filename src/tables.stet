@@ -21,16 +21,25 @@ pub fn Tables.end(self) -> Int {
 
 // Reads the tables from all of a record's lines.
 pub fn read(lines: [[u8]]) -> Tables {
+  // The counts line says how many atoms and bonds are read, and each is what its own line says.
+  claim if succeeds { was_read(lines, result.molecule) }
+
   var at = header_lines
   {
     counts = read_counts(lines.get(at) else fail Problem.cut_short)
     var atoms = List<Atom>(), bonds = List<Bond>(), joined = Set<(Index, Index)>()
-    for _ in 0..counts.atoms {
+    for done in 0..counts.atoms {
+      invariant atoms.size == done and at == header_lines + done and at < lines.size
+      invariant every position, atom in atoms { gives_atom(lines[4 + position], atom) }
+
       at += 1
       atoms.push(read_atom(lines.get(at) else fail Problem.cut_short) else fail Problem.bad_atom)
     }
 
-    for _ in 0..counts.bonds {
+    for done in 0..counts.bonds {
+      invariant bonds.size == done and at == header_lines + atoms.size + done and at < lines.size
+      invariant every position, each in bonds { gives_bond(lines[4 + atoms.size + position], each) }
+
       at += 1
       bond = read_bond(lines.get(at) else fail Problem.cut_short, atoms.size)
       ends = (min(bond.first, bond.second), max(bond.first, bond.second))
@@ -45,9 +54,41 @@ pub fn read(lines: [[u8]]) -> Tables {
   }
 }
 
+// Whether the columns show no number but this one. They may have it in another form, such as "1  ".
+spec fn gives(line: [u8], start: Int, value: Int) -> Bool {
+  every shown: columns.Narrow {
+    if columns.shows(line, start, shown) { shown == value }
+  }
+}
+
+spec fn gives_atom(line: [u8], atom: Atom) -> Bool {
+  line.size >= 30
+    and atom.coordinates == line[..30]
+    and if line.size >= 39 and line[36] == ' ' and line[37] == ' ' and line[38] is '0'..='9' {
+      charge_of_code(line[38]) == Int(atom.charge)
+    }
+}
+
+spec fn gives_bond(line: [u8], bond: Bond) -> Bool {
+  gives(line, 0, bond.first + 1) and gives(line, 3, bond.second + 1) and gives(line, 6, bond.kind)
+}
+
+spec fn was_read(lines: [[u8]], molecule: Molecule) -> Bool {
+  (atoms, bonds) = (molecule.atoms, molecule.bonds)
+  lines.size >= 4 + atoms.size + bonds.size
+    and gives(lines[3], 0, atoms.size)
+    and gives(lines[3], 3, bonds.size)
+    and every at, atom in atoms { gives_atom(lines[4 + at], atom) }
+    and every at, bond in bonds { gives_bond(lines[4 + atoms.size + at], bond) }
+}
+
 data Counts { atoms: Size, bonds: Size, is_chiral: Bool }
 
 fn read_counts(line: [u8]) -> Counts {
+  claim if succeeds {
+    gives(line, 0, result.atoms) and gives(line, 3, result.bonds)
+  }
+
   if line.contains("V3000") { fail Problem.not_v2000 }
   version = columns.rest(line, 33).trim()
   if not version.is_empty() and not line.trim_end().ends_with("V2000") { fail Problem.bad_counts }
@@ -62,6 +103,8 @@ fn read_counts(line: [u8]) -> Counts {
 }
 
 fn read_atom(line: [u8]) -> Atom? {
+  claim if result is some(atom) { gives_atom(line, atom) }
+
   name = columns.text(line, 31, 3).trim()
   if name.is_empty() or name[0].is_digit() or name.has(' ') or line[30] != ' ' { return none }
   for start in [0, 10, 20] { _ = try columns.text(line, start, 10).trim().to_float() }
@@ -91,6 +134,8 @@ fn read_atom(line: [u8]) -> Atom? {
 }
 
 fn read_bond(line: [u8], atom_count: Size) -> Bond {
+  claim if succeeds { gives_bond(line, result) }
+
   first = atom_index(columns.number(line, 0) else fail Problem.bad_bond, atom_count)
   second = atom_index(columns.number(line, 3) else fail Problem.bad_bond, atom_count)
   code = columns.number(line, 6) else fail Problem.bad_bond
