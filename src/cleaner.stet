@@ -2,7 +2,7 @@
 import ./fragments
 import ./matching { is_same }
 import ./record { Record }
-import ./registry { Registry }
+import ./registry { Registry, is_recognized }
 import ./salts { Salts }
 import ./structure { Structure }
 
@@ -16,6 +16,16 @@ pub data Cleaned { record: Record, group: Int?, removed: List<Text>, is_all_list
 
 pub fn Cleaner.clean(edit self, record: Record) -> Cleaned {
   from record
+
+  // A record is only refused for a property line that can't be renumbered.
+  claim if fails {
+    record.properties.any(property => property.layout is :unknown)
+  }
+
+  // Its header and data fields pass through.
+  claim if succeeds {
+    result.record.header == record.header and result.record.fields == record.fields
+  }
 
   // A record is never stripped to nothing.
   claim if succeeds and record.tables.molecule.atoms.size > 0 {
@@ -41,6 +51,20 @@ pub fn Cleaner.clean(edit self, record: Record) -> Cleaned {
   } else {
     @groups.structures == before
   }
+
+  // Every record with atoms is in a group, and starts one only if it's recognized in no other.
+  claim if succeeds {
+    (result.group is none) == record.tables.molecule.atoms.is_empty()
+  }
+
+  claim if succeeds and result.group is some(number) and number > before.size {
+    every first in before {
+      not is_recognized(Structure.of(result.record.tables.molecule), first)
+    }
+  }
+
+  // The list is the same for every record.
+  claim identical(@salts, old @salts)
 
   choice = @salts.choose(record.tables.molecule)
   stripped = record.keep(choice.kept)

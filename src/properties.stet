@@ -1,7 +1,7 @@
 // The property lines other than charges, radicals and isotopes. They're passed through, with the
 // atoms and bonds that they name renumbered.
 import ./columns
-import ./fragments
+import ./fragments { new_position }
 import ./layouts { Layout }
 import ./molecule { Index, Molecule }
 import ./problem { BadRecord, Problem }
@@ -99,6 +99,16 @@ pub fn sgroup_in(parts: [Part]) -> Int? {
 // Sgroups keep their numbers, which the format allows to have gaps.
 type Renumbering { atoms: List<Index?>, bonds: List<Index?>, removed_sgroups: Set<Int> }
 
+spec fn gives_new_positions(positions: [Index?], kept: [Bool]) -> Bool {
+  positions.size == kept.size and every at, position in positions {
+    if position is some(to) { kept[at] and to == new_position(kept, at) }
+  }
+}
+
+spec fn Renumbering.follows(self, atoms: [Bool], bonds: [Bool]) -> Bool {
+  gives_new_positions(@atoms, atoms) and gives_new_positions(@bonds, bonds)
+}
+
 // Returns none if the part names something that's removed.
 fn Renumbering.part(self, part: Part) -> Part? {
   from part
@@ -114,9 +124,30 @@ fn Renumbering.part(self, part: Part) -> Part? {
 fn Renumbering.parts(self, parts: [Part]) -> List<Part>? {
   from parts
 
+  claim if result is some(after) {
+    after.size == parts.size and every at, part in parts { @part(part) == after[at] }
+  }
+
   var moved = List<Part>()
   for part in parts { moved.push(try @part(part)) }
   moved
+}
+
+// Returns none if what the line is about is removed, or all that it lists.
+fn Renumbering.property(self, property: Property) -> Property? {
+  from property
+
+  claim every atoms: List<Bool> {
+    every bonds: List<Bool> {
+      if @follows(atoms, bonds) and result is some(after) {
+        comes_from(after, property, atoms, bonds)
+      }
+    }
+  }
+
+  entries = property.entries.filter_map(entry => @parts(entry))
+  if entries.is_empty() and not property.entries.is_empty() { return none }
+  Property { ..property, head: try @parts(property.head), entries }
 }
 
 // An Sgroup goes if it had atoms or bonds, and they all do.
@@ -132,9 +163,45 @@ fn Renumbering.emptied_sgroups(self, properties: [Property]) -> Set<Int> {
   lost_one.difference(kept_one)
 }
 
+// Whether `after` names what `before` did, once only the flagged atoms and bonds are left.
+spec fn is_moved(after: Part, before: Part, atoms: [Bool], bonds: [Bool]) -> Bool {
+  match before {
+    :atom(at) => atoms.get(at) == true and after is :atom(to) and to == new_position(atoms, at)
+    :bond(at) => bonds.get(at) == true and after is :bond(to) and to == new_position(bonds, at)
+    else => after == before
+  }
+}
+
+spec fn are_moved(after: [Part], before: [Part], atoms: [Bool], bonds: [Bool]) -> Bool {
+  after.size == before.size and every at, part in after { is_moved(part, before[at], atoms, bonds) }
+}
+
+// Whether `after` says nothing that `before` didn't.
+spec fn comes_from(after: Property, before: Property, atoms: [Bool], bonds: [Bool]) -> Bool {
+  after.layout == before.layout
+    and after.rest == before.rest
+    and after.text_line == before.text_line
+    and are_moved(after.head, before.head, atoms, bonds)
+    and every entry in after.entries {
+      any original in before.entries { are_moved(entry, original, atoms, bonds) }
+    }
+}
+
 // Returns the properties of the kept atoms, for the molecule that `fragments.keep` returns.
 pub fn keep(properties: [Property], molecule: Molecule, kept: [Bool]) -> List<Property> {
   from properties
+
+  // Only a line that can't be renumbered makes it fail.
+  claim fails == (kept.has(false) and properties.any(each => each.layout is :unknown))
+
+  // No line comes to name another atom or bond than it did.
+  claim if succeeds {
+    every after in result {
+      any before in properties {
+        comes_from(after, before, kept, molecule.bonds.map(bond => kept[bond.first]))
+      }
+    }
+  }
 
   if kept.has(false) and properties.first_where(each => each.layout is :unknown) is some(unknown) {
     fail BadRecord { line: unknown.line, problem: :unknown_property }
@@ -147,11 +214,8 @@ pub fn keep(properties: [Property], molecule: Molecule, kept: [Bool]) -> List<Pr
   }
 
   renumbering.removed_sgroups = renumbering.emptied_sgroups(properties)
-  properties.filter_map(property => {
-    entries = property.entries.filter_map(entry => renumbering.parts(entry))
-    if entries.is_empty() and not property.entries.is_empty() { return none }
-    Property { ..property, head: try renumbering.parts(property.head), entries }
-  })
+  prove renumbering.follows(kept, molecule.bonds.map(bond => kept[bond.first]))
+  properties.filter_map(property => renumbering.property(property))
 }
 
 pub fn Property.write(self, edit out: List<u8>) {
