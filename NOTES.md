@@ -29,9 +29,10 @@ The spec leaves these open. Where two answers were possible, the one that never 
 - A salt with no title is called `salt N`, after its record. One that's listed twice keeps its first name.
 - Known property lines are renumbered, and go when their atoms do. An Sgroup goes with its last atom, and the others keep their numbers.
 - An unknown `M` line is passed through and plays no part in matching. If its record would lose atoms, the record is skipped, since the line may name some.
-- An atom with an alias, an R-group label or a query, or in a polymer's brackets, only matches one with the same. That holds for removing salts too.
+- An atom with an alias, an R-group label or a query, or in a polymer's brackets, only matches one with the same. That holds for removing salts too. Two blocks, (A)n(B)n, don't match one unit, (AB)n.
+- A bond whose order is set by an `M  ZBO` line only matches one that's set to the same order.
 - D and T match hydrogen of mass 2 and 3. A mass difference matches the same mass in `M  ISO`, for the elements that have a mass in src/elements.stet.
-- A record is skipped if it's V3000, or has an atom list block, an `S  SKP` line, a bond type outside 1 to 8, or two bonds between the same atoms.
+- A record is skipped if it's V3000, or has an atom list block, an `S  SKP` line, a bond type outside 1 to 8, an `M  ZBO` order outside 0 to 8, or two bonds between the same atoms.
 - A file's last `$$$$` may be missing, unless the file ends inside a data field.
 - Each output file is replaced whole or not at all, and the table before the records.
 - The table has names exactly as they were read, apart from bytes that aren't UTF-8, so a spreadsheet may take one for a formula.

@@ -2,7 +2,8 @@
 // unit in a polymer's brackets isn't the monomer. This copies them to their atoms, so that such an
 // atom only matches one that's annotated in the same way.
 import ./layouts { Layout }
-import ./molecule { Index, Molecule }
+import ./molecule { Bond, BondOrder, Index, Molecule }
+import ./problem { BadRecord }
 import ./properties { Part, Property, sgroup_in }
 
 fn changes_the_atom(layout: Layout) -> Bool {
@@ -14,7 +15,9 @@ fn changes_the_atom(layout: Layout) -> Bool {
 pub fn apply(all: [Property], edit molecule: Molecule) {
   var notes = Map<Index, List<List<u8>>>()
   polymers = polymer_units(all)
+  var in_polymers = Set<Index>()
   for property in all {
+    if property.layout is :bond_override { override_bonds(property, edit molecule.bonds) }
     if changes_the_atom(property.layout) {
       for parts in if property.head.is_empty() { property.entries } else { [property.head] } {
         for atom in subjects(parts, molecule) {
@@ -25,9 +28,19 @@ pub fn apply(all: [Property], edit molecule: Molecule) {
         and property.sgroup() is some(sgroup)
         and polymers.get(sgroup) is some(unit) {
       for parts in property.entries {
-        for atom in subjects(parts, molecule) { notes.get_or_insert(atom, []).push(unit) }
+        for atom in subjects(parts, molecule) {
+          notes.get_or_insert(atom, []).push(unit)
+          in_polymers.add(atom)
+        }
       }
     }
+  }
+
+  // Two units with one label would look like a single unit, so the place where they meet is marked.
+  for bond in crossing_bonds(all, polymers) {
+    ends = subjects(bond, molecule)
+    if not ends.all(atom => in_polymers.has(atom)) { continue }
+    for atom in ends { notes.get_or_insert(atom, []).push(copy "junction".bytes) }
   }
 
   // They're sorted so that the order of the lines doesn't matter.
@@ -35,6 +48,18 @@ pub fn apply(all: [Property], edit molecule: Molecule) {
     molecule.atoms[atom].annotation = Frozen.of(texts.sorted().join("\n"))
   }
 }
+
+// A note on its atoms can't say which of their bonds is meant, so the bond holds its own order.
+fn override_bonds(property: Property, edit bonds: [Bond]) {
+  for parts in property.entries {
+    order = order_in(parts) else fail BadRecord { line: property.line, problem: :bad_property }
+    for part in parts {
+      if part is :bond(at) { bonds[at].order = order }
+    }
+  }
+}
+
+fn order_in(parts: [Part]) -> BondOrder? { BondOrder.of(try values(parts).to_int()) }
 
 // Returns the first atom that's named, or both atoms of the first bond.
 fn subjects(parts: [Part], molecule: Molecule) -> List<Index> {
@@ -95,4 +120,13 @@ fn polymer_units(all: [Property]) -> Map<Int, List<u8>> {
   }
 
   units
+}
+
+// Returns the entries for the bonds that these units' brackets cut.
+fn crossing_bonds(all: [Property], units: Map<Int, List<u8>>) -> List<List<Part>> {
+  from all
+
+  all
+    .filter(each => each.layout is :sgroup_bonds and each.sgroup() is some(at) and units.has(at))
+    .flat_map(each => each.entries)
 }

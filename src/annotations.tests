@@ -1,4 +1,6 @@
+import ./coloring { Colored }
 import ./drawing { drawn }
+import ./matching { matches }
 import ./structure { Structure }
 
 fn glycol(lines: Str = "") -> Structure { drawn("O C C O", "1-2 2-3 3-4", lines) }
@@ -29,4 +31,34 @@ test "what only changes the display is ignored" {
   expect bracketed("SUP", "EtOH") == glycol()
   expect glycol("V    1 checked") == glycol()
   expect drawn("O", "", "M  STY  1   1 SRU\nM  SAL   1  1   1\nM  SMT   1 x") == drawn("O")
+}
+
+fn same(left: Structure, right: Structure) -> Bool { matches(left, Colored.of(left), right) }
+
+test "an overridden bond only matches a bond that's overridden in the same way" {
+  // Each atom has one bond of order 0 either way, so the atoms alone don't say which they are.
+  first = drawn("Pd Cl Pt Br", "1-2 2-3 3-4 4-1", "M  ZBO  2   1   0   3   0")
+  expect not same(first, drawn("Pd Cl Pt Br", "1-2 2-3 3-4 4-1", "M  ZBO  2   2   0   4   0"))
+  expect same(first, drawn("Br Pd Cl Pt", "1-2 2-3 3-4 4-1", "M  ZBO  2   2   0   4   0"))
+}
+
+test "two blocks aren't one repeating unit of the same atoms" {
+  (atoms, bonds) = ("Cl C O C S Br", "1-2 2-3 3-4 4-5 5-6")
+  alternating = """
+    M  STY  1   1 SRU
+    M  SAL   1  4   2   3   4   5
+    M  SBL   1  2   1   5
+    M  SMT   1 n
+    """
+  blocks = """
+    M  STY  2   1 SRU   2 SRU
+    M  SAL   1  2   2   3
+    M  SBL   1  2   1   3
+    M  SMT   1 n
+    M  SAL   2  2   4   5
+    M  SBL   2  2   3   5
+    M  SMT   2 n
+    """
+  expect not same(drawn(atoms, bonds, alternating), drawn(atoms, bonds, blocks))
+  expect same(drawn(atoms, bonds, blocks), drawn("Br S C O C Cl", bonds, blocks))
 }

@@ -23,7 +23,11 @@ pub fn Colored.of(structure: Structure) -> Colored {
     edges: structure.links.map(link => Edge {
       first: link.low,
       second: link.high,
-      color: mix(link.kind),
+      color: if link.order is some(order) {
+        combine(mix(link.kind), order)
+      } else {
+        mix(link.kind)
+      },
     }),
   }
 

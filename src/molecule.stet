@@ -8,6 +8,7 @@ pub type Charge = i8 where -15 <= it <= 15
 pub type Radical = u8 where it <= 3  // none, singlet, doublet or triplet
 pub type Valence = u8 where it <= 14
 pub type BondType = u8 where 1 <= it <= 8  // single, double, triple, aromatic, and four for queries
+pub type BondOrder = u8 where it <= 8
 pub type Mass = u16 where 1 <= it <= max_count
 pub type MassDifference = i8 where -9 <= it <= 99
 
@@ -31,8 +32,13 @@ pub data Atom {
   where coordinates.size == 30,
     not coordinates.has('\n') and not symbol.has('\n') and not other_columns.has('\n')
 
-pub data Bond { first: Index, second: Index, kind: BondType, other_columns: [u8] }
-  where not other_columns.has('\n')
+pub data Bond {
+  first: Index,
+  second: Index,
+  kind: BondType,
+  order: BondOrder? = none,  // what an M  ZBO line puts in its type's place. It's only compared.
+  other_columns: [u8],
+} where not other_columns.has('\n')
 
 pub data Molecule { atoms: List<Atom>, bonds: List<Bond> }
   where atoms.size <= max_count and bonds.size <= max_count,

@@ -68,6 +68,7 @@ test "a damaged or misaligned line is refused" {
     "M  RGP  1   1   1   2   1",
     "M  SAL   1  1    3",
     "V    12 x",
+    "M  ZBO  1   2   x",
   ] {
     expect without_water(line) fails BadRecord { problem: :bad_property, .. }
   }

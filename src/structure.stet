@@ -2,7 +2,9 @@
 import ./columns { max_count }
 import ./elements { is_hydrogen }
 import ./fragments { new_position }
-import ./molecule { Annotation, Atom, Bond, BondType, Charge, Index, Isotope, Molecule, Radical }
+import ./molecule {
+  Annotation, Atom, Bond, BondOrder, BondType, Charge, Index, Isotope, Molecule, Radical,
+}
 
 // Two atoms can be matched only if these are equal.
 pub data AtomKind {
@@ -15,10 +17,10 @@ pub data AtomKind {
 }
 
 // A bond, without a direction.
-pub data Link { low: Index, high: Index, kind: BondType } where low <= high
+pub data Link { low: Index, high: Index, kind: BondType, order: BondOrder? } where low <= high
 
-pub fn Link.between(first: Index, second: Index, kind: BondType) -> Link {
-  Link { low: min(first, second), high: max(first, second), kind }
+pub fn Link.between(first: Index, second: Index, kind: BondType, order: BondOrder? = none) -> Link {
+  Link { low: min(first, second), high: max(first, second), kind, order }
 }
 
 pub data Structure { atoms: List<AtomKind>, links: List<Link> }
@@ -110,7 +112,10 @@ pub fn Structure.of(molecule: Molecule) -> Structure {
   claim every at, bond in kept_bonds {
     (first, second) = (new_position(kept, bond.first), new_position(kept, bond.second))
     link = result.links[at]
-    link.low == min(first, second) and link.high == max(first, second) and link.kind == bond.kind
+    link.low == min(first, second)
+      and link.high == max(first, second)
+      and link.kind == bond.kind
+      and link.order == bond.order
   }
 
   // So whatever is folded, no charge is lost, and no atom of another element.
@@ -146,7 +151,7 @@ pub fn Structure.of(molecule: Molecule) -> Structure {
   }
 
   links = molecule.bonds.filter_map(bond => {
-    Link.between(try positions[bond.first], try positions[bond.second], bond.kind)
+    Link.between(try positions[bond.first], try positions[bond.second], bond.kind, bond.order)
   })
 
   Structure { atoms, links }
