@@ -88,6 +88,17 @@ spec fn drawn_hydrogens(molecule: Molecule, at: Int) -> Int {
   molecule.bonds.count(bond => adds_hydrogen(molecule, bond, at))
 }
 
+spec fn are_links(links: [Link], bonds: [Bond], kept: [Bool]) -> Bool {
+  kept_bonds = bonds.filter(bond => kept.get(bond.first) == true and kept.get(bond.second) == true)
+  links.size == kept_bonds.size and every at, bond in kept_bonds {
+    (first, second) = (new_position(kept, bond.first), new_position(kept, bond.second))
+    links[at].low == min(first, second)
+      and links[at].high == max(first, second)
+      and links[at].kind == bond.kind
+      and links[at].order == bond.order
+  }
+}
+
 // An ordinary hydrogen is folded into its neighbor's count, so it doesn't matter if it was drawn.
 pub fn Structure.of(molecule: Molecule) -> Structure {
   // The atoms are the molecule's, in order, apart from those hydrogens.
@@ -107,16 +118,7 @@ pub fn Structure.of(molecule: Molecule) -> Structure {
   }
 
   // The links are just the bonds between those atoms, each of its own type.
-  spec kept_bonds = molecule.bonds.filter(bond => kept[bond.first] and kept[bond.second])
-  claim result.links.size == kept_bonds.size
-  claim every at, bond in kept_bonds {
-    (first, second) = (new_position(kept, bond.first), new_position(kept, bond.second))
-    link = result.links[at]
-    link.low == min(first, second)
-      and link.high == max(first, second)
-      and link.kind == bond.kind
-      and link.order == bond.order
-  }
+  claim are_links(result.links, molecule.bonds, kept)
 
   // So whatever is folded, no charge is lost, and no atom of another element.
   claim result.atoms.sum(kind => kind.charge) == molecule.atoms.sum(atom => atom.charge)
@@ -150,11 +152,25 @@ pub fn Structure.of(molecule: Molecule) -> Structure {
     }
   }
 
-  links = molecule.bonds.filter_map(bond => {
+  Structure { atoms, links: links_between(molecule.bonds, positions, proof_only(kept)) }
+}
+
+fn links_between(bonds: [Bond], positions: [Index?], kept: ProofOnly<[Bool]>) -> List<Link> {
+  proved require positions.size == kept.size
+  proved require every bond in bonds { bond.first < kept.size and bond.second < kept.size }
+  proved require every at, position in positions {
+    if position is some(moved) {
+      kept[at] and moved == new_position(kept, at)
+    } else {
+      not kept[at]
+    }
+  }
+
+  claim are_links(result, bonds, kept)
+
+  bonds.filter_map(bond => {
     Link.between(try positions[bond.first], try positions[bond.second], bond.kind, bond.order)
   })
-
-  Structure { atoms, links }
 }
 
 fn tally_bonds(molecule: Molecule) -> List<Tally> {
