@@ -4,6 +4,7 @@ import io
 import system
 import ./cleaner { Cleaner }
 import ./problem { BadRecord }
+import ./record { Record }
 import ./report { Report, Source }
 import ./salts { Salts }
 import ./splitter { Entry, Splitter }
@@ -27,6 +28,17 @@ Options is cli.Cli {
   groups as "-g --groups FILE",
   name_field as "--name-field NAME"
 }
+
+// Files are only changed by `save_or_print`, and only once the outputs have passed their check.
+claim never uses files except [
+  io.reader,
+  io.Reader.each_line,
+  io.is_same_file,
+  io.is_within,
+  io.save_or_print,
+]
+
+claim before io.save_or_print(_, _) { check_outputs returned _ }
 
 const some_records_skipped = 1
 const could_not_run = 2
@@ -55,6 +67,9 @@ fn is_input(file: cli.File, options: Options) -> Bool {
 }
 
 fn check_outputs(options: Options) {
+  claim if succeeds and options.out is some(file) { is_input(file, options) returned false }
+  claim if succeeds and options.groups is some(file) { is_input(file, options) returned false }
+
   for output in [options.out, options.groups] {
     if output is some(file) and is_input(file, options) {
       fail Stop { message: "{file.text()} is an input, so it can't be written to" }
@@ -91,6 +106,13 @@ fn read_salts(file: cli.File) -> Salts {
 
 // Writes each record as soon as it's cleaned, so that a catalog needn't fit in memory.
 fn clean_catalogs(options: Options, take salts: Salts, write: fn([u8]) fails io.Error) -> Report {
+  // What's turned into text is the record that was just cleaned, with its group.
+  claim before Record.text(record, group) {
+    last Cleaner.clean returned cleaned
+      and identical(record, cleaned.record)
+      and group == cleaned.group
+  }
+
   var cleaner = Cleaner.new(salts), report = Report.new(options.catalogs.map(file => file.text()))
   for position, file in options.catalogs {
     for_each_entry(file, entry => {

@@ -93,6 +93,15 @@ test "an input is never overwritten" with scenarios {
     expect read_file("a.sdf") == ethanol()
     expect run_command("-s salts.sdf a.sdf -o salts.sdf").exit_code == 2
     expect run_command("-s salts.sdf a.sdf -g a.sdf").exit_code == 2
+
+    write_file("b.sdf", ethanol())
+    for flag in ["-o", "-g"] {
+      for name in ["a.sdf", "b.sdf", "salts.sdf"] {
+        before = read_file(name)
+        expect run_command("-s salts.sdf a.sdf b.sdf {flag} {name}").exit_code == 2
+        expect read_file(name) == before
+      }
+    }
   })
 }
 
@@ -192,5 +201,83 @@ test "the records aren't replaced unless their table is" with scenarios {
 
     expect run_command("-s salts.sdf a.sdf -o out -g missing/groups.csv").exit_code == 2
     expect read_file("out") is none
+  })
+}
+
+test "an output is never half written, or newer than its table" with scenarios {
+  with_tool(() => {
+    (catalog, list) = (ethanol() + "$$$$\n" + draw("C O"), read_file("salts.sdf"))
+    write_file("a.sdf", catalog)
+    for name in ["out.sdf", "groups.csv"] { write_file(name, "old") }
+    result = simulate(() => run_command("-s salts.sdf a.sdf -o out.sdf -g groups.csv"))
+
+    records = ethanol() + in_group(1) + draw("C") + in_group(2)
+    rows = "group,group_size,file,record,name,removed,status\n"
+      + "1,1,a.sdf,1,ethanol,,unchanged\n2,1,a.sdf,2,,water,stripped\n"
+    (out, groups) = (read_file("out.sdf"), read_file("groups.csv"))
+    if result.exit_code == 0 or out != "old" { expect out == records and groups == rows }
+    expect groups == "old" or groups == rows
+    expect read_file("a.sdf") == catalog and read_file("salts.sdf") == list
+  })
+}
+
+// What a catalog may hold between two separators.
+table Sample   | status: Str {
+  plain        | "unchanged"
+  wet          | "stripped"
+  salt         | "kept whole: every fragment is listed"
+  no_atoms     | "no atoms"
+  blank        | "skipped: the record ends too soon"
+  bad_bond     | "skipped: this bond joins an atom to itself"
+  unknown_line | "skipped: this kind of property line is unknown, so it can't be renumbered"
+}
+
+// Returns the record, and what's written for it.
+fn Sample.texts(self) -> (Text, Text?) {
+  match self {
+    :plain => (draw("C"), draw("C"))
+    :wet => (draw("O C"), draw("C"))
+    :salt => (draw("O"), draw("O"))
+    :no_atoms => (draw(""), draw(""))
+    :blank => ("\n", none)
+    :bad_bond => (draw("N", "1-1"), none)
+    :unknown_line => (draw("O N", "", "M  XYZ"), none)
+  }
+}
+
+type Samples = List<Sample> where it.size <= 6
+
+test "every record is either written or named, and has one row" (first: Samples, second: Samples)
+    with scenarios {
+  with_tool(() => {
+    var stdout = "", groups = List<Text>(), skipped = List<Text>(), rows = List<Text>()
+    for (file, samples) in [("a.sdf", first), ("b.sdf", second)] {
+      write_file(file, samples.map(sample => sample.texts().0 + "$$$$\n").join(""))
+      for at, sample in samples {
+        rows.push("{file} {at + 1} {sample.status}")
+        written = sample.texts().1 else {
+          skipped.push("{file} record {at + 1}")
+          continue
+        }
+
+        if sample is not :no_atoms { groups.push_unique(written) }
+        stdout.add(
+          written + if groups.find(written) is some(group) { in_group(group + 1) } else { "$$$$\n" }
+        )
+      }
+    }
+
+    result = run_command("-s salts.sdf a.sdf b.sdf -g groups.csv")
+    expect result.stdout == stdout
+    expect result.exit_code == if skipped.is_empty() { 0 } else { 1 }
+
+    messages = result.stderr.lines().filter_map(line => line.strip_prefix("saltstrip: skipped "))
+    expect messages.map(line => line.split(':').list()).map(parts => "{parts[0]}{parts[2]}")
+      == skipped
+
+    table_text = read_file("groups.csv") else panic("the table is written")
+    cells = table_text.lines()[1..].map(line => line.split(',').list())
+    expect cells.map(row => "{row[2]} {row[3]} {row[6..].join(",").trim_chars("\"")}").sorted()
+      == rows
   })
 }
