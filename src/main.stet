@@ -1,5 +1,6 @@
 // The command line, the files and the exit codes. No other module uses a port.
 import cli
+import file_details
 import io
 import system
 import ./cleaner { Cleaner }
@@ -35,6 +36,7 @@ claim never uses files except [
   io.Reader.each_line,
   io.is_same_file,
   io.is_within,
+  file_details.resolve_link,
   io.save_or_print,
 ]
 
@@ -76,10 +78,13 @@ fn check_outputs(options: Options) {
     }
   }
 
-  // Neither may exist yet, and `is_within` sees through that.
+  // Neither may exist yet. `is_within` sees through that, but not through a link to such a file.
   if options.out is some(out)
       and options.groups is some(groups)
-      and io.is_within(groups.path(), out.path()) {
+      and io.is_within(
+        file_details.resolve_link(groups.path()),
+        file_details.resolve_link(out.path()),
+      ) {
     fail Stop { message: "--out and --groups have to be different files" }
   }
 }

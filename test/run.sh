@@ -24,3 +24,30 @@ code=0
 "$PROGRAM" /dev/stdin -s salts.sdf -o catalog.sdf < catalog.sdf 2> err || code=$?
 [ "$code" = 2 ]
 grep -q 'is an input' err
+
+# So is a file that an output is linked to.
+ln -s catalog.sdf soft
+ln catalog.sdf hard
+for link in soft hard; do
+  for flag in -o -g; do
+    code=0
+    "$PROGRAM" catalog.sdf -s salts.sdf "$flag" "$link" > /dev/null 2> err || code=$?
+    [ "$code" = 2 ]
+    grep -q 'is an input' err
+  done
+done
+cmp catalog.sdf "$samples/catalog.sdf"
+
+# The two outputs can't be one file under two names, even if it doesn't exist yet.
+ln -s new.sdf early
+for outputs in "-o new.sdf -g early" "-o early -g new.sdf"; do
+  code=0
+  "$PROGRAM" catalog.sdf -s salts.sdf $outputs 2> err || code=$?
+  [ "$code" = 2 ]
+  grep -q 'different files' err
+done
+
+# Either output may be a link, a pipe or a device.
+"$PROGRAM" catalog.sdf -s salts.sdf -o early -g /dev/null
+cmp new.sdf clean.sdf
+"$PROGRAM" catalog.sdf -s salts.sdf -o /dev/null -g /dev/stdout --name-field ID | cmp - groups.csv
