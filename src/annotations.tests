@@ -62,3 +62,19 @@ test "two blocks aren't one repeating unit of the same atoms" {
   expect not same(drawn(atoms, bonds, alternating), drawn(atoms, bonds, blocks))
   expect same(drawn(atoms, bonds, blocks), drawn("Br S C O C Cl", bonds, blocks))
 }
+
+test "every kind of query or override makes a different atom" {
+  line = each(
+    "M  ALS   1  1 F N   ",
+    "M  MRV SMA   1 [#8]",
+    "M  RBC  1   1   2",
+    "M  SUB  1   1   2",
+    "M  UNS  1   1   1",
+    "M  LIN  1   2   3   1   3",
+    "M  APO  1   1   1",
+    "M  ZCH  1   1   1",
+    "M  HYD  1   1   2",
+    "M  ZBO  1   1   0",
+  )
+  expect not same(glycol(line), glycol())
+}

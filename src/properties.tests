@@ -76,3 +76,64 @@ test "a damaged or misaligned line is refused" {
   expect without_water("V    6 x") fails BadRecord { problem: :no_such_atom, .. }
   expect without_water("M  SBL   1  1   4") fails BadRecord { problem: :no_such_bond, .. }
 }
+
+// Each known kind of line, before and after the water goes. They're written from the format, and
+// not from the table of layouts. Values and Sgroups are 4 or 3, so one that's taken for an atom or
+// a bond would change.
+const every_kind: List<(Text, Text)> = [
+  ("A    5\n  4", "A    3\n  4"),
+  ("V    5   4", "V    3   4"),
+  ("G    5  4\n  4", "G    3  2\n  4"),
+  ("M  ALS   5  1 T N   ", "M  ALS   3  1 T N   "),
+  ("M  MRV SMA   5 [#8]", "M  MRV SMA   3 [#8]"),
+  ("M  PXA   5    4.0000", "M  PXA   3    4.0000"),
+  ("M  RBC  1   5   3", "M  RBC  1   3   3"),
+  ("M  SUB  1   5   3", "M  SUB  1   3   3"),
+  ("M  UNS  1   5   3", "M  UNS  1   3   3"),
+  ("M  LIN  1   4   3   3   5", "M  LIN  1   2   3   1   3"),
+  ("M  RGP  1   5   3", "M  RGP  1   3   3"),
+  ("M  APO  1   5   3", "M  APO  1   3   3"),
+  ("M  AAL   4  2   3   3   5   4", "M  AAL   2  2   1   3   3   4"),
+  ("M  ZCH  2   1   3   5   3", "M  ZCH  1   3   3"),
+  ("M  HYD  1   5   3", "M  HYD  1   3   3"),
+  ("M  ZBO  1   3   3", "M  ZBO  1   2   3"),
+  ("M  LOG  1   4   3   0", "M  LOG  1   4   3   0"),
+  ("M  REG   4", "M  REG   4"),
+  ("M  STY  1   4 SUP", "M  STY  1   4 SUP"),
+  ("M  SST  1   4 ALT", "M  SST  1   4 ALT"),
+  ("M  SLB  1   4   3", "M  SLB  1   4   3"),
+  ("M  SCN  1   4 HT ", "M  SCN  1   4 HT "),
+  ("M  SBT  1   4   3", "M  SBT  1   4   3"),
+  ("M  SNC  1   4   3", "M  SNC  1   4   3"),
+  ("M  SPL  1   4   3", "M  SPL  1   4   3"),
+  ("M  SDS EXP  1   4", "M  SDS EXP  1   4"),
+  ("M  SAL   4  1   5", "M  SAL   4  1   3"),
+  ("M  SPA   4  1   5", "M  SPA   4  1   3"),
+  ("M  SBL   4  1   3", "M  SBL   4  1   2"),
+  ("M  CRS   4  1   3", "M  CRS   4  1   2"),
+  ("M  SAP   4  1   5   4  3", "M  SAP   4  1   3   2  3"),
+  ("M  SBV   4   3    4.0000", "M  SBV   4   2    4.0000"),
+  ("M  SMT   4 3", "M  SMT   4 3"),
+  ("M  SCL   4 3", "M  SCL   4 3"),
+  ("M  SDI   4  4    3.0000", "M  SDI   4  4    3.0000"),
+  ("M  SDT   4 pH", "M  SDT   4 pH"),
+  ("M  SDD   4     3.0000", "M  SDD   4     3.0000"),
+  ("M  SCD   4 3", "M  SCD   4 3"),
+  ("M  SED   4 3", "M  SED   4 3"),
+]
+
+test "every known kind of line is renumbered" {
+  for (before, after) in every_kind { expect without_water(before) == after }
+
+  tried = every_kind.filter_map(((before, _)) => layouts.layout_of(before))
+  expect Layout.all.all(layout => layout is :unknown or tried.has(layout))
+}
+
+test "every kind of line about an Sgroup goes with it" {
+  for (line, _) in every_kind {
+    if line.starts_with("M  S")
+        and line.first_bytes(6) is not "M  SUB" | "M  SAL" | "M  SPA" | "M  SBL" | "M  SAP" {
+      expect without_water("M  SAL   4  1   1\n{line}") == ""
+    }
+  }
+}

@@ -1,3 +1,4 @@
+import random
 import ./drawing { draw, drawn, structure_of }
 
 fn hydrogens(structure: Structure) -> List<Int> { structure.atoms.map(atom => Int(atom.hydrogens)) }
@@ -45,4 +46,25 @@ test "coordinates, wedges, parities and a bond's direction are left out" {
     .replace("0.0000 C   0  0", "1.5000 C   0  0  1")
     .replace("  2  1  1", "  2  1  1  6")
   expect structure_of(moved) == drawn("C N", "1-2")
+}
+
+test "any of a molecule's implied hydrogens can be drawn without changing it" (seed: u32) {
+  var rng = random.new(seed), bonds = ""
+  symbols = ["C", "C:4", "N", "N:3", "O", "O:5", "S", "P", "B:5", "Cl", "Na"]
+  var atoms = List.filled_by(5, _ => Text(symbols[rng.below(symbols.size)]))
+  for atom in 2..=5 {
+    if rng.chance(0.8) {
+      bonds.add("{1 + rng.below(atom - 1)}{Char("--=#:"[rng.below(5)])}{atom} ")
+    }
+  }
+
+  bare = drawn(atoms.join(" "), bonds)
+  for at, kind in bare.atoms {
+    for _ in 0..rng.below(Int(kind.hydrogens) + 1) {
+      atoms.push("H")
+      bonds.add(if rng.chance(0.5) { "{at + 1}-{atoms.size} " } else { "{atoms.size}-{at + 1} " })
+    }
+  }
+
+  expect drawn(atoms.join(" "), bonds) == bare
 }
