@@ -55,6 +55,13 @@ spec fn is_among(wanted: Structure, listed: [Structure]) -> Bool {
 }
 
 fn fragment(molecule: Molecule, labels: [Size], wanted: Size) -> Structure {
+  // The claims in this module rely on this being the structure of just the atoms with that label.
+  claim every own: List<Bool> {
+    if own.size == labels.size and every at, is_own in own { is_own == (labels[at] == wanted) } {
+      result == Structure.of(fragments.keep(molecule, own))
+    }
+  }
+
   Structure.of(fragments.keep(molecule, labels.map(label => label == wanted)))
 }
 
