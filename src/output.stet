@@ -8,11 +8,7 @@ pub fn joined(lines: [List<u8>]) -> List<u8> {
   claim result == ended(lines)
 
   var text = List<u8>()
-  for at, line in lines {
-    invariant text == ended(lines[..at])
-
-    add_line(edit text, line)
-  }
+  for line in lines { add_line(edit text, line) }
 
   text
 }
@@ -33,11 +29,7 @@ pub proof fn reads_back(lines: [[u8]], rest: [u8]) {
 
   claim lines_in(ended(lines) + rest) == lines + lines_in(rest)
 
-  if lines.last() is some(last) {
-    reads_back(lines[..lines.size - 1], last + ['\n'] + rest)
-    parts_join(last, '\n', rest)
-    prove ended(lines) + rest == ended(lines[..lines.size - 1]) + (last + ['\n'] + rest)
-  }
+  if lines.last() is some(last) { reads_back(lines[..lines.size - 1], last + ['\n'] + rest) }
 }
 
 pub proof fn first_line_starts(text: [u8]) {

@@ -95,10 +95,8 @@ pub fn Record.text(self, group: Int? = none) -> List<u8> {
   spec size = out.size
   @add_properties(edit out)
   @add_fields(group, edit out)
-  prove out == output.ended(lines) + out[size..]
   proof output.reads_back(lines, out[size..])
   proof output.first_line_starts(out[size..])
-  proof still_shows(lines, output.lines_in(out[size..]), molecule)
   out
 }
 
@@ -117,12 +115,6 @@ spec fn shows(lines: [[u8]], molecule: Molecule) -> Bool {
 
 // An atom line or a bond line begins with a number.
 spec fn is_property(line: [u8]) -> Bool { line.size > 0 and line[0] is 'A' | 'G' | 'M' | 'V' }
-
-proof fn still_shows(lines: [[u8]], more: [[u8]], molecule: Molecule) {
-  require shows(lines, molecule)
-
-  claim shows(lines + more, molecule)
-}
 
 // Returns the header, and the lines that the molecule is written in.
 fn Record.first_lines(self) -> List<List<u8>> {

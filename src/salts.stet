@@ -31,14 +31,6 @@ pub fn Salts.add(edit self, name: Str, molecule: Molecule) {
 
   labels = fragments.labels(molecule)
   for at, label in labels {
-    invariant before.is_prefix_of(@listed.structures)
-    invariant @names.size == @listed.structures.size
-    invariant every salt in before.size..@listed.structures.size {
-      any first in labels {
-        @listed.structures[salt] == fragment(molecule, labels, first)
-      }
-    }
-
     invariant every first in 0..at {
       if labels[first] == first {
         is_among(fragment(molecule, labels, first), @listed.structures)

@@ -216,13 +216,10 @@ fn count_bonds(molecule: Molecule) -> List<Tally> {
 
   var tallies = List.filled(molecule.atoms.size, Tally {})
   for done, bond in molecule.bonds {
-    invariant tallies.size == molecule.atoms.size
     invariant every at, tally in tallies { tally.bonds == bonds_at(molecule.bonds[..done], at) }
     invariant every at, tally in tallies {
       tally.half_orders == half_orders_at(molecule.bonds[..done], at)
     }
-
-    invariant every tally in tallies { tally.hydrogens == 0 and not tally.is_folded }
 
     tallies[bond.first].add(bond)
     tallies[bond.second].add(bond)

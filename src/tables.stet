@@ -28,8 +28,7 @@ pub fn read(lines: [[u8]]) -> Tables {
   {
     counts = read_counts(lines.get(at) else fail Problem.cut_short)
     var atoms = List<Atom>(), bonds = List<Bond>(), joined = Set<(Index, Index)>()
-    for done in 0..counts.atoms {
-      invariant atoms.size == done and at == header_lines + done and at < lines.size
+    for _ in 0..counts.atoms {
       invariant every position, atom in atoms { gives_atom(lines[4 + position], atom) }
 
       at += 1
