@@ -30,18 +30,38 @@ Two atoms match if they have the same element, charge, isotope, radical and numb
 A million different records of 30 atoms took 43 s and 1.2 GB, since each group's structure stays in memory. A pair of 660-atom cages that were built to defeat the search took 20 s.
 
 ## What's proved
-These are about a record once it has been read.
-- A record that has atoms still has some after stripping.
-- No bond is cut, and an atom is only removed if the structure found for its fragment has passed the check below against one on the list.
-- Renumbering keeps each remaining atom with its charge, and each remaining bond between the same two atoms. It adds and loses nothing else.
-- The counts line that's built for a record shows how many atom lines and bond lines are built with it, and each bond line shows its bond's atoms and type.
+A proof covers the calls that return, so it doesn't rule out a crash or a search that never ends.
+
+**Reading.** The counts line decides how many atoms and bonds are read. Each bond has the atoms and type that its line shows, and each atom the coordinates and the charge in its columns. This covers numbers that are aligned to the right, as the format asks. It stops before the property lines, which may overrule a charge.
+
+**Stripping**
+- A record that has atoms still has some after stripping. Once it's read, it's only refused if it has an unknown property line.
+- Two atoms are in one fragment just when a path of bonds joins them, and no bond is cut.
+- Adding a record to the salt list adds only its fragments, and each is then listed or matches one that is.
+- An atom is only removed if its fragment matches one on the list.
+- A fragment is removed if the search pairs it with a listed one of the same fingerprint, unless every fragment is listed. Then the record is kept whole.
+- Renumbering keeps each remaining atom with its charge, and each remaining bond between the same two atoms. It adds and loses no others, and leaves the header and the data fields alone.
+- Renumbering never makes another property line name a different atom or bond. That stops before the line is written.
+
+**Grouping**
+- The structure that's compared has every atom, with its element, charge and radical, and every bond, with its type. The one exception is an ordinary hydrogen with just one bond, a single one to something else, which is counted on that atom instead. An isotope is never taken for the natural element.
+- Every record with atoms is in a group. It only starts a new one if the search pairs it with no earlier group of the same fingerprint.
+
+**Writing.** These are about the bytes that are made for each cleaned record, split at LF.
+- The counts line shows how many atom lines and bond lines follow it, and the line after those is a property line.
+- Each atom line shows its atom's coordinates and element. Its charge column has the atom's charge if that's from -3 to +3, and otherwise none. Each bond line shows its bond's atoms and type.
+- The `M  CHG` lines after the bonds list every charged atom and no other, each under its new number and with its own charge. The `M  RAD` and `M  ISO` lines do the same for radicals and masses.
+- No file is written until each output has passed the test for being an input.
 
 ## What's checked on every call
-- A record only joins a group after a pairing with that group's first structure passes a check: atom for atom, and bond for bond in both directions. The check is proved to accept just such pairings, and it's proved that no record joins without one.
+- A record only joins a group after a pairing with that group's first structure passes a check: atom for atom, and bond for bond in both directions. So does a fragment before it's removed. The check is proved to accept just such pairings, and it's proved that neither happens without one.
+- No LF is inside the text that's copied into a header line, an atom line or a bond line.
 
 ## What's only tested
-- Reading SDF, writing atom lines and charge lines, joining the lines into a file, and renumbering other property lines, such as aliases and Sgroups.
-- That atoms with no path between them are found to be separate fragments.
-- Reducing a fragment or a record to the structure that's compared, which includes counting hydrogens.
-- That a match is found whenever there is one, so that every listed fragment goes and no group is split. The search is compared with trying every pairing.
-- The table, the messages, the exit codes, and that inputs aren't overwritten.
+- That two drawings of one structure have the same fingerprint, and that the search finds their pairing. Both rely on 64-bit hashes. A miss would leave a salt in or split a group, and could never merge two compounds. The search is compared with trying every pairing.
+- The chemistry in a structure: how many hydrogens are implied, which mass a mass difference means, and which property lines make an atom or a bond different.
+- Splitting a file into records, and the rest of reading one, including `M  CHG`, `M  RAD` and `M  ISO` lines.
+- That the other property lines are kept or dropped with their atoms, and how they're read and written. Each known kind has a case.
+- Writing mass columns, data fields and the group's number.
+- That every record is written or reported, and the table, the messages and the exit codes.
+- The test for being an input, which sees through links. That each output is replaced whole and the table first, through a kill, a power cut or a failing disk.
