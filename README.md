@@ -27,7 +27,7 @@ It exits with 0 if every record was written. It exits with 1 if some were damage
 
 Two atoms match if they have the same element, charge, isotope, radical and number of hydrogens, and two bonds if they have the same type. So stereoisomers are grouped, but an acid isn't grouped with its anion. [NOTES.md](NOTES.md) has the finer rules.
 
-A million different records of 30 atoms took 43 s and 1.2 GB, since each group's structure stays in memory. A pair of 660-atom cages that were built to defeat the search took 20 s.
+A million different records of 30 atoms take about 43 s and 1.3 GB, since each group's structure stays in memory. A pair of 660-atom cages that were built to defeat the search took 20 s.
 
 ## What's proved
 A proof covers the calls that return, so it doesn't rule out a crash or a search that never ends.
@@ -50,7 +50,7 @@ A proof covers the calls that return, so it doesn't rule out a crash or a search
 **Writing.** These are about the bytes that are made for each cleaned record, split at LF.
 - The counts line shows how many atom lines and bond lines follow it, and the line after those is a property line.
 - Each atom line shows its atom's coordinates and element. Its charge column has the atom's charge if that's from -3 to +3, and otherwise none. Each bond line shows its bond's atoms and type.
-- The `M  CHG` lines after the bonds list every charged atom and no other, each under its new number and with its own charge. The `M  RAD` and `M  ISO` lines do the same for radicals and masses.
+- The `M  CHG` lines right after the bonds list every charged atom and no other, each under its new number and with its own charge. The `M  RAD` and `M  ISO` lines do the same for radicals and masses.
 - No file is written until each output has passed the test for being an input.
 
 ## What's checked on every call
@@ -58,7 +58,7 @@ A proof covers the calls that return, so it doesn't rule out a crash or a search
 - No LF is inside the text that's copied into a header line, an atom line or a bond line.
 
 ## What's only tested
-- That two drawings of one structure have the same fingerprint, and that the search finds their pairing. Both rely on 64-bit hashes. A miss would leave a salt in or split a group, and could never merge two compounds. The search is compared with trying every pairing.
+- That two drawings of one structure have the same fingerprint, and that the search finds their pairing. Both rely on 64-bit hashes. A miss would leave a salt in or split a group, but could never make a false match. The search is compared with trying every pairing.
 - The chemistry in a structure: how many hydrogens are implied, which mass a mass difference means, and which property lines make an atom or a bond different.
 - Splitting a file into records, and the rest of reading one, including `M  CHG`, `M  RAD` and `M  ISO` lines.
 - That the other property lines are kept or dropped with their atoms, and how they're read and written. Each known kind has a case.
