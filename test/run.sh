@@ -51,3 +51,15 @@ done
 "$PROGRAM" catalog.sdf -s salts.sdf -o early -g /dev/null
 cmp new.sdf clean.sdf
 "$PROGRAM" catalog.sdf -s salts.sdf -o /dev/null -g /dev/stdout --name-field ID | cmp - groups.csv
+
+# Standard output is an output too, wherever the shell sent it.
+code=0
+"$PROGRAM" catalog.sdf -s salts.sdf -g both > both 2> err || code=$?
+[ "$code" = 2 ]
+grep -q 'different files' err
+
+code=0
+"$PROGRAM" catalog.sdf -s salts.sdf >> catalog.sdf 2> err || code=$?
+[ "$code" = 2 ]
+grep -q 'is an input' err
+cmp catalog.sdf "$samples/catalog.sdf"
