@@ -34,7 +34,7 @@ Options is cli.Cli {
 claim never uses files except [
   io.reader,
   io.Reader.each_line,
-  io.is_same_file,
+  io.stat,
   io.is_within,
   file_details.resolve_link,
   io.save_or_print,
@@ -63,28 +63,52 @@ fn describe(file: cli.File, entry: Entry, bad: BadRecord) -> Text {
 
 fn say(message: Str) { Log.line("saltstrip: {system.unquoted_line(message)}") }
 
-fn is_input(file: cli.File, options: Options) -> Bool {
-  io.is_same_file(file.path(), options.salts.path())
-    or options.catalogs.any(catalog => io.is_same_file(file.path(), catalog.path()))
+// Standard output has a path too, since the shell may have sent it to any file.
+fn destination(output: Path?) -> Path { output else "/dev/stdout" }
+
+// Whether the file at `first` is the one at `second`. A terminal or /dev/null doesn't count, since
+// it keeps nothing that could be spoiled.
+fn is_one_file(first: Path, second: Path) -> Bool {
+  (some(one), some(other)) = (io.stat(first), io.stat(second)) else return false
+  one.is_same_file(other) and one.kind is not :char_device
+}
+
+fn is_input(path: Path, options: Options) -> Bool {
+  is_one_file(path, options.salts.path())
+    or options.catalogs.any(catalog => is_one_file(path, catalog.path()))
 }
 
 fn check_outputs(options: Options) {
-  claim if succeeds and options.out is some(file) { is_input(file, options) returned false }
-  claim if succeeds and options.groups is some(file) { is_input(file, options) returned false }
+  claim if succeeds {
+    is_input(destination(options.out?.path()), options) returned false
+  }
 
-  for output in [options.out, options.groups] {
-    if output is some(file) and is_input(file, options) {
-      fail Stop { message: "{file.text()} is an input, so it can't be written to" }
-    }
+  claim if succeeds and options.groups is some(file) {
+    is_input(file.path(), options) returned false
+  }
+
+  records = destination(options.out?.path())
+  if is_input(records, options) {
+    name = options.out?.text() else "standard output"
+    fail Stop { message: "{name} is an input, so it can't be written to" }
+  }
+
+  groups = options.groups else return
+  if is_input(groups.path(), options) {
+    fail Stop { message: "{groups.text()} is an input, so it can't be written to" }
+  }
+
+  if options.out is none and is_one_file(records, groups.path()) {
+    fail Stop { message: "standard output and --groups have to be different files" }
   }
 
   // Neither may exist yet. `is_within` sees through that, but not through a link to such a file.
-  if options.out is some(out)
-      and options.groups is some(groups)
-      and io.is_within(
-        file_details.resolve_link(groups.path()),
-        file_details.resolve_link(out.path()),
-      ) {
+  if options.out is not none
+      and (is_one_file(records, groups.path())
+        or io.is_within(
+          file_details.resolve_link(groups.path()),
+          file_details.resolve_link(records),
+        )) {
     fail Stop { message: "--out and --groups have to be different files" }
   }
 }
@@ -142,6 +166,9 @@ fn clean_catalogs(options: Options, take salts: Salts, write: fn([u8]) fails io.
 }
 
 fn run(options: Options) -> u8 {
+  // Whatever is written to has itself passed the test for being an input.
+  claim before io.save_or_print(output, _) { is_input(destination(output), options) returned false }
+
   check_outputs(options)
   salts = read_salts(options.salts)
 
