@@ -63,3 +63,7 @@ code=0
 [ "$code" = 2 ]
 grep -q 'is an input' err
 cmp catalog.sdf "$samples/catalog.sdf"
+
+# An output may be a pipe that has no name, as `>(cmd)` makes.
+"$PROGRAM" salts.sdf -s salts.sdf -o named.sdf -g named.csv
+"$PROGRAM" salts.sdf -s salts.sdf -o named.sdf -g /dev/fd/3 3>&1 > /dev/null | cmp - named.csv
