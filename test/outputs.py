@@ -10,15 +10,22 @@ SAMPLES = Path(__file__).resolve().parent.parent / "samples"
 INPUTS = ["catalog.sdf", "salts.sdf"]
 
 # The ways to send an output to a file: a command that prepares for it, and then the arguments.
+HARD_LINK = ("touch {file}; ln {file} hard{fd}", "{flag} hard{fd}")
+NAMED_STDOUT = (":", "{flag} /dev/stdout >> {file}")
+PLAIN_STDOUT = (":", ">> {file}")
 ANY_OUTPUT = [
     (":", "{flag} {file}"),
     (":", "{flag} ../work/{file}"),
     ("ln -s {file} soft{fd}", "{flag} soft{fd}"),
-    ("touch {file}; ln {file} hard{fd}", "{flag} hard{fd}"),
+    HARD_LINK,
     (":", "{flag} /dev/fd/{fd} {fd}>> {file}"),
-    (":", "{flag} /dev/stdout >> {file}"),
+    NAMED_STDOUT,
 ]
-RECORDS = ANY_OUTPUT + [(":", ">> {file}")]
+THROUGH_A_PIPE = [
+    (":", "{flag} >(cat > {file})"),
+    ("mkfifo pipe{fd}; (timeout 30 cat pipe{fd} > {file} &)", "{flag} pipe{fd}"),
+]
+RECORDS = ANY_OUTPUT + [PLAIN_STDOUT]
 
 
 def records_to(file, way):
@@ -57,3 +64,18 @@ for name in INPUTS:
 
 for records, table in itertools.product(RECORDS, ANY_OUTPUT):
     expect_refused(records_to("both", records), table_to("both", table))
+
+# Two different files get the same bytes, however each is reached.
+_, _, expected = run(records_to("records", RECORDS[0]), table_to("table", ANY_OUTPUT[0]))
+for records, table in itertools.product(RECORDS + THROUGH_A_PIPE, ANY_OUTPUT + THROUGH_A_PIPE):
+    if records in (NAMED_STDOUT, PLAIN_STDOUT) and table == NAMED_STDOUT:
+        continue  # There's only one standard output.
+    command, code, files = run(records_to("records", records), table_to("table", table))
+    assert code == 0, f"exit code {code}: {command}"
+    # An output is replaced whole, so a hard link is parted from its file.
+    assert files["hard3" if records == HARD_LINK else "records"] == expected["records"], command
+    assert files["hard4" if table == HARD_LINK else "table"] == expected["table"], command
+
+# Nothing is kept in /dev/null, so it can stand for anything.
+assert run((":", "-o /dev/null -g /dev/null"))[1] == 0
+assert run((":", "/dev/null -g /dev/null > /dev/null"))[1] == 0
