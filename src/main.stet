@@ -73,6 +73,14 @@ fn is_one_file(first: Path, second: Path) -> Bool {
   one.is_same_file(other) and one.kind is not :char_device
 }
 
+// Only missing files are compared by their full paths, since a pipe has none.
+fn is_one_new_file(first: Path, second: Path) -> Bool {
+  if io.stat(first) is not none or io.stat(second) is not none { return false }
+
+  // `is_within` doesn't see through a link to a missing file.
+  io.is_within(file_details.resolve_link(second), file_details.resolve_link(first))
+}
+
 fn is_input(path: Path, options: Options) -> Bool {
   is_one_file(path, options.salts.path())
     or options.catalogs.any(catalog => is_one_file(path, catalog.path()))
@@ -98,18 +106,10 @@ fn check_outputs(options: Options) {
     fail Stop { message: "{groups.text()} is an input, so it can't be written to" }
   }
 
-  if options.out is none and is_one_file(records, groups.path()) {
-    fail Stop { message: "standard output and --groups have to be different files" }
-  }
-
-  // Neither may exist yet. `is_within` sees through that, but not through a link to such a file.
-  if options.out is not none
-      and (is_one_file(records, groups.path())
-        or io.is_within(
-          file_details.resolve_link(groups.path()),
-          file_details.resolve_link(records),
-        )) {
-    fail Stop { message: "--out and --groups have to be different files" }
+  if is_one_file(records, groups.path())
+      or (options.out is some(out) and is_one_new_file(out.path(), groups.path())) {
+    name = if options.out is none { "standard output" } else { "--out" }
+    fail Stop { message: "{name} and --groups have to be different files" }
   }
 }
 
