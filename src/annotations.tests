@@ -78,3 +78,29 @@ test "every kind of query or override makes a different atom" {
   )
   expect not same(glycol(line), glycol())
 }
+
+const whole_unit = "M  STY  1   1 SRU\nM  SAL   1  3   2   3   4\nM  SBL   1  2   1   4"
+
+test "polyethylene glycol isn't polyvinyl alcohol, though both units are ethanol with their ends" {
+  expect not same(
+    drawn("H O C C H", "1-2 2-3 3-4 4-5", whole_unit),
+    drawn("H C C O H", "1-2 2-3 3-4 3-5", whole_unit),
+  )
+}
+
+fn vinyl(lines: Str) -> Structure { drawn("* C C Cl *", "1-2 2-3 3-4 3-5", lines) }
+
+test "polymers differ by how their units are joined" {
+  expect not same(
+    vinyl("{whole_unit}\nM  SCN  1   1 HT "),
+    vinyl("{whole_unit}\nM  SCN  1   1 HH "),
+  )
+
+  copolymer = whole_unit.replace("SRU", "COP")
+  expect not same(vinyl("{copolymer}\nM  SST  1   1 ALT"), vinyl("{copolymer}\nM  SST  1   1 BLO"))
+}
+
+test "a polymer that lists no crossing bonds isn't its monomer" {
+  expect not same(glycol("M  STY  1   1 MON\nM  SAL   1  4   1   2   3   4"), glycol())
+  expect not same(glycol("M  STY  1   1 SRU\nM  SAL   1  3   2   3   4"), glycol())
+}
