@@ -1,6 +1,8 @@
+import random
 import ./coloring { Colored }
-import ./drawing { drawn }
+import ./drawing { drawn, three }
 import ./matching { matches }
+import ./registry { Registry }
 import ./structure { Structure }
 
 fn glycol(lines: Str = "") -> Structure { drawn("O C C O", "1-2 2-3 3-4", lines) }
@@ -103,4 +105,91 @@ test "polymers differ by how their units are joined" {
 test "a polymer that lists no crossing bonds isn't its monomer" {
   expect not same(glycol("M  STY  1   1 MON\nM  SAL   1  4   1   2   3   4"), glycol())
   expect not same(glycol("M  STY  1   1 SRU\nM  SAL   1  3   2   3   4"), glycol())
+}
+
+// Every polymer here is cut from the chain Si-C-N. That has no symmetry, so two of them are the
+// same just when their descriptions are.
+data Polymer { units: List<List<Int>>, style: Style, end_group: Str, ends_on: (Int, Int) }
+
+// `lines` are about Sgroup #.
+table Style    | kind: Str | lines: List<Text> {
+  plain        | "SRU"     | []
+  labeled      | "SRU"     | ["M  SMT # n"]
+  four_long    | "SRU"     | ["M  SMT # 4"]
+  head_to_tail | "SRU"     | ["M  SMT # n", "M  SCN  1 # HT "]
+  head_to_head | "SRU"     | ["M  SMT # n", "M  SCN  1 # HH "]
+  copolymer    | "COP"     | []
+  alternating  | "COP"     | ["M  SST  1 # ALT"]
+  block        | "COP"     | ["M  SST  1 # BLO"]
+  mer          | "MER"     | []
+}
+
+fn all_polymers() -> List<Polymer> {
+  var all = List<Polymer>()
+  splits: List<List<List<Int>>> = [
+    [[0, 1, 2]],
+    [[0], [1, 2]],
+    [[0, 1], [2]],
+    [[0], [1], [2]],
+    [[1]],
+  ]
+  for units in splits {
+    for style in Style.all {
+      for end_group in ["H", "*"] {
+        for ends_on in [(0, 0), (0, 1), (0, 2), (1, 1), (1, 2), (2, 2)] {
+          // Hydrogens outside the brackets are no different from those that aren't drawn.
+          if end_group == "H" and units == [[1]] and ends_on != (0, 2) { continue }
+          all.push(Polymer { units, style, end_group, ends_on })
+        }
+      }
+    }
+  }
+
+  all
+}
+
+fn listing(tag: Str, sgroup: Int, numbers: [Int]) -> Text {
+  "{tag} {three(sgroup)}{three(numbers.size)}" + numbers.map(each => " {three(each)}").join("")
+}
+
+// Draws it with its atoms, bonds, Sgroups and lines in any order.
+fn Polymer.drawn(self, edit rng: random.Rng) -> Structure {
+  symbols = ["Si", "C", "N", @end_group, @end_group]
+  var bonds: List<(Int, Int)> = [(0, 1), (1, 2), (@ends_on.0, 3), (@ends_on.1, 4)]
+  var units = @units, order = List.filled_by(symbols.size, at => at)
+  rng.shuffle(edit bonds)
+  rng.shuffle(edit units)
+  rng.shuffle(edit order)
+  numbers = List.filled_by(order.size, at => (order.find(at) else panic("it's a shuffle")) + 1)
+
+  // Only M  SBL can say that a hydrogen is an end group. Other crossing bonds go without saying.
+  lists_bonds = @end_group == "H" or rng.chance(0.5)
+  var lines = List<Text>()
+  for at, unit in units {
+    sgroup = at + 1
+    lines.push("M  STY  1 {three(sgroup)} {@style.kind}")
+    lines.push(listing("M  SAL", sgroup, unit.map(atom => numbers[atom])))
+    lines.extend(@style.lines.map(line => line.replace("#", three(sgroup))))
+    crossing = List
+      .filled_by(bonds.size, bond => bond)
+      .filter(bond => unit.has(bonds[bond].0) != unit.has(bonds[bond].1))
+    if lists_bonds {
+      lines.push(listing("M  SBL", sgroup, crossing.map(bond => bond + 1)))
+    }
+  }
+
+  rng.shuffle(edit lines)
+  drawn(
+    order.map(atom => symbols[atom]).join(" "),
+    bonds.map(((first, second)) => "{numbers[first]}-{numbers[second]}").join(" "),
+    lines.join("\n"),
+  )
+}
+
+test "each polymer has a group of its own, however it's drawn" {
+  var rng = random.new(1), groups = Registry.new()
+  _ = groups.find_or_add(drawn("Si C N", "1-2 2-3"))
+  for at, polymer in all_polymers() {
+    for _ in 0..6 { expect groups.find_or_add(polymer.drawn(edit rng)) == at + 1 }
+  }
 }
