@@ -3,8 +3,9 @@
 // atom only matches one that's annotated in the same way.
 import ./layouts { Layout }
 import ./molecule { Bond, BondOrder, Index, Molecule }
+import ./polymers
 import ./problem { BadRecord }
-import ./properties { Part, Property, sgroup_in }
+import ./properties { Part, Property, values }
 
 fn changes_the_atom(layout: Layout) -> Bool {
   layout is :alias | :atom_list | :smarts | :ring_bond_count | :substitution_count | :unsaturated
@@ -14,8 +15,6 @@ fn changes_the_atom(layout: Layout) -> Bool {
 
 pub fn apply(all: [Property], edit molecule: Molecule) {
   var notes = Map<Index, List<List<u8>>>()
-  polymers = polymer_units(all)
-  var in_polymers = Set<Index>()
   for property in all {
     if property.layout is :bond_override { override_bonds(property, edit molecule.bonds) }
     if changes_the_atom(property.layout) {
@@ -24,24 +23,10 @@ pub fn apply(all: [Property], edit molecule: Molecule) {
           notes.get_or_insert(atom, []).push(note(property, parts))
         }
       }
-    } else if property.layout is :sgroup_atoms
-        and property.sgroup() is some(sgroup)
-        and polymers.get(sgroup) is some(unit) {
-      for parts in property.entries {
-        for atom in subjects(parts, molecule) {
-          notes.get_or_insert(atom, []).push(unit)
-          in_polymers.add(atom)
-        }
-      }
     }
   }
 
-  // Two units with one label would look like a single unit, so the place where they meet is marked.
-  for bond in crossing_bonds(all, polymers) {
-    ends = subjects(bond, molecule)
-    if not ends.all(atom => in_polymers.has(atom)) { continue }
-    for atom in ends { notes.get_or_insert(atom, []).push(copy "junction".bytes) }
-  }
+  for (atom, text) in polymers.notes(all, molecule) { notes.get_or_insert(atom, []).push(text) }
 
   // They're sorted so that the order of the lines doesn't matter.
   for atom, texts in notes {
@@ -79,54 +64,4 @@ fn note(property: Property, parts: [Part]) -> List<u8> {
     property.rest.trim(),
     (property.text_line else []).trim(),
   ])
-}
-
-fn values(parts: [Part]) -> List<u8> {
-  var all = List<u8>()
-  for part in parts {
-    if part is :text(text) { all.extend(text.trim()) }
-  }
-
-  all
-}
-
-// Abbreviations, multiples and data only change how atoms are shown.
-const display_types: List<Text> = ["SUP", "MUL", "DAT"]
-
-// Returns the type and label of each Sgroup that's a unit of a larger structure. Brackets that cut
-// no bond, as around the water in "x H2O", don't make one.
-fn polymer_units(all: [Property]) -> Map<Int, List<u8>> {
-  cuts_a_bond =
-    Set.of(all.filter_map(each => if each.layout is :sgroup_bonds { each.sgroup() } else { none }))
-  var units = Map<Int, List<u8>>()
-  for property in all {
-    if property.layout is not :sgroup_type { continue }
-    for parts in property.entries {
-      kind = values(parts)
-      if sgroup_in(parts) is some(sgroup)
-          and cuts_a_bond.has(sgroup)
-          and not display_types.any(name => name.bytes == kind) {
-        units[sgroup] = kind
-      }
-    }
-  }
-
-  for property in all {
-    if property.layout is :sgroup_label
-        and property.sgroup() is some(sgroup)
-        and edit units.get(sgroup) is some(unit) {
-      unit.extend(property.rest.trim())
-    }
-  }
-
-  units
-}
-
-// Returns the entries for the bonds that these units' brackets cut.
-fn crossing_bonds(all: [Property], units: Map<Int, List<u8>>) -> List<List<Part>> {
-  from all
-
-  all
-    .filter(each => each.layout is :sgroup_bonds and each.sgroup() is some(at) and units.has(at))
-    .flat_map(each => each.entries)
 }

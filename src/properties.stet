@@ -96,6 +96,16 @@ pub fn sgroup_in(parts: [Part]) -> Int? {
   none
 }
 
+// Returns the parts that name nothing, without their padding.
+pub fn values(parts: [Part]) -> List<u8> {
+  var all = List<u8>()
+  for part in parts {
+    if part is :text(text) { all.extend(text.trim()) }
+  }
+
+  all
+}
+
 // Sgroups keep their numbers, which the format allows to have gaps.
 type Renumbering { atoms: List<Index?>, bonds: List<Index?>, removed_sgroups: Set<Int> }
 

@@ -243,7 +243,7 @@ fn fold(edit tallies: [Tally], atoms: [Atom], end: Index, neighbor: Index) {
   }
 }
 
-fn is_plain_hydrogen(atom: Atom) -> Bool {
+pub fn is_plain_hydrogen(atom: Atom) -> Bool {
   claim result == is_ordinary_hydrogen(atom)
 
   atom.symbol == elements.hydrogen
