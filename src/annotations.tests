@@ -107,6 +107,11 @@ test "a polymer that lists no crossing bonds isn't its monomer" {
   expect not same(glycol("M  STY  1   1 SRU\nM  SAL   1  3   2   3   4"), glycol())
 }
 
+test "a polymer's own hydrogens may be drawn inside its brackets" {
+  lines = "M  STY  1   1 SRU\nM  SAL   1  4   2   3   4   6\nM  SBL   1  2   1   4"
+  expect same(drawn("* C C Cl * H", "1-2 2-3 3-4 3-5 3-6", lines), vinyl(whole_unit))
+}
+
 // Every polymer here is cut from the chain Si-C-N. That has no symmetry, so two of them are the
 // same just when their descriptions are.
 data Polymer { units: List<List<Int>>, style: Style, end_group: Str, ends_on: (Int, Int) }
