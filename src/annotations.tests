@@ -157,11 +157,25 @@ fn listing(tag: Str, sgroup: Int, numbers: [Int]) -> Text {
   "{tag} {three(sgroup)}{three(numbers.size)}" + numbers.map(each => " {three(each)}").join("")
 }
 
-// Draws it with its atoms, bonds, Sgroups and lines in any order.
+// Draws it with its atoms, bonds, Sgroups and lines in any order, and any of its hydrogens.
 fn Polymer.drawn(self, edit rng: random.Rng) -> Structure {
-  symbols = ["Si", "C", "N", @end_group, @end_group]
+  var symbols: List<Str> = ["Si", "C", "N", @end_group, @end_group]
   var bonds: List<(Int, Int)> = [(0, 1), (1, 2), (@ends_on.0, 3), (@ends_on.1, 4)]
-  var units = @units, order = List.filled_by(symbols.size, at => at)
+  always_drawn = symbols.size
+  var units = @units
+  for atom, valence in [4, 4, 3] {
+    for _ in 0..rng.below(valence - bonds.count(bond => bond.0 == atom or bond.1 == atom) + 1) {
+      // A program that adds hydrogens may or may not add them to their atom's Sgroup.
+      for edit unit in units {
+        if unit.has(atom) and rng.chance(0.5) { unit.push(symbols.size) }
+      }
+
+      bonds.push((atom, symbols.size))
+      symbols.push("H")
+    }
+  }
+
+  var order = List.filled_by(symbols.size, at => at)
   rng.shuffle(edit bonds)
   rng.shuffle(edit units)
   rng.shuffle(edit order)
@@ -177,7 +191,9 @@ fn Polymer.drawn(self, edit rng: random.Rng) -> Structure {
     lines.extend(@style.lines.map(line => line.replace("#", three(sgroup))))
     crossing = List
       .filled_by(bonds.size, bond => bond)
-      .filter(bond => unit.has(bonds[bond].0) != unit.has(bonds[bond].1))
+      .filter(
+        bond => bonds[bond].1 < always_drawn and unit.has(bonds[bond].0) != unit.has(bonds[bond].1)
+      )
     if lists_bonds {
       lines.push(listing("M  SBL", sgroup, crossing.map(bond => bond + 1)))
     }
