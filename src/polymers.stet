@@ -23,7 +23,11 @@ pub fn notes(all: [Property], molecule: Molecule) -> List<(Index, List<u8>)> {
     if not is_unit(sgroup.kind, cuts_a_bond: not cut.is_empty()) { continue }
 
     unit = [sgroup.kind, sgroup.subtype, sgroup.connectivity, sgroup.label].join("\t")
-    for atom in sgroup.atoms { found.push((atom, unit)) }
+    for atom in sgroup.atoms {
+      // A note would keep a drawn hydrogen from being counted on its atom, like an implied one.
+      if not is_plain_hydrogen(molecule.atoms[atom]) { found.push((atom, unit)) }
+    }
+
     for bond in cut {
       for atom in [bond.first, bond.second] { found.push((atom, concat(["cut by ", unit]))) }
     }
