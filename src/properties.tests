@@ -56,6 +56,17 @@ test "an Sgroup goes with its last atom" {
     """
 }
 
+test "data on a salt's brackets doesn't become data on what's left" {
+  lines = """
+    M  STY  2   1 GEN   2 DAT
+    M  SAL   1  2   1   2
+    M  SPL  1   2   1
+    M  SDT   2 ratio
+    M  SED   2 0.5
+    """
+  expect without_water(lines) == ""
+}
+
 test "an unknown line passes through, unless it would have to be renumbered" {
   text = draw("C", "", "M  XYZ  1   1   7")
   expect record.read(lines_of(text)).keep([true]).text() == (text + "$$$$\n").bytes
