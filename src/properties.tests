@@ -1,4 +1,5 @@
-import ./drawing { draw, lines_of }
+import random
+import ./drawing { draw, lines_of, three }
 import ./record
 
 // Returns the property lines that are left of a water with one hydrogen drawn and an ethanol, when
@@ -147,4 +148,25 @@ test "every kind of line about an Sgroup goes with it" {
       expect without_water("M  SAL   4  1   1\n{line}") == ""
     }
   }
+}
+
+// Returns the lines of a random tree of Sgroups, numbered from `first`. Its root has the atom, and
+// each of the others may have it or no atoms at all.
+fn sgroup_tree(seed: Int, first: Int, atom: Int) -> List<Text> {
+  var rng = random.new(seed), numbers = List.filled_by(5, at => three(first + at))
+  rng.shuffle(edit numbers)
+  var lines = List<Text>()
+  for at, number in numbers {
+    lines.append(["M  STY  1 {number} DAT", "M  SED {number} note {at}"])
+    if at > 0 { lines.push("M  SPL  1 {number} {numbers[rng.below(at)]}") }
+    if at == 0 or rng.chance(0.3) { lines.push("M  SAL {number}  1 {three(atom)}") }
+  }
+
+  rng.shuffle(edit lines)
+  lines
+}
+
+test "a stripped record has the Sgroups of one that never had the salt" (salt: u32, rest: u32) {
+  expect without_water((sgroup_tree(salt, 1, atom: 1) + sgroup_tree(rest, 6, atom: 3)).join("\n"))
+    == sgroup_tree(rest, 6, atom: 1).join("\n")
 }
