@@ -160,7 +160,8 @@ fn Renumbering.property(self, property: Property) -> Property? {
   Property { ..property, head: try @parts(property.head), entries }
 }
 
-// An Sgroup goes if it had atoms or bonds, and they all do.
+// An Sgroup goes if it had atoms or bonds, and they all do. One that had none, such as data on
+// another's brackets, goes with its parent.
 fn Renumbering.emptied_sgroups(self, properties: [Property]) -> Set<Int> {
   var lost_one = Set<Int>(), kept_one = Set<Int>()
   for property in properties {
@@ -170,7 +171,32 @@ fn Renumbering.emptied_sgroups(self, properties: [Property]) -> Set<Int> {
     }
   }
 
-  lost_one.difference(kept_one)
+  var removed = lost_one.difference(kept_one)
+  children = children_by_parent(properties)
+  var parents = removed.keys()
+  while parents.pop() is some(parent) {
+    for child in children.get(parent) else continue {
+      if kept_one.has(child) or removed.has(child) { continue }
+      removed.add(child)
+      parents.push(child)
+    }
+  }
+
+  removed
+}
+
+fn children_by_parent(properties: [Property]) -> Map<Int, List<Int>> {
+  var children = Map<Int, List<Int>>()
+  for property in properties {
+    if property.layout is not :sgroup_parent { continue }
+    for entry in property.entries {
+      if entry is [_, :sgroup(child), _, :sgroup(parent)] {
+        children.get_or_insert(parent, []).push(child)
+      }
+    }
+  }
+
+  children
 }
 
 // Whether `after` names what `before` did, once only the flagged atoms and bonds are left.
