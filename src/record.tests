@@ -55,3 +55,8 @@ test "a bond that the counts line leaves out isn't dropped" {
 test "a record that follows without a separator isn't taken for data" {
   expect problem_in(draw("C") + draw("N")) == (11, :no_separator)
 }
+
+test "text that follows an earlier run's group isn't dropped with it" {
+  expect rewritten(draw("C") + "> <SALTSTRIP_GROUP>\n9\n\n > <ID>\n7\n\n")
+    == draw("C") + " > <ID>\n7\n\n$$$$\n"
+}
