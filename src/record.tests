@@ -60,3 +60,20 @@ test "text that follows an earlier run's group isn't dropped with it" {
   expect rewritten(draw("C") + "> <SALTSTRIP_GROUP>\n9\n\n > <ID>\n7\n\n")
     == draw("C") + " > <ID>\n7\n\n$$$$\n"
 }
+
+table DataLine | text: Str {
+  header       | "> <ID>"
+  indented     | " > <ID>"
+  value        | "7"
+  like_header  | ">98%"
+  spaces       | "  "
+  empty        | ""
+}
+
+fn text_of(lines: [DataLine]) -> Text { lines.map(line => "{line.text}\n").join("") }
+
+test "an earlier run's group leaves no trace" (before: List<DataLine>, after: List<DataLine>) {
+  start = draw("C") + text_of(before) + "\n"
+  expect rewritten(start + "> <SALTSTRIP_GROUP>\n9\n\n" + text_of(after))
+    == rewritten(start + text_of(after))
+}
