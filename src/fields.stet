@@ -4,12 +4,12 @@
 pub data Field { name: [u8]?, lines: List<[u8]> }
 
 // A field starts with a line such as `> <ID>`, but only after a blank one, since a value such as
-// ">98%" starts the same way. Lines that belong to no field are kept too.
+// ">98%" starts the same way. Lines that belong to no field are kept in one with no name.
 pub fn read(lines: [[u8]]) -> List<Field> {
   var fields = List<Field>()
   for at, line in lines {
     is_header = line.starts_with(">") and (at == 0 or lines[at - 1].trim().is_empty())
-    if is_header or at == 0 {
+    if is_header or at == 0 or lines[at - 1].is_empty() {
       fields.push(Field { name: if is_header { name_in(line) } else { none }, lines: [] })
     }
 
