@@ -72,6 +72,14 @@ test "a damaged record is reported, and the rest are written" with scenarios {
   })
 }
 
+test "a file that ends in the spaces before a value is cut short" with scenarios {
+  with_tool(() => {
+    expect run_on(ethanol() + "> <WEIGHT>\n   ").stderr.starts_with(
+      "saltstrip: skipped in.sdf:12: record 1: the file ends in the middle of a data field\n"
+    )
+  })
+}
+
 test "a catalog that can't be read leaves the output as it was" with scenarios {
   with_tool(() => {
     write_file("a.sdf", ethanol())
