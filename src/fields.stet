@@ -26,6 +26,11 @@ pub fn Field.is_named(self, name: Str) -> Bool { @name is some(own) and own == n
 // Returns the value's first line.
 pub fn Field.value(self) -> [u8] { @lines.get(1) else [] }
 
+// Whether it has text, and no empty line after that. A line of spaces may be the start of a value.
+pub fn Field.is_unended(self) -> Bool {
+  @lines.any(line => not line.trim().is_empty()) and not @lines.any(line => line.is_empty())
+}
+
 // Supplies a missing blank line, so that a field that's added next doesn't join this one's value.
 pub fn Field.write(self, edit out: List<u8>) {
   for line in @lines {

@@ -15,8 +15,7 @@ pub fn Entry.parse(self) -> Record {
   parsed = record.read(lines)
 
   // A file may lack its last separator, as a plain molfile does, but a value may not be cut off.
-  last = lines[lines.size - 1]
-  if not (@has_separator or record.is_end(last) or last.trim().is_empty()) {
+  if not @has_separator and parsed.fields.last() is some(field) and field.is_unended() {
     fail BadRecord { line: lines.size - 1, problem: :unfinished }
   }
 

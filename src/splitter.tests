@@ -35,3 +35,8 @@ test "wherever a file is cut, its record is refused unless its last part is whol
     before.add(part)
   }
 }
+
+test "spaces after the last whole part aren't a cut" {
+  text = draw("C") + each("", "> <ID>\n7\n\n") + each(" ", " \n \n", "\n ")
+  expect entries_in(text)[0].parse().tables.molecule.atoms.size == 1
+}
