@@ -1,6 +1,7 @@
 // What's done to each record: it's stripped, and then grouped by what remains.
 import ./fragments
 import ./matching { is_same }
+import ./properties { follow_their_atoms }
 import ./record { Record }
 import ./registry { Registry, is_recognized }
 import ./salts { Salts }
@@ -36,6 +37,16 @@ pub fn Cleaner.clean(edit self, record: Record) -> Cleaned {
   claim if succeeds {
     result.record.tables.molecule
       == fragments.keep(record.tables.molecule, (old @salts).choose(record.tables.molecule).kept)
+  }
+
+  // Its other property lines name the same atoms and bonds as before.
+  claim if succeeds {
+    follow_their_atoms(
+      result.record.properties,
+      record.properties,
+      record.tables.molecule,
+      (old @salts).choose(record.tables.molecule).kept,
+    )
   }
 
   // What's written either starts a new group, or matches the structure that started its group.

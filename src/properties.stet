@@ -223,6 +223,19 @@ spec fn comes_from(after: Property, before: Property, atoms: [Bool], bonds: [Boo
     }
 }
 
+pub spec fn follow_their_atoms(
+  remaining: [Property],
+  originals: [Property],
+  molecule: Molecule,
+  kept: [Bool],
+) -> Bool {
+  every after in remaining {
+    any before in originals {
+      comes_from(after, before, kept, molecule.bonds.map(bond => kept[bond.first]))
+    }
+  }
+}
+
 // Returns the properties of the kept atoms, for the molecule that `fragments.keep` returns.
 pub fn keep(properties: [Property], molecule: Molecule, kept: [Bool]) -> List<Property> {
   from properties
@@ -231,13 +244,7 @@ pub fn keep(properties: [Property], molecule: Molecule, kept: [Bool]) -> List<Pr
   claim fails == (kept.has(false) and properties.any(each => each.layout is :unknown))
 
   // No line comes to name another atom or bond than it did.
-  claim if succeeds {
-    every after in result {
-      any before in properties {
-        comes_from(after, before, kept, molecule.bonds.map(bond => kept[bond.first]))
-      }
-    }
-  }
+  claim if succeeds { follow_their_atoms(result, properties, molecule, kept) }
 
   if kept.has(false) and properties.first_where(each => each.layout is :unknown) is some(unknown) {
     fail BadRecord { line: unknown.line, problem: :unknown_property }
