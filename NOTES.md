@@ -1,14 +1,19 @@
 # Notes
 
 ## Open questions
-The spec leaves these open. Where two answers were possible, the one that never merges two different compounds was chosen.
+The spec leaves these open. Where two answers were possible, the one that never merges two different compounds was chosen, except in 7 to 9.
 
 1. **What form has the salt list?** It's an SDF file, so it can be drawn with the tools that made the catalogs.
 2. **What if every fragment of a record is listed,** as in sodium acetate? The record is kept whole. Keeping only the largest fragment would be a guess about which one was meant.
 3. **Is a charged form the same as the neutral one?** No. Nothing is neutralized, so the sodium and potassium salts of an acid are grouped together, but not with the free acid. The list needs both HCl and chloride.
 4. **Are two Kekulé drawings of a ring the same?** Only if their bonds match one for one. So the two drawings of o-xylene, a drawing with aromatic bonds, and tautomers all stay apart.
 5. **Are two copies of a compound the same as one,** as is left of a calcium salt? No. Both copies are kept, and both count.
-6. **Does it matter whether hydrogens are drawn?** No. What counts is how many each atom has, drawn or implied, so `O` in the list removes `H-O-H`.
+6. **Does it matter whether hydrogens are drawn?** No. What counts is how many each atom has, drawn or implied, so `O` in the list removes `H-O-H`. But none is implied on a metal, or on a ring nitrogen with aromatic bonds. So a tin hydride, or such a pyrrole, stays apart from a drawing that shows its hydrogen.
+7. **Are brackets that cut no bond a polymer?** Only if their type is MON, MER, COP, CRO, GRA or MOD. So the water in "x H2O" is removed, but a whole monomer in SRU brackets is grouped with the bare monomer.
+8. **Does stereochemistry count in the salt list?** No, as in grouping. Listing maleic acid removes fumaric acid too, and the table calls both by the name that was listed first.
+9. **Do the query columns of atom and bond lines count,** such as the hydrogen count? No, since some programs fill them in ordinary structures.
+10. **Should a file have to end in `$$$$`?** It needn't, so a plain molfile can be read. But then a download that's cut right after `M  END` or a whole data field isn't noticed.
+11. **Should the table guard against spreadsheet formulas?** It doesn't, so that names stay fit for joining on. A spreadsheet may run a name that starts with `=`.
 
 ## Rules that must always hold
 1. Every charge and every bond is on the same atoms after renumbering as before.
@@ -27,12 +32,14 @@ The spec leaves these open. Where two answers were possible, the one that never 
 - A record with no atoms is written, and is in no group. In the salt list, it's an error.
 - An empty salt list removes nothing, and the records are still grouped.
 - A salt with no title is called `salt N`, after its record. One that's listed twice keeps its first name.
-- Known property lines are renumbered, and go when their atoms do. An Sgroup goes with its last atom, and the others keep their numbers.
+- Known property lines are renumbered, and go when their atoms do. An Sgroup goes with its last atom, or with its parent if it has no atoms, and the others keep their numbers.
 - An unknown `M` line is passed through and plays no part in matching. If its record would lose atoms, the record is skipped, since the line may name some.
-- An atom with an alias, an R-group label or a query, or in a polymer's brackets, only matches one with the same. That holds for removing salts too. Two blocks, (A)n(B)n, don't match one unit, (AB)n.
+- An atom with an alias, an R-group label or a query in a property line, or in a polymer's brackets, only matches one with the same. That holds for removing salts too.
+- Polymers' brackets have to agree in type, subtype, label and connectivity, which is EU unless it's stated, and in which atoms they hold and cut bonds at. So (A)n(B)n doesn't match (AB)n. Two ways to divide a ring or separate fragments among like brackets may still match.
 - A bond whose order is set by an `M  ZBO` line only matches one that's set to the same order.
 - D and T match hydrogen of mass 2 and 3. A mass difference matches the same mass in `M  ISO`, for the elements that have a mass in src/elements.stet.
-- A record is skipped if it's V3000, or has an atom list block, an `S  SKP` line, a bond type outside 1 to 8, an `M  ZBO` order outside 0 to 8, or two bonds between the same atoms.
-- A file's last `$$$$` may be missing, unless the file ends inside a data field.
-- Each output file is replaced whole or not at all, and the table before the records.
-- The table has names exactly as they were read, apart from bytes that aren't UTF-8, so a spreadsheet may take one for a formula.
+- A record is skipped if it's V3000, or has an atom list block, an `S  SKP` line, a bond type outside 1 to 8, an `M  ZBO` order outside 0 to 8, two bonds between the same atoms, or a data line that's `M  END`. A data line that's `$$$$` ends its record.
+- A file's last `$$$$` may be missing, unless the file ends inside a data field. Only an empty line ends that field.
+- An output, even standard output, can't be an input or the other output, unless it's a terminal or /dev/null.
+- Each output file is replaced whole or not at all, and the table before the records. So a run that exits with 2 may leave a new table beside the old records.
+- The table has names as they were read, apart from spaces at either end and bytes that aren't UTF-8.

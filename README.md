@@ -27,7 +27,7 @@ It exits with 0 if every record was written. It exits with 1 if some were damage
 
 Two atoms match if they have the same element, charge, isotope, radical and number of hydrogens, and two bonds if they have the same type. So stereoisomers are grouped, but an acid isn't grouped with its anion. [NOTES.md](NOTES.md) has the finer rules.
 
-A million different records of 30 atoms take about 43 s and 1.3 GB, since each group's structure stays in memory. A pair of 660-atom cages that were built to defeat the search took 20 s.
+A million different records of 30 atoms take about 30 s and 1.3 GB, since each group's structure stays in memory. A pair of 660-atom cages that were built to defeat the search took 20 s. Isomers whose atoms all look alike, as fullerenes' do, are compared pair by pair: 400 such cages of 60 atoms took 55 s.
 
 ## What's proved
 A proof covers the calls that return, so it doesn't rule out a crash or a search that never ends.
@@ -51,7 +51,7 @@ A proof covers the calls that return, so it doesn't rule out a crash or a search
 - The counts line shows how many atom lines and bond lines follow it, and the line after those is a property line.
 - Each atom line shows its atom's coordinates and element. Its charge column has the atom's charge if that's from -3 to +3, and otherwise none. Each bond line shows its bond's atoms and type.
 - The `M  CHG` lines right after the bonds list every charged atom and no other, each under its new number and with its own charge. The `M  RAD` and `M  ISO` lines do the same for radicals and masses.
-- No file is written until each output has passed the test for being an input.
+- Nothing is written to a file, or to standard output, until it has passed the test for being an input.
 
 ## What's checked on every call
 - A record only joins a group after a pairing with that group's first structure passes a check: atom for atom, and bond for bond in both directions. So does a fragment before it's removed. The check is proved to accept just such pairings, and it's proved that neither happens without one.
@@ -59,9 +59,9 @@ A proof covers the calls that return, so it doesn't rule out a crash or a search
 
 ## What's only tested
 - That two drawings of one structure have the same fingerprint, and that the search finds their pairing. Both rely on 64-bit hashes. A miss would leave a salt in or split a group, but could never make a false match. The search is compared with trying every pairing.
-- The chemistry in a structure: how many hydrogens are implied, which mass a mass difference means, and which property lines make an atom or a bond different.
+- The chemistry in a structure: how many hydrogens are implied, which mass a mass difference means, and which property lines make an atom or a bond different. That includes polymers' brackets. A slip here could make a false match, since the check only compares structures.
 - Splitting a file into records, and the rest of reading one, including `M  CHG`, `M  RAD` and `M  ISO` lines.
 - That the other property lines are kept or dropped with their atoms, and how they're read and written. Each known kind has a case.
 - Writing mass columns, data fields and the group's number.
 - That every record is written or reported, and the table, the messages and the exit codes.
-- The test for being an input, which sees through links. That each output is replaced whole and the table first, through a kill, a power cut or a failing disk.
+- The test for being an input, which sees through links and redirection, and that the two outputs differ. That each output is replaced whole and the table first, through a kill, a power cut or a failing disk.
