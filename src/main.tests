@@ -289,3 +289,50 @@ test "every record is either written or named, and has one row" (first: Samples,
       == rows
   })
 }
+
+fn sdf(records: [Text]) -> Text { records.map(text => text + "$$$$\n").join("") }
+
+// Returns the table's rows, without its header, from a run that skips nothing.
+fn rows_for(catalog: [Text], salts: [Text]) -> List<Text> {
+  write_file("c.sdf", sdf(catalog))
+  write_file("s.sdf", sdf(salts))
+  expect run_command("c.sdf -s s.sdf -g groups.csv").exit_code == 0
+  table_text = read_file("groups.csv") else panic("the table is written")
+  table_text.lines()[1..].map(line => Text(line))
+}
+
+test "the table doesn't choose between stereoisomers on the list" with scenarios {
+  with_tool(() => {
+    (atoms, bonds) = ("O C O C C C O O", "1-2 2=3 2-4 4=5 5-6 6=7 6-8")
+    salts = [
+      draw(atoms, bonds, title: "maleic acid"),
+      draw("O", title: "water"),
+      draw(atoms, bonds, title: "fumaric acid").replace("0.0000 O", "1.3000 O"),
+    ]
+
+    catalog = [
+      draw("{atoms} N C C O", "{bonds} 9-10 10-11", title: "fumarate hydrate"),
+      draw("{atoms} N C C", "{bonds} 9-10 10-11", title: "maleate"),
+    ]
+
+    expect rows_for(catalog, salts) == [
+      "1,2,c.sdf,1,fumarate hydrate,maleic acid or fumaric acid; water,stripped",
+      "1,2,c.sdf,2,maleate,maleic acid or fumaric acid,stripped",
+    ]
+  })
+}
+
+test "a salt's different names are each given once, for each copy of it" with scenarios {
+  with_tool(() => {
+    salts = [
+      draw("O", title: "water"),
+      draw("Cl", title: "HCl"),
+      draw("O H H", "1-2 1-3"),
+      draw("O", title: "water"),
+      draw("Cl H", "1-2", title: "HCl"),
+    ]
+
+    expect rows_for([draw("N C C Cl O O", "1-2 2-3")], salts)
+      == ["1,1,c.sdf,1,,HCl; water or salt 3; water or salt 3,stripped"]
+  })
+}
