@@ -336,3 +336,58 @@ test "a salt's different names are each given once, for each copy of it" with sc
       == ["1,1,c.sdf,1,,HCl; water or salt 3; water or salt 3,stripped"]
   })
 }
+
+// Fragments with the same `compound` are one structure. Each is a chain of its atoms.
+table Fragment | atoms: Str | compound: Str {
+  water        | "O"        | "water"
+  water_with_h | "H O H"    | "water"
+  ethanol      | "C C O"    | "ethanol"
+  reversed     | "O C C"    | "ethanol"
+  ether        | "C O C"    | "ether"
+}
+
+type Fragments = List<Fragment> where 1 <= it.size <= 3
+
+fn draw_fragments(fragments: [Fragment], title: Str = "", beside: Str = "") -> Text {
+  var atoms = beside.words().list(), bonds = ""
+  for fragment in fragments {
+    for at, atom in fragment.atoms.words().list() {
+      atoms.push(atom)
+      if at > 0 { bonds.add("{atoms.size - 1}-{atoms.size} ") }
+    }
+  }
+
+  draw(atoms.join(" "), bonds, title: title)
+}
+
+// One name may be a part of another.
+table Title | text: Str {
+  blank     | ""
+  a         | "a"
+  b         | "b"
+  both      | "a or b"
+}
+
+type SaltList = List<(Title, Fragments)> where it.size <= 6
+
+test "each removed fragment has all of the list's names for it, and no other" (list: SaltList)
+    with scenarios {
+  with_tool(() => {
+    var removed = List<Text>()
+    for fragment in Fragment.all {
+      var names = List<Text>()
+      for at, (title, listed) in list {
+        if listed.any(salt => salt.compound == fragment.compound) {
+          names.push_unique(if title is :blank { "salt {at + 1}" } else { title.text })
+        }
+      }
+
+      if not names.is_empty() { removed.push(names.join(" or ")) }
+    }
+
+    salts = list.map(((title, listed)) => draw_fragments(listed, title.text))
+    status = if removed.is_empty() { "unchanged" } else { "stripped" }
+    expect rows_for([draw_fragments(Fragment.all, beside: "N")], salts)
+      == ["1,1,c.sdf,1,,{removed.join("; ")},{status}"]
+  })
+}
