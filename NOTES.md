@@ -10,7 +10,7 @@ The spec leaves these open. Where two answers were possible, the one that never 
 5. **Are two copies of a compound the same as one,** as is left of a calcium salt? No. Both copies are kept, and both count.
 6. **Does it matter whether hydrogens are drawn?** No. What counts is how many each atom has, drawn or implied, so `O` in the list removes `H-O-H`. But none is implied on a metal, or on a ring nitrogen with aromatic bonds. So a tin hydride, or such a pyrrole, stays apart from a drawing that shows its hydrogen.
 7. **Are brackets that cut no bond a polymer?** Only if their type is MON, MER, COP, CRO, GRA or MOD. So the water in "x H2O" is removed, but a whole monomer in SRU brackets is grouped with the bare monomer.
-8. **Does stereochemistry count in the salt list?** No, as in grouping. Listing maleic acid removes fumaric acid too, and the table calls both by the name that was listed first.
+8. **Does stereochemistry count in the salt list?** No, as in grouping. Listing maleic acid removes fumaric acid too, and the table gives every name that the list has for them.
 9. **Do the query columns of atom and bond lines count,** such as the hydrogen count? No, since some programs fill them in ordinary structures.
 10. **Should a file have to end in `$$$$`?** It needn't, so a plain molfile can be read. But then a download that's cut right after `M  END` or a whole data field isn't noticed.
 11. **Should the table guard against spreadsheet formulas?** It doesn't, so that names stay fit for joining on. A spreadsheet may run a name that starts with `=`.
@@ -31,7 +31,7 @@ The spec leaves these open. Where two answers were possible, the one that never 
 - A `SALTSTRIP_GROUP` field in the input is replaced. Groups are numbered from 1 as they first appear, so numbers from different runs can't be compared.
 - A record with no atoms is written, and is in no group. In the salt list, it's an error.
 - An empty salt list removes nothing, and the records are still grouped.
-- A salt with no title is called `salt N`, after its record. One that's listed twice keeps its first name.
+- A salt with no title is called `salt N`, after its record. Two names are the same only if they're spelled the same, capitals included.
 - Known property lines are renumbered, and go when their atoms do. An Sgroup goes with its last atom, or with its parent if it has no atoms, and the others keep their numbers.
 - An unknown `M` line is passed through and plays no part in matching. If its record would lose atoms, the record is skipped, since the line may name some.
 - An atom with an alias, an R-group label or a query in a property line, or in a polymer's brackets, only matches one with the same. That holds for removing salts too.

@@ -27,6 +27,8 @@ It exits with 0 if every record was written. It exits with 1 if some were damage
 
 Two atoms match if they have the same element, charge, isotope, radical and number of hydrogens, and two bonds if they have the same type. So stereoisomers are grouped, but an acid isn't grouped with its anion. [NOTES.md](NOTES.md) has the finer rules.
 
+Listing one stereoisomer removes the others too. So `removed` gives every different name that the list has for a fragment, in the list's order, as in `maleic acid or fumaric acid; water`. If only maleic acid is listed, a fumarate's acid is removed under that name.
+
 A million different records of 30 atoms take about 30 s and 1.3 GB, since each group's structure stays in memory. A pair of 660-atom cages that were built to defeat the search took 20 s. Isomers whose atoms all look alike, as fullerenes' do, are compared pair by pair: 400 such cages of 60 atoms took 55 s.
 
 ## What's proved

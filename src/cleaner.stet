@@ -13,7 +13,7 @@ pub fn Cleaner.new(take salts: Salts) -> Cleaner { Cleaner { salts, groups: Regi
 
 // Groups are numbered from 1, as they first appear. A record with no atoms is in none, since
 // nothing says that it's the same compound as another.
-pub data Cleaned { record: Record, group: Int?, removed: List<Text>, is_all_listed: Bool }
+pub data Cleaned { record: Record, group: Int?, removed: List<List<Text>>, is_all_listed: Bool }
 
 pub fn Cleaner.clean(edit self, record: Record) -> Cleaned {
   from record

@@ -18,7 +18,7 @@ pub fn Report.add(edit self, take source: Source, cleaned: Cleaned) {
   @rows.push(Row {
     source,
     group: cleaned.group,
-    removed: cleaned.removed.join("; "),
+    removed: cleaned.removed.map(names => names.join(" or ")).join("; "),
     outcome: outcome_of(cleaned),
   })
 }

@@ -5,8 +5,8 @@ import ./molecule { Molecule }
 import ./registry { Registry, is_recognized }
 import ./structure { Structure }
 
-// Each structure in `listed` has its name at the same position in `names`.
-pub type Salts { listed: Registry, names: List<Text> }
+// Each structure in `listed` has its names at the same position in `names`.
+pub type Salts { listed: Registry, names: List<List<Text>> }
   claim @names.size == @listed.structures.size
 
 pub fn Salts.new() -> Salts {
@@ -15,7 +15,7 @@ pub fn Salts.new() -> Salts {
   Salts { listed: Registry.new(), names: [] }
 }
 
-// Lists each of the molecule's fragments. One that's already listed keeps its first name.
+// Lists each of the molecule's fragments. One that's already listed gains the name, if it's new.
 pub fn Salts.add(edit self, name: Str, molecule: Molecule) {
   spec before = old @listed.structures
   spec own = fragments.labels(molecule)
@@ -38,7 +38,9 @@ pub fn Salts.add(edit self, name: Str, molecule: Molecule) {
     }
 
     if label != at { continue }
-    if @listed.find_or_add(fragment(molecule, labels, label)) == @names.size { @names.push(name) }
+    salt = @listed.find_or_add(fragment(molecule, labels, label))
+    if salt == @names.size { @names.push([]) }
+    @names[salt].push_unique(name)
   }
 }
 
@@ -57,8 +59,8 @@ fn fragment(molecule: Molecule, labels: [Size], wanted: Size) -> Structure {
   Structure.of(fragments.keep(molecule, labels.map(label => label == wanted)))
 }
 
-// `kept` has an item for each atom, and `removed` a name for each fragment that goes.
-pub data Choice { kept: List<Bool>, removed: List<Text>, is_all_listed: Bool }
+// `kept` has an item for each atom, and `removed` the names of each fragment that goes.
+pub data Choice { kept: List<Bool>, removed: List<List<Text>>, is_all_listed: Bool }
 
 // Chooses the listed fragments for removal, unless that would leave nothing.
 pub fn Salts.choose(self, molecule: Molecule) -> Choice {
@@ -87,7 +89,7 @@ pub fn Salts.choose(self, molecule: Molecule) -> Choice {
   }
 
   labels = fragments.labels(molecule)
-  var is_listed = List.filled(labels.size, false), removed = List<Text>()
+  var is_listed = List.filled(labels.size, false), removed = List<List<Text>>()
   for at, label in labels {
     invariant every first, is_found in is_listed {
       if is_found {

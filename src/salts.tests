@@ -22,7 +22,7 @@ fn choice(atoms: Str, bonds: Str = "") -> Choice {
 test "every copy of a listed fragment is removed" {
   expect choice("O H Na:3 C O:5 O H", "2-6 6-7 4-5") == Choice {
     kept: [false, false, false, true, true, false, false],
-    removed: ["water", "water", "sodium acetate"],
+    removed: [["water", "water again"], ["water", "water again"], ["sodium acetate"]],
     is_all_listed: false,
   }
 }
