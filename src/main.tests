@@ -391,3 +391,36 @@ test "each removed fragment has all of the list's names for it, and no other" (l
       == ["1,1,c.sdf,1,,{removed.join("; ")},{status}"]
   })
 }
+
+test "a whole monomer in SRU brackets is a polymer, but x H2O is still water" with scenarios {
+  with_tool(() => {
+    pvc = "M  STY  1   1 SRU\nM  SAL   1  3   1   2   3\nM  SMT   1 n"
+    wet_pvc = "M  STY  1   1 SRU\nM  SAL   1  1   1\nM  SMT   1 x\n"
+      + "M  STY  1   2 SRU\nM  SAL   2  3   2   3   4\nM  SMT   2 n"
+    wet = "M  STY  1   1 SRU\nM  SAL   1  1   4\nM  SMT   1 x"
+    catalog = [
+      draw("C C Cl", "1=2 2-3", title: "vinyl chloride"),
+      draw("C C Cl", "1=2 2-3", pvc, title: "PVC"),
+      draw("O Cl C C", "2-3 3=4", wet_pvc, title: "wet PVC"),
+      draw("C C Cl O", "1=2 2-3", wet, title: "wet vinyl chloride"),
+    ]
+
+    expect rows_for(catalog, [draw("O", title: "water")]) == [
+      "1,2,c.sdf,1,vinyl chloride,,unchanged",
+      "1,2,c.sdf,4,wet vinyl chloride,water,stripped",
+      "2,2,c.sdf,2,PVC,,unchanged",
+      "2,2,c.sdf,3,wet PVC,water,stripped",
+    ]
+  })
+}
+
+test "a polymer that's kept whole isn't grouped with its monomer" with scenarios {
+  with_tool(() => {
+    peg = "M  STY  1   1 SRU\nM  SAL   1  4   1   2   3   4\nM  SMT   1 n"
+    glycol = draw("O C C O", "1-2 2-3 3-4", title: "glycol")
+    expect rows_for([glycol, draw("O C C O", "1-2 2-3 3-4", peg, title: "PEG")], [glycol]) == [
+      "1,1,c.sdf,1,glycol,,kept whole: every fragment is listed",
+      "2,1,c.sdf,2,PEG,,kept whole: every fragment is listed",
+    ]
+  })
+}
