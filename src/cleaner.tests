@@ -104,3 +104,74 @@ test "a damaged record is refused, or else cleaned for good" {
     expect cleaned_text(edit cleaner, try once.strip_suffix("$$$$\n")) == once
   }
 }
+
+// Returns the group that the record joins, and what's written for it, without the separator.
+fn grouped(edit cleaner: Cleaner, text: Str) -> (Int?, Text) {
+  parsed = record.read(lines_of(text))
+  cleaned = cleaner.clean(parsed)
+  (cleaned.group, cleaned.record.text().utf8_lossy().replace("$$$$\n", ""))
+}
+
+fn in_brackets(sgroup: Int, kind: Str, atoms: [Int]) -> Text {
+  "M  STY  1 {three(sgroup)} {kind}\nM  SAL {three(sgroup)}{three(atoms.size)}"
+    + atoms.map(atom => " {three(atom)}").join("")
+}
+
+test "whichever atoms are left in SRU brackets, the record isn't grouped with one that has none" {
+  (atoms, bonds) = each(("C O H H H O H Na:3", "1-2 2-3 4-5 6-7"), ("O H Na:3", "1-2"), ("H", ""))
+  var cleaner = new_cleaner()
+  (bare, _) = grouped(edit cleaner, draw(atoms, bonds))
+  numbers = List.filled_by(atoms.words().count(), at => at + 1)
+  for subset in 1..(1 << numbers.size) {
+    held = numbers.filter(atom => ((subset >> (atom - 1)) & 1) == 1)
+    (group, written) = grouped(edit cleaner, draw(atoms, bonds, in_brackets(1, "SRU", held)))
+    expect (group != bare) == written.contains("SRU")
+    expect grouped(edit cleaner, written).0 == group
+  }
+}
+
+// Brackets with the same `polymer` agree. `lines` are about Sgroup 1.
+table Brackets | kind: Str | lines: Str                        | polymer: Str {
+  generic      | "GEN"     | "M  SMT   1 n"                    | ""
+  multiple     | "MUL"     | "M  SMT   1 2"                    | ""
+  monomer      | "MON"     | "M  SMT   1 n"                    | "MON"
+  repeated     | "SRU"     | "M  SMT   1 n"                    | "n"
+  either_way   | "SRU"     | "M  SMT   1 n\nM  SCN  1   1 EU " | "n"
+  head_to_tail | "SRU"     | "M  SMT   1 n\nM  SCN  1   1 HT " | "n, HT"
+  alternating  | "SRU"     | "M  SMT   1 n\nM  SST  1   1 ALT" | "n, ALT"
+  four_long    | "SRU"     | "M  SMT   1 4"                    | "4"
+}
+
+type Water = dry | loose | in_own_brackets | in_same_brackets
+
+// Draws the whole piece in the brackets. Any water comes first, so that the rest is renumbered.
+fn draw_bracketed(piece: Piece, brackets: Brackets, water: Water) -> Text {
+  (atoms, first) = if water is :dry { (Text(piece.atoms), 1) } else { ("O {piece.atoms}", 2) }
+  var held = List.filled_by(piece.atoms.words().count(), at => first + at)
+  if water is :in_same_brackets { held.push(1) }
+  var lines = "{in_brackets(1, brackets.kind, held)}\n{brackets.lines}"
+  if water is :in_own_brackets { lines.add("\n{in_brackets(2, "SRU", [1])}\nM  SMT   2 x") }
+  draw(atoms, piece.bonds.map(bond => "{first + bond.0}-{first + bond.1}").join(" "), lines)
+}
+
+test "records in brackets that cut no bond are grouped just if what remains of them agrees" {
+  var cleaner = new_cleaner(), groups = List<(Str, Str, Water)>()
+  for piece in Piece.all.filter(piece => piece.compound != "water") {
+    for brackets in Brackets.all {
+      for water in Water.all {
+        // Water only stays if it's in MON brackets, or if the rest is a salt that isn't in them.
+        remaining: Water = match water {
+          :in_same_brackets if brackets is :monomer => water
+          _ if not piece.is_salt or brackets is :monomer => :dry
+          :in_same_brackets if brackets.polymer == "" => :loose
+          else => water
+        }
+
+        compound = (piece.compound, brackets.polymer, remaining)
+        groups.push_unique(compound)
+        expect grouped(edit cleaner, draw_bracketed(piece, brackets, water)).0
+          == (try groups.find(compound)) + 1
+      }
+    }
+  }
+}
