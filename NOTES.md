@@ -9,7 +9,7 @@ The spec leaves these open. Where two answers were possible, the one that never 
 4. **Are two Kekulé drawings of a ring the same?** Only if their bonds match one for one. So the two drawings of o-xylene, a drawing with aromatic bonds, and tautomers all stay apart.
 5. **Are two copies of a compound the same as one,** as is left of a calcium salt? No. Both copies are kept, and both count.
 6. **Does it matter whether hydrogens are drawn?** No. What counts is how many each atom has, drawn or implied, so `O` in the list removes `H-O-H`. But none is implied on a metal, or on a ring nitrogen with aromatic bonds. So a tin hydride, or such a pyrrole, stays apart from a drawing that shows its hydrogen.
-7. **Are brackets that cut no bond a polymer?** Only if their type is MON, MER, COP, CRO, GRA or MOD. So the water in "x H2O" is removed, but a whole monomer in SRU brackets is grouped with the bare monomer.
+7. **Are brackets that cut no bond a polymer?** Only if their type is MON, MER, COP, CRO, GRA or MOD, or in grouping, SRU. So the water in "x H2O" is removed, and a whole monomer in SRU brackets isn't grouped with the bare monomer.
 8. **Does stereochemistry count in the salt list?** No, as in grouping. Listing maleic acid removes fumaric acid too, and the table gives every name that the list has for them.
 9. **Do the query columns of atom and bond lines count,** such as the hydrogen count? No, since some programs fill them in ordinary structures.
 10. **Should a file have to end in `$$$$`?** It needn't, so a plain molfile can be read. But then a download that's cut right after `M  END` or a whole data field isn't noticed.
@@ -36,6 +36,7 @@ The spec leaves these open. Where two answers were possible, the one that never 
 - An unknown `M` line is passed through and plays no part in matching. If its record would lose atoms, the record is skipped, since the line may name some.
 - An atom with an alias, an R-group label or a query in a property line, or in a polymer's brackets, only matches one with the same. That holds for removing salts too.
 - Polymers' brackets have to agree in type, subtype, label and connectivity, which is EU unless it's stated, and in which atoms they hold and cut bonds at. So (A)n(B)n doesn't match (AB)n. Two ways to divide a ring or separate fragments among like brackets may still match.
+- It doesn't count whether brackets hold an ordinary hydrogen, unless they're SRU brackets that hold nothing else.
 - A bond whose order is set by an `M  ZBO` line only matches one that's set to the same order.
 - D and T match hydrogen of mass 2 and 3. A mass difference matches the same mass in `M  ISO`, for the elements that have a mass in src/elements.stet.
 - A record is skipped if it's V3000, or has an atom list block, an `S  SKP` line, a bond type outside 1 to 8, an `M  ZBO` order outside 0 to 8, two bonds between the same atoms, or a data line that's `M  END`. A data line that's `$$$$` ends its record.

@@ -2,8 +2,8 @@
 // unit in a polymer's brackets isn't the monomer. This copies them to their atoms, so that such an
 // atom only matches one that's annotated in the same way.
 import ./layouts { Layout }
-import ./molecule { Bond, BondOrder, Index, Molecule }
-import ./polymers
+import ./molecule { Atom, Bond, BondOrder, Index, Molecule }
+import ./polymers { Purpose }
 import ./problem { BadRecord }
 import ./properties { Part, Property, values }
 
@@ -13,10 +13,32 @@ fn changes_the_atom(layout: Layout) -> Bool {
     | :bond_override
 }
 
+// Readies a molecule that's just been read for comparing with the salt list.
 pub fn apply(all: [Property], edit molecule: Molecule) {
-  var notes = Map<Index, List<List<u8>>>()
   for property in all {
     if property.layout is :bond_override { override_bonds(property, edit molecule.bonds) }
+  }
+
+  annotate_atoms(all, edit molecule, :stripping)
+}
+
+// Whether they differ in nothing but their atoms' annotations.
+pub spec fn is_reannotated(after: Molecule, before: Molecule) -> Bool {
+  after.bonds == before.bonds
+    and after.atoms.size == before.atoms.size
+    and every at, atom in after.atoms {
+      atom == Atom { ..before.atoms[at], annotation: atom.annotation }
+    }
+}
+
+// Replaces any annotations that the atoms had.
+pub fn annotate_atoms(all: [Property], edit molecule: Molecule, purpose: Purpose) {
+  claim is_reannotated(molecule, old molecule)
+
+  for at in 0..molecule.atoms.size { molecule.atoms[at].annotation = none }
+
+  var notes = Map<Index, List<List<u8>>>()
+  for property in all {
     if changes_the_atom(property.layout) {
       for parts in if property.head.is_empty() { property.entries } else { [property.head] } {
         for atom in subjects(parts, molecule) {
@@ -26,7 +48,9 @@ pub fn apply(all: [Property], edit molecule: Molecule) {
     }
   }
 
-  for (atom, text) in polymers.notes(all, molecule) { notes.get_or_insert(atom, []).push(text) }
+  for (atom, text) in polymers.notes(all, molecule, purpose) {
+    notes.get_or_insert(atom, []).push(text)
+  }
 
   // They're sorted so that the order of the lines doesn't matter.
   for atom, texts in notes {

@@ -1,9 +1,18 @@
 import random
 import ./coloring { Colored }
-import ./drawing { drawn, three }
+import ./drawing { draw, lines_of, three }
 import ./matching { matches }
+import ./record
 import ./registry { Registry }
 import ./structure { Structure }
+
+// Returns the structure, which has to be the same in stripping and in grouping.
+fn drawn(atoms: Str, bonds: Str = "", lines: Str = "") -> Structure {
+  text = draw(atoms, bonds, lines)
+  in_grouping = Structure.of(record.read(lines_of(text)).for_grouping())
+  expect in_grouping == drawing.structure_of(text)
+  in_grouping
+}
 
 fn glycol(lines: Str = "") -> Structure { drawn("O C C O", "1-2 2-3 3-4", lines) }
 
@@ -32,7 +41,10 @@ test "a polymer isn't its monomer, or another length of it" {
 test "what only changes the display is ignored" {
   expect bracketed("SUP", "EtOH") == glycol()
   expect glycol("V    1 checked") == glycol()
-  expect drawn("O", "", "M  STY  1   1 SRU\nM  SAL   1  1   1\nM  SMT   1 x") == drawn("O")
+}
+
+test "in stripping, SRU brackets that cut no bond are ignored" {
+  expect drawing.drawn("O", "", "M  STY  1   1 SRU\nM  SAL   1  1   1\nM  SMT   1 x") == drawn("O")
 }
 
 fn same(left: Structure, right: Structure) -> Bool { matches(left, Colored.of(left), right) }

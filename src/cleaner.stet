@@ -53,11 +53,11 @@ pub fn Cleaner.clean(edit self, record: Record) -> Cleaned {
   spec before = old @groups.structures
   claim if succeeds and result.group is some(number) {
     if number <= before.size {
-      is_same(Structure.of(result.record.tables.molecule), before[number - 1])
+      is_same(Structure.of(result.record.for_grouping()), before[number - 1])
         and @groups.structures == before
     } else {
       number == before.size + 1
-        and @groups.structures == before + [Structure.of(result.record.tables.molecule)]
+        and @groups.structures == before + [Structure.of(result.record.for_grouping())]
     }
   } else {
     @groups.structures == before
@@ -70,7 +70,7 @@ pub fn Cleaner.clean(edit self, record: Record) -> Cleaned {
 
   claim if succeeds and result.group is some(number) and number > before.size {
     every first in before {
-      not is_recognized(Structure.of(result.record.tables.molecule), first)
+      not is_recognized(Structure.of(result.record.for_grouping()), first)
     }
   }
 
@@ -79,7 +79,7 @@ pub fn Cleaner.clean(edit self, record: Record) -> Cleaned {
 
   choice = @salts.choose(record.tables.molecule)
   stripped = record.keep(choice.kept)
-  remaining = stripped.tables.molecule
+  remaining = stripped.for_grouping()
   group = if remaining.atoms.is_empty() {
     none
   } else {

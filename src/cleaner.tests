@@ -175,3 +175,14 @@ test "records in brackets that cut no bond are grouped just if what remains of t
     }
   }
 }
+
+test "it doesn't matter that brackets cut a bond in a fragment that was removed" {
+  var salts = Salts.new()
+  resin = draw("* S", "1-2", in_brackets(1, "SRU", [2]))
+  salts.add("resin", record.read(lines_of(resin)).tables.molecule)
+  var cleaner = Cleaner.new(salts)
+  alone = draw("N", "", in_brackets(1, "SRU", [1]))
+  for text in [alone, draw("N * S", "2-3", in_brackets(1, "SRU", [1, 3]))] {
+    expect grouped(edit cleaner, text) == (some(1), alone)
+  }
+}

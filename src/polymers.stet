@@ -3,6 +3,9 @@ import ./molecule { Bond, Index, Molecule }
 import ./properties { Property, sgroup_in, values }
 import ./structure { is_plain_hydrogen }
 
+// Why a structure is being compared.
+pub type Purpose = stripping | grouping
+
 // What the property lines say of one Sgroup.
 data Sgroup {
   kind: List<u8> = [],
@@ -16,18 +19,14 @@ data Sgroup {
 // Returns a note for each atom of a unit, and for both atoms of each bond that its brackets cut.
 // The second kind shows where two units meet, and keeps a hydrogen that's an end group from being
 // counted as one of the unit's own.
-pub fn notes(all: [Property], molecule: Molecule) -> List<(Index, List<u8>)> {
+pub fn notes(all: [Property], molecule: Molecule, purpose: Purpose) -> List<(Index, List<u8>)> {
   var found = List<(Index, List<u8>)>()
   for _, sgroup in read_sgroups(all) {
     cut = sgroup.cut_bonds(molecule)
-    if not is_unit(sgroup.kind, cuts_a_bond: not cut.is_empty()) { continue }
+    if not is_unit(sgroup.kind, purpose, cuts_a_bond: not cut.is_empty()) { continue }
 
     unit = [sgroup.kind, sgroup.subtype, sgroup.connectivity, sgroup.label].join("\t")
-    for atom in sgroup.atoms {
-      // A note would keep a drawn hydrogen from being counted on its atom, like an implied one.
-      if not is_plain_hydrogen(molecule.atoms[atom]) { found.push((atom, unit)) }
-    }
-
+    for atom in sgroup.noted_atoms(molecule, purpose) { found.push((atom, unit)) }
     for bond in cut {
       for atom in [bond.first, bond.second] { found.push((atom, concat(["cut by ", unit]))) }
     }
@@ -36,15 +35,25 @@ pub fn notes(all: [Property], molecule: Molecule) -> List<(Index, List<u8>)> {
   found
 }
 
-fn is_unit(kind: [u8], cuts_a_bond: Bool) -> Bool {
+fn is_unit(kind: [u8], purpose: Purpose, cuts_a_bond: Bool) -> Bool {
   match kind.utf8() else "" {
     // Abbreviations, multiples and data only change how atoms are shown.
     "SUP" | "MUL" | "DAT" | "" => false
     // These are only used for polymers, which may be drawn as whole monomers.
     "MON" | "MER" | "COP" | "CRO" | "GRA" | "MOD" => true
-    // Other brackets may just give an amount, as around the water in "x H2O".
+    // Once the salts are gone, these are a polymer's too.
+    "SRU" if purpose is :grouping => true
+    // Otherwise brackets may just give an amount, as around the water in "x H2O".
     else => cuts_a_bond
   }
+}
+
+// A note would keep a drawn hydrogen from being counted on its atom, like an implied one. But in
+// grouping, SRU brackets have to leave a mark even if hydrogens are all that they hold.
+fn Sgroup.noted_atoms(self, molecule: Molecule, purpose: Purpose) -> List<Index> {
+  others = @atoms.keys().filter(atom => not is_plain_hydrogen(molecule.atoms[atom]))
+  needs_mark = purpose is :grouping and @kind == "SRU".bytes
+  if needs_mark and others.is_empty() { @atoms.keys() } else { others }
 }
 
 // Writers may leave out M  SBL. But they also leave a unit's own hydrogens out of M  SAL, so a bond

@@ -79,6 +79,19 @@ pub fn Record.keep(self, kept: [Bool]) -> Record {
   }
 }
 
+// Returns the molecule that the record is grouped by. Its annotations come from the property lines
+// that are left, so brackets that went with a salt don't count.
+pub fn Record.for_grouping(self) -> Molecule {
+  from self
+
+  // Apart from those, it has just the record's atoms and bonds.
+  claim annotations.is_reannotated(result, @tables.molecule)
+
+  var molecule = @tables.molecule
+  annotations.annotate_atoms(@properties, edit molecule, :grouping)
+  molecule
+}
+
 // Returns the record with its separator. Lines end in LF. A group from an earlier run is dropped,
 // since its number means nothing in this one.
 pub fn Record.text(self, group: Int? = none) -> List<u8> {
