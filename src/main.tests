@@ -424,3 +424,50 @@ test "a polymer that's kept whole isn't grouped with its monomer" with scenarios
     ]
   })
 }
+
+const missing_separator = "the file ends too soon: $$$$ is missing"
+
+test "a catalog that stops after a whole part of its second record is cut short" with scenarios {
+  with_tool(() => {
+    (fields, line, name) = each(("", 22, "wet"), ("> <ID>\nA-2\n\n", 25, "A-2"))
+    first = ethanol() + "> <ID>\nA-1\n\n"
+    write_file("a.sdf", first + "$$$$\n" + draw("N C O", "1-2", title: "wet") + fields)
+    write_file("b.mol", draw("S"))
+    expect run_command("-s salts.sdf a.sdf b.mol -g groups.csv --name-field ID") == CommandResult {
+      exit_code: 1,
+      stdout: first + in_group(1) + draw("S") + in_group(2),
+      stderr: "saltstrip: skipped a.sdf:{line}: record 2: {missing_separator}\n"
+        + "saltstrip: wrote 2 records in 2 groups (0 stripped, 0 all salt), and skipped 1\n",
+    }
+
+    expect read_file("groups.csv") == """
+      group,group_size,file,record,name,removed,status
+      1,1,a.sdf,1,A-1,,unchanged
+      2,1,b.mol,1,,,unchanged
+      ,,a.sdf,2,{name},,skipped: {missing_separator}
+
+      """
+  })
+}
+
+test "a salt list that stops after its second record's M  END stops the run" with scenarios {
+  with_tool(() => {
+    write_file("salts.sdf", draw("O") + "$$$$\n" + draw("Cl"))
+    expect run_on(ethanol()) == CommandResult {
+      exit_code: 2,
+      stderr: "saltstrip: salts.sdf:13: record 2: {missing_separator}\n",
+    }
+  })
+}
+
+test "a molfile needs no separator, even after a file that had one" with scenarios {
+  with_tool(() => {
+    (wet, dry) = (draw("N O") + "> <ID>\n7\n\n", draw("N") + "> <ID>\n7\n\n")
+    write_file("a.sdf", wet + "$$$$\n\n\n")
+    write_file("b.mol", wet)
+    write_file("c.sdf", wet + "$$$$\n" + wet + "$$$$")
+    write_file("water.mol", draw("O"))
+    expect run_command("a.sdf b.mol c.sdf -s water.mol")
+      == wrote("4 records in 1 group (4 stripped, 0 all salt)", (dry + in_group(1)).repeat(4))
+  })
+}
