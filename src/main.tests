@@ -471,3 +471,21 @@ test "a molfile needs no separator, even after a file that had one" with scenari
       == wrote("4 records in 1 group (4 stripped, 0 all salt)", (dry + in_group(1)).repeat(4))
   })
 }
+
+test "once a file has had a separator, a cut only passes between records" with scenarios {
+  with_tool(() => {
+    whole = sdf([draw("N"), draw("S") + "> <ID>\n7\n\n> <PRICE>\n 30\n\n"])
+      .replace("\n", each("\n", "\r\n"))
+    for size in 0..=whole.size {
+      text = whole[..size]
+      if not text.contains("$$$$") { continue }
+      is_between_records = text.trim_end().ends_with("$$$$")
+      write_file("cut.sdf", text)
+
+      as_catalog = run_command("cut.sdf -s salts.sdf")
+      expect as_catalog.exit_code == if is_between_records { 0 } else { 1 }
+      expect as_catalog.stdout.count("M  END") == text.count("$$$$")
+      expect run_command("salts.sdf -s cut.sdf").exit_code == if is_between_records { 0 } else { 2 }
+    }
+  })
+}
