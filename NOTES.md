@@ -12,7 +12,7 @@ The spec leaves these open. Where two answers were possible, the one that never 
 7. **Are brackets that cut no bond a polymer?** Only if their type is MON, MER, COP, CRO, GRA or MOD, or in grouping, SRU. So the water in "x H2O" is removed, and a whole monomer in SRU brackets isn't grouped with the bare monomer.
 8. **Does stereochemistry count in the salt list?** No, as in grouping. Listing maleic acid removes fumaric acid too, and the table gives every name that the list has for them.
 9. **Do the query columns of atom and bond lines count,** such as the hydrogen count? No, since some programs fill them in ordinary structures.
-10. **Should a file have to end in `$$$$`?** It needn't, so a plain molfile can be read. But then a download that's cut right after `M  END` or a whole data field isn't noticed.
+10. **Should a file have to end in `$$$$`?** Only once it has had one, so a plain molfile can be read.
 11. **Should the table guard against spreadsheet formulas?** It doesn't, so that names stay fit for joining on. A spreadsheet may run a name that starts with `=`.
 
 ## Rules that must always hold
@@ -40,7 +40,8 @@ The spec leaves these open. Where two answers were possible, the one that never 
 - A bond whose order is set by an `M  ZBO` line only matches one that's set to the same order.
 - D and T match hydrogen of mass 2 and 3. A mass difference matches the same mass in `M  ISO`, for the elements that have a mass in src/elements.stet.
 - A record is skipped if it's V3000, or has an atom list block, an `S  SKP` line, a bond type outside 1 to 8, an `M  ZBO` order outside 0 to 8, two bonds between the same atoms, or a data line that's `M  END`. A data line that's `$$$$` ends its record.
-- A file's last `$$$$` may be missing, unless the file ends inside a data field. Only an empty line ends that field.
+- A file that ends inside a data field is damaged, even if it needs no `$$$$`. Only an empty line ends that field.
+- A last record that lacks its `$$$$` is reported for any other damage instead. If it has none, `--name-field` still names its row.
 - An output, even standard output, can't be an input or the other output, unless it's a terminal or /dev/null.
 - Each output file is replaced whole or not at all, and the table before the records. So a run that exits with 2 may leave a new table beside the old records.
 - The table has names as they were read, apart from spaces at either end and bytes that aren't UTF-8.

@@ -25,6 +25,11 @@ tmp/clean.sdf has the cleaned records in their old order, each with a new data f
 
 It exits with 0 if every record was written. It exits with 1 if some were damaged or unsupported: each is named on standard error, with its line, and the rest are written. It exits with 2 if it couldn't run, as when a file is missing or the salt list is damaged.
 
+Once a file has had a `$$$$` line, its last record is damaged unless it has one too. That shows most files that were cut short. These cuts still can't be noticed, since what's left is a whole file:
+- right after a `$$$$`, or in the blank lines that follow one
+- in the first record, right after `M  END` or a whole data field, which leaves a plain molfile
+- before the first text, which leaves an empty file
+
 Two atoms match if they have the same element, charge, isotope, radical and number of hydrogens, and two bonds if they have the same type. So stereoisomers are grouped, but an acid isn't grouped with its anion. SRU brackets that remain in a cleaned record make it a polymer, which isn't grouped with its monomer. Listed water in such brackets, as in "x H2O", is still removed. [NOTES.md](NOTES.md) has the finer rules.
 
 Listing one stereoisomer removes the others too. So `removed` gives every different name that the list has for a fragment, in the list's order, as in `maleic acid or fumaric acid; water`. If only maleic acid is listed, a fumarate's acid is removed under that name.

@@ -123,6 +123,7 @@ fn read_salts(file: cli.File) -> Salts {
         fail BadRecord { line: tables.header_lines, problem: :empty_salt }
       }
 
+      entry.check_separator()
       title = entry.title()
       salts.add(if title.is_empty() { "salt {entry.number}" } else { title }, salt.tables.molecule)
     } catch bad {
@@ -152,6 +153,7 @@ fn clean_catalogs(options: Options, take salts: Salts, write: fn([u8]) fails io.
           source.name = name
         }
 
+        entry.check_separator()
         cleaned = cleaner.clean(record)
         write(cleaned.record.text(cleaned.group))
         report.add(source, cleaned)

@@ -2,12 +2,15 @@
 import server/scenarios { CommandResult, read_file, read_file_bytes, run_command, write_file }
 import ./drawing { draw }
 
+fn sdf(records: [Text]) -> Text { records.map(text => text + "$$$$\n").join("") }
+
 fn with_tool(scene: fn()) {
   scenarios.run(main, autostart: false, files: [], () => {
-    write_file(
-      "salts.sdf",
-      [draw("O", title: "water"), draw("Na:3", title: "sodium"), draw("Cl")].join("$$$$\n"),
-    )
+    write_file("salts.sdf", sdf([
+      draw("O", title: "water"),
+      draw("Na:3", title: "sodium"),
+      draw("Cl"),
+    ]))
     scene()
   })
 }
@@ -39,7 +42,7 @@ test "reads one catalog or several" with scenarios {
   })
 }
 
-test "accepts CR LF, blank lines at the end, and a missing last separator" with scenarios {
+test "accepts CR LF, blank lines at the end, and a file with no separator" with scenarios {
   with_tool(() => {
     clean = ethanol() + in_group(1)
     for input in [clean.replace("\n", "\r\n"), clean + "\n \n", ethanol(), Text(clean.trim())] {
@@ -148,7 +151,7 @@ test "records are grouped by what remains" with scenarios {
   with_tool(() => {
     ether = draw("C O C", "1-2 2-3")
     hydrate = draw("O O H C C", "2-3 2-4 5-4")
-    expect run_on([ethanol(), ether, hydrate].join("$$$$\n")).stdout
+    expect run_on(sdf([ethanol(), ether, hydrate])).stdout
       == ethanol()
         + in_group(1)
         + ether
@@ -174,14 +177,11 @@ test "an earlier run's group is replaced, and an unended field is ended" with sc
 
 test "the table has a row for every record, with each group's together" with scenarios {
   with_tool(() => {
-    write_file("a.sdf", [ethanol(), draw(""), draw("Cl O", title: "acid, 37%")].join("$$$$\n"))
-    write_file(
-      "b.sdf",
-      [
-        draw("C", "1-1", title: "bad"),
-        draw("Cl C O C O", "2-3 2-4", title: "wet") + "> <ID>\nB-2\n\n",
-      ].join("$$$$\n"),
-    )
+    write_file("a.sdf", sdf([ethanol(), draw(""), draw("Cl O", title: "acid, 37%")]))
+    write_file("b.sdf", sdf([
+      draw("C", "1-1", title: "bad"),
+      draw("Cl C O C O", "2-3 2-4", title: "wet") + "> <ID>\nB-2\n\n",
+    ]))
 
     result = run_command("-s salts.sdf a.sdf b.sdf -g groups.csv --name-field ID")
     expect result.stderr.ends_with(
@@ -214,7 +214,7 @@ test "the records aren't replaced unless their table is" with scenarios {
 
 test "an output is never half written, or newer than its table" with scenarios {
   with_tool(() => {
-    (catalog, list) = (ethanol() + "$$$$\n" + draw("C O"), read_file("salts.sdf"))
+    (catalog, list) = (sdf([ethanol(), draw("C O")]), read_file("salts.sdf"))
     write_file("a.sdf", catalog)
     for name in ["out.sdf", "groups.csv"] { write_file(name, "old") }
     result = simulate(() => run_command("-s salts.sdf a.sdf -o out.sdf -g groups.csv"))
@@ -260,7 +260,7 @@ test "every record is either written or named, and has one row" (first: Samples,
   with_tool(() => {
     var stdout = "", groups = List<Text>(), skipped = List<Text>(), rows = List<Text>()
     for (file, samples) in [("a.sdf", first), ("b.sdf", second)] {
-      write_file(file, samples.map(sample => sample.texts().0 + "$$$$\n").join(""))
+      write_file(file, sdf(samples.map(sample => sample.texts().0)))
       for at, sample in samples {
         rows.push("{file} {at + 1} {sample.status}")
         written = sample.texts().1 else {
@@ -289,8 +289,6 @@ test "every record is either written or named, and has one row" (first: Samples,
       == rows
   })
 }
-
-fn sdf(records: [Text]) -> Text { records.map(text => text + "$$$$\n").join("") }
 
 // Returns the table's rows, without its header, from a run that skips nothing.
 fn rows_for(catalog: [Text], salts: [Text]) -> List<Text> {
@@ -429,7 +427,7 @@ const missing_separator = "the file ends too soon: $$$$ is missing"
 
 test "a catalog that stops after a whole part of its second record is cut short" with scenarios {
   with_tool(() => {
-    (fields, line, name) = each(("", 22, "wet"), ("> <ID>\nA-2\n\n", 25, "A-2"))
+    (fields, line, name) = each(("", 23, "wet"), ("> <ID>\nA-2\n\n", 26, "A-2"))
     first = ethanol() + "> <ID>\nA-1\n\n"
     write_file("a.sdf", first + "$$$$\n" + draw("N C O", "1-2", title: "wet") + fields)
     write_file("b.mol", draw("S"))

@@ -16,6 +16,7 @@ pub table Problem  | message: Str {
   no_end           | "there's no M  END line"
   no_separator     | "a second M  END line: $$$$ is missing above it"
   unfinished       | "the file ends in the middle of a data field"
+  cut_off          | "the file ends too soon: $$$$ is missing"
   empty_salt       | "a listed salt has to have an atom"
 }
 

@@ -14,12 +14,20 @@ pub fn Entry.parse(self) -> Record {
   _ = lines.pop()  // Nothing follows the last line's LF.
   parsed = record.read(lines)
 
-  // A file may lack its last separator, as a plain molfile does, but a value may not be cut off.
+  // A plain molfile has no separator, but even there a value may not be cut off.
   if not @has_separator and parsed.fields.last() is some(field) and field.is_unended() {
     fail BadRecord { line: lines.size - 1, problem: :unfinished }
   }
 
   parsed
+}
+
+// Only a file's first record may lack its separator. This is apart from `parse` so that a caller
+// can report any other damage first.
+pub fn Entry.check_separator(self) {
+  if not @has_separator and @number > 1 {
+    fail BadRecord { line: @text.count(byte => byte == '\n') - 1, problem: :cut_off }
+  }
 }
 
 pub type Splitter { pending: Entry, lines_read: Int }
