@@ -39,12 +39,13 @@ A million different records of 30 atoms take about 30 s and 1.3 GB, since each g
 ## What's proved
 A proof covers the calls that return, so it doesn't rule out a crash or a search that never ends.
 
-**Reading.** The counts line decides how many atoms and bonds are read. Each bond has the atoms and type that its line shows, and each atom the coordinates and the charge in its columns. This covers numbers that are aligned to the right, as the format asks. It stops before the property lines, which may overrule a charge.
+**Reading.** The counts line decides how many atoms and bonds are read. Each bond has the atoms and type that its line shows, and each atom the coordinates and the charge in its columns. This covers numbers that are aligned to the right, as the format asks. It stops before the property lines, which may overrule a charge. No record is cleaned, or added to the salt list, until it has passed the test for a missing `$$$$`.
 
 **Stripping**
 - A record that has atoms still has some after stripping. Once it's read, it's only refused if it has an unknown property line.
 - Two atoms are in one fragment just when a path of bonds joins them, and no bond is cut.
-- Adding a record to the salt list adds only its fragments, and each is then listed or matches one that is.
+- Adding a record to the salt list adds only its fragments, and each is then listed under the record's name or matches one that is. No other salt gains that name, and no name is lost, moved or repeated.
+- The names that are found for a removed fragment are all those of a salt that it matches. That stops before the table is written.
 - An atom is only removed if its fragment matches one on the list.
 - A fragment is removed if the search pairs it with a listed one of the same fingerprint, unless every fragment is listed. Then the record is kept whole.
 - Renumbering keeps each remaining atom with its charge, and each remaining bond between the same two atoms. It adds and loses no others, and leaves the header and the data fields alone.
@@ -65,9 +66,9 @@ A proof covers the calls that return, so it doesn't rule out a crash or a search
 - No LF is inside the text that's copied into a header line, an atom line or a bond line.
 
 ## What's only tested
-- That two drawings of one structure have the same fingerprint, and that the search finds their pairing. Both rely on 64-bit hashes. A miss would leave a salt in or split a group, but could never make a false match. The search is compared with trying every pairing.
-- The chemistry in a structure: how many hydrogens are implied, which mass a mass difference means, and which property lines make an atom or a bond different. That includes polymers' brackets. A slip here could make a false match, since the check only compares structures.
-- Splitting a file into records, and the rest of reading one, including `M  CHG`, `M  RAD` and `M  ISO` lines.
+- That two drawings of one structure have the same fingerprint, and that the search finds their pairing. Both rely on 64-bit hashes. A miss would leave a salt in, leave out one of its names or split a group, but could never make a false match. The search is compared with trying every pairing.
+- The chemistry in a structure: how many hydrogens are implied, which mass a mass difference means, and which property lines make an atom or a bond different. That includes polymers' brackets, and that a record in SRU brackets stays apart from one without. A slip here could make a false match, since the check only compares structures.
+- Splitting a file into records, the test for a missing `$$$$`, and the rest of reading one, including `M  CHG`, `M  RAD` and `M  ISO` lines.
 - That the other property lines are kept or dropped with their atoms, and how they're read and written. Each known kind has a case.
 - Writing mass columns, data fields and the group's number.
 - That every record is written or reported, and the table, the messages and the exit codes.

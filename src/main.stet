@@ -42,6 +42,15 @@ claim never uses files except [
 
 claim before io.save_or_print(_, _) { check_outputs returned _ }
 
+// No record is used, as a salt or from a catalog, unless it has any separator that it needs.
+claim before Salts.add(_, _, _) {
+  last Entry.parse(entry) returned _ and Entry.check_separator(entry) returned _
+}
+
+claim before Cleaner.clean(_, _) {
+  last Entry.parse(entry) returned _ and Entry.check_separator(entry) returned _
+}
+
 const some_records_skipped = 1
 const could_not_run = 2
 

@@ -26,15 +26,34 @@ pub fn Salts.add(edit self, name: Str, molecule: Molecule) {
     any label in own { @listed.structures[at] == fragment(molecule, own, label) }
   }
 
-  // Each of them is now on it, or matches one that is.
-  claim every label in own { is_among(fragment(molecule, own, label), @listed.structures) }
+  // Each of them is now on it under this name, or matches one that is.
+  claim every label in own {
+    is_named(fragment(molecule, own, label), name, @listed.structures, @names)
+  }
+
+  // No name is lost, moved or repeated, and no other salt gains this one.
+  spec names_before = old @names
+  claim every salt, names in @names {
+    names == names_of(names_before, salt)
+      or (gains(names, names_of(names_before, salt), name) and any label in own {
+        stands_for(@listed.structures[salt], fragment(molecule, own, label))
+      })
+  }
 
   labels = fragments.labels(molecule)
   for at, label in labels {
     invariant every first in 0..at {
       if labels[first] == first {
-        is_among(fragment(molecule, labels, first), @listed.structures)
+        is_named(fragment(molecule, labels, first), name, @listed.structures, @names)
       }
+    }
+
+    invariant @names.size == @listed.structures.size and @names.size >= names_before.size
+    invariant every salt, names in @names {
+      names == names_of(names_before, salt)
+        or (gains(names, names_of(names_before, salt), name) and any first in labels {
+          stands_for(@listed.structures[salt], fragment(molecule, labels, first))
+        })
     }
 
     if label != at { continue }
@@ -44,8 +63,20 @@ pub fn Salts.add(edit self, name: Str, molecule: Molecule) {
   }
 }
 
-spec fn is_among(wanted: Structure, listed: [Structure]) -> Bool {
-  any salt in listed { salt == wanted or is_same(wanted, salt) }
+spec fn stands_for(salt: Structure, wanted: Structure) -> Bool {
+  salt == wanted or is_same(wanted, salt)
+}
+
+spec fn names_of(names: [List<Text>], salt: Int) -> [Text] {
+  if 0 <= salt < names.size { names[salt] } else { [] }
+}
+
+spec fn is_named(wanted: Structure, name: Str, listed: [Structure], names: [List<Text>]) -> Bool {
+  any at, salt in listed { stands_for(salt, wanted) and names_of(names, at).has(name) }
+}
+
+spec fn gains(after: [Text], before: [Text], name: Str) -> Bool {
+  not before.has(name) and after == before + [name]
 }
 
 fn fragment(molecule: Molecule, labels: [Size], wanted: Size) -> Structure {
@@ -57,6 +88,10 @@ fn fragment(molecule: Molecule, labels: [Size], wanted: Size) -> Structure {
   }
 
   Structure.of(fragments.keep(molecule, labels.map(label => label == wanted)))
+}
+
+spec fn Salts.are_names_of(self, wanted: Structure, names: [Text]) -> Bool {
+  any at, salt in @listed.structures { is_same(wanted, salt) and names == names_of(@names, at) }
 }
 
 // `kept` has an item for each atom, and `removed` the names of each fragment that goes.
@@ -88,6 +123,18 @@ pub fn Salts.choose(self, molecule: Molecule) -> Choice {
     }
   }
 
+  // What's reported for a fragment is all the names of a salt that it matches.
+  claim every names in result.removed {
+    any label in own {
+      not result.kept[label] and @are_names_of(fragment(molecule, own, label), names)
+    }
+  }
+
+  claim every at, label in own {
+    result.kept[at]
+      or any names in result.removed { @are_names_of(fragment(molecule, own, label), names) }
+  }
+
   labels = fragments.labels(molecule)
   var is_listed = List.filled(labels.size, false), removed = List<List<Text>>()
   for at, label in labels {
@@ -102,6 +149,20 @@ pub fn Salts.choose(self, molecule: Molecule) -> Choice {
         every salt in @listed.structures {
           not is_recognized(fragment(molecule, labels, first), salt)
         }
+      }
+    }
+
+    invariant every first, is_found in is_listed {
+      if is_found {
+        any names in removed { @are_names_of(fragment(molecule, labels, first), names) }
+      }
+    }
+
+    invariant every names in removed {
+      any first in 0..at {
+        labels[first] == first
+          and is_listed[first]
+          and @are_names_of(fragment(molecule, labels, first), names)
       }
     }
 
