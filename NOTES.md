@@ -7,19 +7,27 @@ None.
 1. Every charge and every bond is on the same atoms after renumbering as before.
 2. The counts line says exactly how many atom lines and bond lines follow it.
 3. A record is never stripped to nothing.
-4. Only whole fragments that are on my list are removed.
-5. Two records are grouped only after an atom-for-atom match is found.
+4. Only whole fragments that are on my list are removed. With `--parent`, a fragment is on it if its parent matches a listed fragment's parent.
+5. Two records are grouped, or a fragment is removed, only after an atom-for-atom match is found. With `--parent`, that's a match of parents.
 6. Records with the same atoms and bonds are grouped, however they're numbered or arranged in space.
 7. No record goes missing without my being told, and my input files are never overwritten.
 8. For each removed fragment, the table gives every name that my list has for it, and no other.
 9. A cleaned record with atoms in SRU brackets is never grouped with one that has no such brackets.
 10. A file with anything but blank lines after its last `$$$$` never gives exit code 0.
+11. Finding a parent only adds or removes protons and redraws bonds. It never changes which other atoms a fragment has, or which of them are bonded.
+12. With `--parent`, every written atom and bond still has the charge or type that it was read with.
 
 ## Other rules
 - A record whose fragments are all listed, such as sodium acetate, is kept whole.
-- Nothing is neutralized, so the sodium and potassium salts of an acid are grouped together, but not with the free acid. The list needs both HCl and chloride.
-- Bonds have to match one for one. So the two Kekulé drawings of o-xylene, a drawing with aromatic bonds, and tautomers all stay apart.
-- Two copies of a compound, as are left of a calcium salt, are both kept, and don't match one copy.
+- Without `--parent`, nothing is neutralized, so the sodium and potassium salts of an acid are grouped together, but not with the free acid. The list needs both HCl and chloride.
+- Without `--parent`, bonds have to match one for one. So the two Kekulé drawings of o-xylene, a drawing with aromatic bonds, and tautomers all stay apart.
+- Two copies of a compound, as are left of a calcium salt, are both kept. They only match one copy with `--parent`.
+- For a parent, a nitro or nitrate nitrogen has no charge, two double bonds to uncharged oxygens that have nothing else, and just one other bond or hydrogen. So nitrogen dioxide and the nitronium ion aren't redrawn. The oxygens are alike if they'd match each other.
+- For a parent, a ring is any closed path of bonds, even through a metal, a triple bond, a query bond or a bond that's set by `M  ZBO`.
+- For a parent, one aromatic bond, in a ring or not, is enough for a sulfur or selenium to have no implied hydrogen, even if its valence is stated. A drawn one still counts.
+- A hydrogen isn't ordinary if it's an isotope, has a charge, a radical or an alias, or is a polymer's end group. So ND4+ keeps its charge in its parent. A lone H+ is a fragment like any other.
+- Copies have to agree in their polymers' brackets too. Two copies in one pair of brackets count as one copy in such brackets.
+- An `M  ZCH` line only keeps its atom apart from others. Its charge plays no part in finding a parent, or in the `charge` column.
 - What counts is how many hydrogens each atom has, drawn or implied, so `O` in the list removes `H-O-H`. But none is implied on a metal, or on a ring nitrogen with aromatic bonds. So a tin hydride, or such a pyrrole, stays apart from a drawing that shows its hydrogen.
 - The query columns of atom and bond lines, such as the hydrogen count, play no part in matching.
 - An `M  CHG` or `M  RAD` line overrules every atom line's charge column, and an `M  ISO` line every mass column, as the format says. The output has each charge in `M  CHG`, and in its column too if it fits.
