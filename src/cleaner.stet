@@ -5,8 +5,8 @@ import ./properties { follow_their_atoms }
 import ./record { Record }
 import ./registry { Registry, is_recognized }
 import ./salts { Salts }
-import ./structure { Structure }
 
+// Records are grouped by the same comparison that finds their salts.
 pub type Cleaner { salts: Salts, groups: Registry }
 
 pub fn Cleaner.new(take salts: Salts) -> Cleaner { Cleaner { salts, groups: Registry.new() } }
@@ -53,11 +53,12 @@ pub fn Cleaner.clean(edit self, record: Record) -> Cleaned {
   spec before = old @groups.structures
   claim if succeeds and result.group is some(number) {
     if number <= before.size {
-      is_same(Structure.of(result.record.for_grouping()), before[number - 1])
+      is_same(@salts.comparison.structure(result.record.for_grouping()), before[number - 1])
         and @groups.structures == before
     } else {
       number == before.size + 1
-        and @groups.structures == before + [Structure.of(result.record.for_grouping())]
+        and @groups.structures
+          == before + [@salts.comparison.structure(result.record.for_grouping())]
     }
   } else {
     @groups.structures == before
@@ -70,7 +71,7 @@ pub fn Cleaner.clean(edit self, record: Record) -> Cleaned {
 
   claim if succeeds and result.group is some(number) and number > before.size {
     every first in before {
-      not is_recognized(Structure.of(result.record.for_grouping()), first)
+      not is_recognized(@salts.comparison.structure(result.record.for_grouping()), first)
     }
   }
 
@@ -83,7 +84,7 @@ pub fn Cleaner.clean(edit self, record: Record) -> Cleaned {
   group = if remaining.atoms.is_empty() {
     none
   } else {
-    some(@groups.find_or_add(Structure.of(remaining)) + 1)
+    some(@groups.find_or_add(@salts.comparison.structure(remaining)) + 1)
   }
 
   Cleaned { record: stripped, group, removed: choice.removed, is_all_listed: choice.is_all_listed }

@@ -44,7 +44,7 @@ fn draw_pieces(pieces: [Piece], order: [Drawn], is_chosen: fn(Piece) -> Bool) ->
 }
 
 fn new_cleaner() -> Cleaner {
-  var salts = Salts.new()
+  var salts = Salts.new(:as_drawn)
   text = draw("O Na:3")
   salts.add("salt", record.read(lines_of(text)).tables.molecule)
   Cleaner.new(salts)
@@ -177,7 +177,7 @@ test "records in brackets that cut no bond are grouped just if what remains of t
 }
 
 test "it doesn't matter that brackets cut a bond in a fragment that was removed" {
-  var salts = Salts.new()
+  var salts = Salts.new(:as_drawn)
   resin = draw("* S", "1-2", in_brackets(1, "SRU", [2]))
   salts.add("resin", record.read(lines_of(resin)).tables.molecule)
   var cleaner = Cleaner.new(salts)

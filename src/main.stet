@@ -4,6 +4,7 @@ import file_details
 import io
 import system
 import ./cleaner { Cleaner }
+import ./comparison { Comparison }
 import ./problem { BadRecord }
 import ./record { Record }
 import ./report { Report, Source }
@@ -18,6 +19,7 @@ data Options {
   out: cli.File?,     // where to write the cleaned records, in place of standard output
   groups: cli.File?,  // where to write a CSV table of the groups
   name_field: Text?,  // the data field that names a record in that table, in place of its title
+  parent: Bool,       // compare fragments by their parents, so that an acid matches its anion
 }
 
 type Files = List<cli.File> where it.size > 0
@@ -123,8 +125,8 @@ fn check_outputs(options: Options) {
 }
 
 // A damaged list stops the run, since going on would leave that salt in every record.
-fn read_salts(file: cli.File) -> Salts {
-  var salts = Salts.new()
+fn read_salts(file: cli.File, comparison: Comparison) -> Salts {
+  var salts = Salts.new(comparison)
   for_each_entry(file, entry => {
     {
       salt = entry.parse()
@@ -181,7 +183,7 @@ fn run(options: Options) -> u8 {
   claim before io.save_or_print(output, _) { is_input(destination(output), options) returned false }
 
   check_outputs(options)
-  salts = read_salts(options.salts)
+  salts = read_salts(options.salts, if options.parent { :by_parent } else { :as_drawn })
 
   // The table is saved first, so that if it can't be, the old records still go with the old table.
   var report = Report.new([])

@@ -291,10 +291,10 @@ test "every record is either written or named, and has one row" (first: Samples,
 }
 
 // Returns the table's rows, without its header, from a run that skips nothing.
-fn rows_for(catalog: [Text], salts: [Text]) -> List<Text> {
+fn rows_for(catalog: [Text], salts: [Text], flags: Str = "") -> List<Text> {
   write_file("c.sdf", sdf(catalog))
   write_file("s.sdf", sdf(salts))
-  expect run_command("c.sdf -s s.sdf -g groups.csv").exit_code == 0
+  expect run_command("c.sdf -s s.sdf -g groups.csv {flags}".trim()).exit_code == 0
   table_text = read_file("groups.csv") else panic("the table is written")
   table_text.lines()[1..].map(line => Text(line))
 }
@@ -485,5 +485,35 @@ test "once a file has had a separator, a cut only passes between records" with s
       expect as_catalog.stdout.count("M  END") == text.count("$$$$")
       expect run_command("salts.sdf -s cut.sdf").exit_code == if is_between_records { 0 } else { 2 }
     }
+  })
+}
+
+test "with --parent, an acid or a base is grouped with its salts" with scenarios {
+  with_tool(() => {
+    betaine = "1-2 2-3 2-4 2-5 5-6 6=7 6-8"
+    catalog = [
+      draw("C C C O O", "1-2 2-3 3=4 3-5", title: "propanoic acid"),
+      draw("Na:3 C C C O O:5", "2-3 3-4 4=5 4-6", title: "sodium propanoate"),
+      draw("N C C O O", "1-2 2-3 3=4 3-5", title: "glycine"),
+      draw("N:3 C C O O:5", "1-2 2-3 3=4 3-5", title: "glycine zwitterion"),
+      draw("N:3 H H H C C O O Cl:5", "1-2 1-3 1-4 1-5 5-6 6=7 6-8", title: "glycinium chloride"),
+      draw("C N:3 C C C C O O:5", betaine, title: "betaine"),
+      draw("C N:3 C C C C O O Cl:5", betaine, title: "betaine hydrochloride"),
+      draw("C C", "1-2", title: "ethane"),
+      draw("C C:5 Na:3", "1-2", title: "ethylsodium"),
+    ]
+
+    salts = [draw("Na:3", title: "sodium"), draw("Cl", title: "hydrogen chloride")]
+    expect rows_for(catalog, salts, "--parent") == [
+      "1,2,c.sdf,1,propanoic acid,,unchanged",
+      "1,2,c.sdf,2,sodium propanoate,sodium,stripped",
+      "2,3,c.sdf,3,glycine,,unchanged",
+      "2,3,c.sdf,4,glycine zwitterion,,unchanged",
+      "2,3,c.sdf,5,glycinium chloride,hydrogen chloride,stripped",
+      "3,2,c.sdf,6,betaine,,unchanged",
+      "3,2,c.sdf,7,betaine hydrochloride,hydrogen chloride,stripped",
+      "4,1,c.sdf,8,ethane,,unchanged",
+      "5,1,c.sdf,9,ethylsodium,sodium,stripped",
+    ]
   })
 }

@@ -1,4 +1,5 @@
 // The list of salts and solvents, and the choice of which atoms to remove.
+import ./comparison { Comparison }
 import ./fragments { cuts_no_bond }
 import ./matching { is_same }
 import ./molecule { Molecule }
@@ -6,13 +7,13 @@ import ./registry { Registry, is_recognized }
 import ./structure { Structure }
 
 // Each structure in `listed` has its names at the same position in `names`.
-pub type Salts { listed: Registry, names: List<List<Text>> }
+pub type Salts { pub readonly comparison: Comparison, listed: Registry, names: List<List<Text>> }
   claim @names.size == @listed.structures.size
 
-pub fn Salts.new() -> Salts {
-  claim result.listed.structures.is_empty()
+pub fn Salts.new(comparison: Comparison) -> Salts {
+  claim result.listed.structures.is_empty() and result.comparison == comparison
 
-  Salts { listed: Registry.new(), names: [] }
+  Salts { comparison, listed: Registry.new(), names: [] }
 }
 
 // Lists each of the molecule's fragments. One that's already listed gains the name, if it's new.
@@ -23,12 +24,14 @@ pub fn Salts.add(edit self, name: Str, molecule: Molecule) {
   // The list only grows, and only by this molecule's fragments.
   claim before.is_prefix_of(@listed.structures)
   claim every at in before.size..@listed.structures.size {
-    any label in own { @listed.structures[at] == fragment(molecule, own, label) }
+    any label in own {
+      @listed.structures[at] == @comparison.fragment(molecule, own, label)
+    }
   }
 
   // Each of them is now on it under this name, or matches one that is.
   claim every label in own {
-    is_named(fragment(molecule, own, label), name, @listed.structures, @names)
+    is_named(@comparison.fragment(molecule, own, label), name, @listed.structures, @names)
   }
 
   // No name is lost, moved or repeated, and no other salt gains this one.
@@ -36,7 +39,7 @@ pub fn Salts.add(edit self, name: Str, molecule: Molecule) {
   claim every salt, names in @names {
     names == names_of(names_before, salt)
       or (gains(names, names_of(names_before, salt), name) and any label in own {
-        stands_for(@listed.structures[salt], fragment(molecule, own, label))
+        stands_for(@listed.structures[salt], @comparison.fragment(molecule, own, label))
       })
   }
 
@@ -44,7 +47,7 @@ pub fn Salts.add(edit self, name: Str, molecule: Molecule) {
   for at, label in labels {
     invariant every first in 0..at {
       if labels[first] == first {
-        is_named(fragment(molecule, labels, first), name, @listed.structures, @names)
+        is_named(@comparison.fragment(molecule, labels, first), name, @listed.structures, @names)
       }
     }
 
@@ -52,12 +55,12 @@ pub fn Salts.add(edit self, name: Str, molecule: Molecule) {
     invariant every salt, names in @names {
       names == names_of(names_before, salt)
         or (gains(names, names_of(names_before, salt), name) and any first in labels {
-          stands_for(@listed.structures[salt], fragment(molecule, labels, first))
+          stands_for(@listed.structures[salt], @comparison.fragment(molecule, labels, first))
         })
     }
 
     if label != at { continue }
-    salt = @listed.find_or_add(fragment(molecule, labels, label))
+    salt = @listed.find_or_add(@comparison.fragment(molecule, labels, label))
     if salt == @names.size { @names.push([]) }
     @names[salt].push_unique(name)
   }
@@ -79,17 +82,6 @@ spec fn gains(after: [Text], before: [Text], name: Str) -> Bool {
   not before.has(name) and after == before + [name]
 }
 
-fn fragment(molecule: Molecule, labels: [Size], wanted: Size) -> Structure {
-  // The claims in this module rely on this being the structure of just the atoms with that label.
-  claim every own: List<Bool> {
-    if own.size == labels.size and every at, is_own in own { is_own == (labels[at] == wanted) } {
-      result == Structure.of(fragments.keep(molecule, own))
-    }
-  }
-
-  Structure.of(fragments.keep(molecule, labels.map(label => label == wanted)))
-}
-
 spec fn Salts.are_names_of(self, wanted: Structure, names: [Text]) -> Bool {
   any at, salt in @listed.structures { is_same(wanted, salt) and names == names_of(@names, at) }
 }
@@ -106,33 +98,37 @@ pub fn Salts.choose(self, molecule: Molecule) -> Choice {
   // An atom only goes if its fragment matches one on the list.
   spec own = fragments.labels(molecule)
   claim every at, label in own {
-    result.kept[at]
-      or any salt in @listed.structures { is_same(fragment(molecule, own, label), salt) }
+    result.kept[at] or any salt in @listed.structures {
+      is_same(@comparison.fragment(molecule, own, label), salt)
+    }
   }
 
   // A fragment that's recognized only stays if every fragment is on the list, and then they all do.
   claim every at, label in own {
     if result.kept[at] and not result.is_all_listed {
-      every salt in @listed.structures { not is_recognized(fragment(molecule, own, label), salt) }
+      every salt in @listed.structures {
+        not is_recognized(@comparison.fragment(molecule, own, label), salt)
+      }
     }
   }
 
   claim if result.is_all_listed {
     not result.kept.has(false) and every label in own {
-      any salt in @listed.structures { is_same(fragment(molecule, own, label), salt) }
+      any salt in @listed.structures { is_same(@comparison.fragment(molecule, own, label), salt) }
     }
   }
 
   // What's reported for a fragment is all the names of a salt that it matches.
   claim every names in result.removed {
     any label in own {
-      not result.kept[label] and @are_names_of(fragment(molecule, own, label), names)
+      not result.kept[label] and @are_names_of(@comparison.fragment(molecule, own, label), names)
     }
   }
 
   claim every at, label in own {
-    result.kept[at]
-      or any names in result.removed { @are_names_of(fragment(molecule, own, label), names) }
+    result.kept[at] or any names in result.removed {
+      @are_names_of(@comparison.fragment(molecule, own, label), names)
+    }
   }
 
   labels = fragments.labels(molecule)
@@ -140,21 +136,25 @@ pub fn Salts.choose(self, molecule: Molecule) -> Choice {
   for at, label in labels {
     invariant every first, is_found in is_listed {
       if is_found {
-        any salt in @listed.structures { is_same(fragment(molecule, labels, first), salt) }
+        any salt in @listed.structures {
+          is_same(@comparison.fragment(molecule, labels, first), salt)
+        }
       }
     }
 
     invariant every first in 0..at {
       if labels[first] == first and not is_listed[first] {
         every salt in @listed.structures {
-          not is_recognized(fragment(molecule, labels, first), salt)
+          not is_recognized(@comparison.fragment(molecule, labels, first), salt)
         }
       }
     }
 
     invariant every first, is_found in is_listed {
       if is_found {
-        any names in removed { @are_names_of(fragment(molecule, labels, first), names) }
+        any names in removed {
+          @are_names_of(@comparison.fragment(molecule, labels, first), names)
+        }
       }
     }
 
@@ -162,11 +162,11 @@ pub fn Salts.choose(self, molecule: Molecule) -> Choice {
       any first in 0..at {
         labels[first] == first
           and is_listed[first]
-          and @are_names_of(fragment(molecule, labels, first), names)
+          and @are_names_of(@comparison.fragment(molecule, labels, first), names)
       }
     }
 
-    if label == at and @listed.find(fragment(molecule, labels, label)) is some(salt) {
+    if label == at and @listed.find(@comparison.fragment(molecule, labels, label)) is some(salt) {
       is_listed[label] = true
       removed.push(@names[salt])
     }

@@ -2,7 +2,7 @@ import ./drawing { draw, lines_of }
 import ./record
 
 fn sample_list() -> Salts {
-  var salts = Salts.new()
+  var salts = Salts.new(:as_drawn)
   for (name, text) in [
     ("water", draw("O")),
     ("sodium acetate", draw("Na:3 C C O O:5", "2-3 3=4 3-5")),
