@@ -1,4 +1,6 @@
+import ./coloring { Colored }
 import ./drawing { draw, drawn, lines_of }
+import ./matching { matches }
 import ./record
 
 fn parent_of(atoms: Str, bonds: Str = "", lines: Str = "") -> Structure {
@@ -34,4 +36,45 @@ test "an atom keeps its isotope, radical and alias when it gains or loses a prot
   (charge, neutral) = (each(" -1", "  1"), drawn("N", "", line))
   expect parent_of("N", "", "M  CHG  1   1 {charge}\n{line}") == neutral
   expect neutral != parent_of("N")
+}
+
+fn same(left: Structure, right: Structure) -> Bool { matches(left, Colored.of(left), right) }
+
+test "a nitro or nitrate group counts as drawn with charges" {
+  nitromethane = drawn("C N:3 O O", "1-2 2=3 2-4")
+  expect same(parent_of("C N O O", "1-2 2=3 2=4"), nitromethane)
+  expect same(parent_of("O O N C", "3=1 2=3 4-3"), nitromethane)
+  expect same(parent_of("C N:3 O O:5", "1-2 2=3 2-4"), nitromethane)
+
+  nitrate = parent_of("O:5 N:3 O O:5", "1-2 2=3 2-4")
+  expect same(parent_of("O:5 N O O", "1-2 2=3 2=4"), nitrate)
+  expect same(parent_of("O N O O", "1-2 2=3 2=4"), nitrate)
+
+  expect same(
+    parent_of("O O N C N O O", "1=3 2=3 3-4 4-5 5=6 5=7"),
+    parent_of("O O N C N:3 O O:5", "1=3 2=3 3-4 4-5 5=6 5-7"),
+  )
+
+  expect same(parent_of("H N O O", "1-2 2=3 2=4"), parent_of("H N:3 O O:5", "1-2 2=3 2-4"))
+}
+
+test "a nitro group is only redrawn if its oxygens are alike" {
+  (bonds, both) = ("1-2 2=3 2=4", "M  ISO  2   3  18   4  18")
+  expect same(parent_of("C N O O", bonds, both), parent_of("C N:3 O O:5", "1-2 2=3 2-4", both))
+  for line in ["M  ISO  1   3  18", "M  ISO  1   4  18", "A    3\nX", "M  RAD  1   4   2"] {
+    expect is_own_parent("C N O O", bonds, line)
+  }
+}
+
+test "what only looks like a nitro group isn't redrawn" {
+  expect is_own_parent("O N O", "1=2 2=3")
+  expect is_own_parent("O N:3 O", "1=2 2=3")
+  expect is_own_parent("O N O O", "1=2 2=3 2=4")
+  expect is_own_parent("C N O O C", "1-2 2=3 2=4 2-5")
+  expect is_own_parent("C N O O C C", "1-2 2=3 2=4 3-5 4-6")
+  expect is_own_parent("C N O O H H", "1-2 2=3 2=4 3-5 4-6")
+  expect is_own_parent("C N O O", "1-2 2=3 2=4", "M  ZBO  2   2   0   3   0")
+  for atoms in ["C P O O", "C N S S", "C N:3 O O", "C N O:3 O:3"] {
+    expect is_own_parent(atoms, "1-2 2=3 2=4")
+  }
 }

@@ -23,6 +23,10 @@ pub fn Link.between(first: Index, second: Index, kind: BondType, order: BondOrde
   Link { low: min(first, second), high: max(first, second), kind, order }
 }
 
+pub fn Link.other_end(self, end: Index) -> Index {
+  if end == @low { @high } else { @low }
+}
+
 pub data Structure { atoms: List<AtomKind>, links: List<Link> }
   where atoms.size <= max_count, every link in links { link.high < atoms.size }
 
