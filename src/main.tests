@@ -517,3 +517,81 @@ test "with --parent, an acid or a base is grouped with its salts" with scenarios
     ]
   })
 }
+
+test "with --parent, a ring's drawings are grouped, but not its tautomers" with scenarios {
+  with_tool(() => {
+    catalog = [
+      draw("C C C C C C C O", "1-2 2=3 3-4 4=5 5-6 6=7 2-7 7-8", title: "o-cresol"),
+      draw("C C C O C C C C", "1-2 2=3 3-4 3-5 5=6 6-7 7=8 2-8", title: "o-cresol shifted"),
+      draw("C C C C C C C O", "1-2 2:3 3:4 4:5 5:6 6:7 2:7 7-8", title: "o-cresol aromatic"),
+      draw("C C C O C C C C", "1-2 2=3 3-4 3-5 5=6 6-7 7-8 2-8", title: "a dihydrocresol"),
+      draw("C C S C C", "1=2 2-3 3-4 4=5 1-5", title: "thiophene"),
+      draw("C C C S C", "1:2 2:3 3:4 4:5 1:5", title: "thiophene aromatic"),
+      draw("C C N C C", "1=2 2-3 3-4 4=5 1-5", title: "pyrrole"),
+      draw("C C C N H C", "1:2 2:3 3:4 4-5 4:6 1:6", title: "pyrrole aromatic"),
+      draw("C C C N C", "1:2 2:3 3:4 4:5 1:5", title: "pyrrole with no H drawn"),
+      draw("O C C C C C N", "1-2 2=3 3-4 4=5 5-6 6=7 2-7", title: "2-hydroxypyridine"),
+      draw("O C C C C C N", "1=2 2-3 3=4 4-5 5=6 6-7 2-7", title: "2-pyridone"),
+    ]
+
+    expect rows_for(catalog, [draw("O", title: "water")], "--parent") == [
+      "1,3,c.sdf,1,o-cresol,,unchanged",
+      "1,3,c.sdf,2,o-cresol shifted,,unchanged",
+      "1,3,c.sdf,3,o-cresol aromatic,,unchanged",
+      "2,1,c.sdf,4,a dihydrocresol,,unchanged",
+      "3,2,c.sdf,5,thiophene,,unchanged",
+      "3,2,c.sdf,6,thiophene aromatic,,unchanged",
+      "4,2,c.sdf,7,pyrrole,,unchanged",
+      "4,2,c.sdf,8,pyrrole aromatic,,unchanged",
+      "5,1,c.sdf,9,pyrrole with no H drawn,,unchanged",
+      "6,1,c.sdf,10,2-hydroxypyridine,,unchanged",
+      "7,1,c.sdf,11,2-pyridone,,unchanged",
+    ]
+  })
+}
+
+test "a fragment is only removed for its parent with --parent" with scenarios {
+  with_tool(() => {
+    (tosylate, choline) = ("4-5 5:6 6:7 7:8 8:9 9:10 5:10 8-11", "1-2 2-3 2-4 2-5 5-6 6-7")
+    catalog = [
+      draw("C C N Cl", "1-2 2-3", title: "ethylamine hydrochloride"),
+      draw(
+        "C C N:3 C C C C C C C S O O O:5",
+        "1-2 2-3 {tosylate} 11=12 11=13 11-14",
+        title: "ethylammonium tosylate",
+      ),
+      draw("C N:3 C C C C O O:5", choline, title: "choline hydroxide"),
+      draw("C N:3 C C C C O Cl:5", choline, title: "choline chloride"),
+      draw("C C O O:5 Na:3", "1-2 2=3 2-4", title: "sodium acetate"),
+      draw("C C N H O H", "1-2 2-3 4-5 5-6", "M  ISO  2   4   2   6   2", "ethylamine in D2O"),
+    ]
+
+    tosic_acid = "1-2 2=3 3-4 4=5 5-6 6=7 2-7 5-8 8=9 8=10 8-11"
+    salts = [
+      draw("Cl:5", title: "chloride"),
+      draw("C C C C C C C S O O O", tosic_acid, title: "tosic acid"),
+      draw("Cl", title: "hydrogen chloride"),
+      draw("O", title: "water"),
+      draw("C C O O", "1-2 2=3 2-4", title: "acetic acid"),
+      draw("Na:3", title: "sodium"),
+    ]
+
+    expect rows_for(catalog, salts, "--parent") == [
+      "1,2,c.sdf,1,ethylamine hydrochloride,chloride or hydrogen chloride,stripped",
+      "1,2,c.sdf,2,ethylammonium tosylate,tosic acid,stripped",
+      "2,2,c.sdf,3,choline hydroxide,water,stripped",
+      "2,2,c.sdf,4,choline chloride,chloride or hydrogen chloride,stripped",
+      "3,1,c.sdf,5,sodium acetate,,kept whole: every fragment is listed",
+      "4,1,c.sdf,6,ethylamine in D2O,,unchanged",
+    ]
+
+    expect rows_for(catalog, salts) == [
+      "1,1,c.sdf,1,ethylamine hydrochloride,hydrogen chloride,stripped",
+      "2,1,c.sdf,2,ethylammonium tosylate,,unchanged",
+      "3,1,c.sdf,3,choline hydroxide,,unchanged",
+      "4,1,c.sdf,4,choline chloride,chloride,stripped",
+      "5,1,c.sdf,5,sodium acetate,sodium,stripped",
+      "6,1,c.sdf,6,ethylamine in D2O,,unchanged",
+    ]
+  })
+}

@@ -1,16 +1,51 @@
 // A molecule's parent, which is what its acids, bases and drawings have in common. A parent is only
 // compared, and never written.
 import ./molecule { Index, Molecule }
+import ./rings
 import ./structure { AtomKind, Link, Structure }
 
 const single = 1
 const double = 2
+const aromatic = 4
 
 // No rule looks beyond an atom's own fragment, so this holds the parent of each fragment.
 pub fn of(molecule: Molecule) -> Structure {
-  var found = Structure.of(molecule)
+  var found = Structure.of(with_aromatic_sulfurs_full(molecule))
   charge_nitro_groups(edit found)
-  Structure { atoms: found.atoms.map(atom => neutralized(atom)), links: found.links }
+  Structure {
+    atoms: found.atoms.map(atom => neutralized(atom)),
+    links: with_ring_bonds_alike(found),
+  }
+}
+
+// Two aromatic bonds add up to three, so thiophene's sulfur would be given a hydrogen to make four.
+// Stating a valence of 0 keeps any from being implied, and leaves those that are drawn.
+fn with_aromatic_sulfurs_full(molecule: Molecule) -> Molecule {
+  from molecule
+
+  var atoms = molecule.atoms
+  for bond in molecule.bonds {
+    if bond.kind != aromatic { continue }
+    for end in [bond.first, bond.second] {
+      if atoms[end].symbol[..] == "S  ".bytes or atoms[end].symbol[..] == "Se ".bytes {
+        atoms[end].valence = 0
+      }
+    }
+  }
+
+  Molecule { ..molecule, atoms }
+}
+
+// Calls a ring's single and double bonds aromatic. The hydrogens have been counted by now, so they
+// still tell benzene from cyclohexane. An aromatic bond outside a ring can't be taken for one of
+// these, since a match pairs rings with rings.
+fn with_ring_bonds_alike(found: Structure) -> List<Link> {
+  in_ring = rings.links_in_rings(found)
+  List.filled_by(found.links.size, at => {
+    link = found.links[at]
+    is_redrawn = in_ring[at] and link.order is none and (link.kind == single or link.kind == double)
+    if is_redrawn { Link { ..link, kind: aromatic } } else { link }
+  })
 }
 
 // Redraws each N(=O)=O as [N+](=O)[O-].

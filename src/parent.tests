@@ -78,3 +78,57 @@ test "what only looks like a nitro group isn't redrawn" {
     expect is_own_parent(atoms, "1-2 2=3 2=4")
   }
 }
+
+const kekule = "1=2 2-3 3=4 4-5 5=6 6-1"
+
+test "a ring's drawings match, and its hydrogens still count" {
+  (atoms, methyls) = ("C C C C C C C C", "1-7 2-8")
+  xylene = parent_of(atoms, "{kekule} {methyls}")
+  expect same(xylene, parent_of(atoms, "1-2 2=3 3-4 4=5 5-6 6=1 {methyls}"))
+  expect same(xylene, parent_of(atoms, "1:2 2:3 3:4 4:5 5:6 6:1 {methyls}"))
+  expect not same(xylene, parent_of(atoms, "1=2 2-3 3=4 4-5 5-6 6-1 {methyls}"))
+  expect same(
+    parent_of("C ".repeat(10), "{kekule} 1-7 7=8 8-9 9=10 10-2"),
+    parent_of("C ".repeat(10), "1:2 2:3 3:4 4:5 5:6 6:1 1:7 7:8 8:9 9:10 10:2"),
+  )
+}
+
+test "no hydrogen is implied on a sulfur or selenium with aromatic bonds" {
+  (plain, circled) = ("1-2 2=3 3-4 4=5 5-1", "1:2 2:3 3:4 4:5 5:1")
+  for symbol in ["S", "Se", "O"] {
+    atoms = "{symbol} C C C C"
+    expect same(parent_of(atoms, plain), parent_of(atoms, circled))
+    expect not same(parent_of(atoms, plain), parent_of("{atoms} H", "{circled} 1-6"))
+  }
+
+  expect not same(parent_of("Te C C C C", plain), parent_of("Te C C C C", circled))
+  expect parent_of("C S S", "1:2 3:1").atoms.map(atom => Int(atom.hydrogens)) == [1, 0, 0]
+  expect is_own_parent("S C C", "1-2 2:3")
+
+  stated = draw("S C C C C", circled).replace("S   0  0", "S   0  0  0  0  0  4")
+  expect same(of(record.read(lines_of(stated)).tables.molecule), parent_of("S C C C C", plain))
+}
+
+// No hydrogen is implied on an X, so only the type of the bond from 1 to 2 tells these apart.
+fn with_first_bond(kind: Int, other_bonds: Str, lines: Str = "") -> Structure {
+  text = draw("X X X X X X", "1-2 {other_bonds}", lines).replace("  1  2  1", "  1  2  {kind}")
+  of(record.read(lines_of(text)).tables.molecule)
+}
+
+test "only single, double and aromatic bonds in a ring match another type" {
+  (first, second) = (each(1..9), each(1..9))
+  ring = "2-3 3-1"
+  expect same(with_first_bond(first, ring), with_first_bond(second, ring))
+    == (first == second or (first is 1 | 2 | 4 and second is 1 | 2 | 4))
+
+  between_rings = "1-3 3-4 4-1 2-5 5-6 6-2"
+  for (bonds, lines) in [("", ""), (between_rings, ""), (ring, "M  ZBO  1   1   0")] {
+    expect same(with_first_bond(first, bonds, lines), with_first_bond(second, bonds, lines))
+      == (first == second)
+  }
+}
+
+test "any kind of bond can close a ring" {
+  (bonds, lines) = each(("2-3 3#1", ""), ("2-3 3-1", "M  ZBO  1   3   0"))
+  expect same(with_first_bond(1, bonds, lines), with_first_bond(2, bonds, lines))
+}
