@@ -53,12 +53,14 @@ pub fn Cleaner.clean(edit self, record: Record) -> Cleaned {
   spec before = old @groups.structures
   claim if succeeds and result.group is some(number) {
     if number <= before.size {
-      is_same(@salts.comparison.structure(result.record.for_grouping()), before[number - 1])
-        and @groups.structures == before
+      is_same(
+        @salts.comparison.compound(result.record.for_grouping()).structure,
+        before[number - 1],
+      ) and @groups.structures == before
     } else {
       number == before.size + 1
         and @groups.structures
-          == before + [@salts.comparison.structure(result.record.for_grouping())]
+          == before + [@salts.comparison.compound(result.record.for_grouping()).structure]
     }
   } else {
     @groups.structures == before
@@ -71,7 +73,7 @@ pub fn Cleaner.clean(edit self, record: Record) -> Cleaned {
 
   claim if succeeds and result.group is some(number) and number > before.size {
     every first in before {
-      not is_recognized(@salts.comparison.structure(result.record.for_grouping()), first)
+      not is_recognized(@salts.comparison.compound(result.record.for_grouping()).structure, first)
     }
   }
 
@@ -84,7 +86,7 @@ pub fn Cleaner.clean(edit self, record: Record) -> Cleaned {
   group = if remaining.atoms.is_empty() {
     none
   } else {
-    some(@groups.find_or_add(@salts.comparison.structure(remaining)) + 1)
+    some(@groups.find_or_add(@salts.comparison.compound(remaining).structure) + 1)
   }
 
   Cleaned { record: stripped, group, removed: choice.removed, is_all_listed: choice.is_all_listed }

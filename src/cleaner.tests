@@ -1,4 +1,5 @@
 import random
+import ./comparison { Comparison }
 import ./drawing { draw, lines_of, three }
 import ./splitter { Entry }
 
@@ -43,8 +44,8 @@ fn draw_pieces(pieces: [Piece], order: [Drawn], is_chosen: fn(Piece) -> Bool) ->
   draw(atoms.map(atom => atom.symbol).join(" "), bonds, lines.join("\n"))
 }
 
-fn new_cleaner() -> Cleaner {
-  var salts = Salts.new(:as_drawn)
+fn new_cleaner(comparison: Comparison = :as_drawn) -> Cleaner {
+  var salts = Salts.new(comparison)
   text = draw("O Na:3")
   salts.add("salt", record.read(lines_of(text)).tables.molecule)
   Cleaner.new(salts)
@@ -97,9 +98,10 @@ const every_part = """
 test "a damaged record is refused, or else cleaned for good" {
   valid = draw("Na C C O O", "2-3 3-4", every_part) + "> <ID>\n7\n\n"
   damage = each("", "0", "1", "9", "-", " ", "\n")
+  comparison = each(Comparison.all)
   for at in 0..valid.size - 1 {
     text = concat([valid.bytes[..at], damage, valid.bytes[at + 1..]])
-    var cleaner = new_cleaner()
+    var cleaner = new_cleaner(comparison)
     once = cleaned_text(edit cleaner, text) catch _ { continue }
     expect cleaned_text(edit cleaner, try once.strip_suffix("$$$$\n")) == once
   }
@@ -118,8 +120,14 @@ fn in_brackets(sgroup: Int, kind: Str, atoms: [Int]) -> Text {
 }
 
 test "whichever atoms are left in SRU brackets, the record isn't grouped with one that has none" {
-  (atoms, bonds) = each(("C O H H H O H Na:3", "1-2 2-3 4-5 6-7"), ("O H Na:3", "1-2"), ("H", ""))
-  var cleaner = new_cleaner()
+  (atoms, bonds) = each(
+    ("C O H H H O H Na:3", "1-2 2-3 4-5 6-7"),
+    ("O H Na:3", "1-2"),
+    ("H", ""),
+    ("N:3 H N H N", "1-2 3-4"),
+  )
+
+  var cleaner = new_cleaner(each(Comparison.all))
   (bare, _) = grouped(edit cleaner, draw(atoms, bonds))
   numbers = List.filled_by(atoms.words().count(), at => at + 1)
   for subset in 1..(1 << numbers.size) {
@@ -185,4 +193,17 @@ test "it doesn't matter that brackets cut a bond in a fragment that was removed"
   for text in [alone, draw("N * S", "2-3", in_brackets(1, "SRU", [1, 3]))] {
     expect grouped(edit cleaner, text) == (some(1), alone)
   }
+}
+
+test "copies only count as one if their brackets agree" {
+  var cleaner = new_cleaner(:by_parent)
+  groups = [
+    draw("N"),
+    draw("N", "", in_brackets(1, "SRU", [1])),
+    draw("N N:5", "", in_brackets(1, "SRU", [1, 2])),
+    draw("N N", "", "{in_brackets(1, "SRU", [1])}\n{in_brackets(2, "SRU", [2])}"),
+    draw("N N", "", in_brackets(1, "SRU", [1])),
+    draw("N N", "", in_brackets(1, "SRU", [2])),
+  ].map(text => grouped(edit cleaner, text).0 else 0)
+  expect groups[..] == [1, 2, 2, 2, 3, 3]
 }

@@ -595,3 +595,68 @@ test "a fragment is only removed for its parent with --parent" with scenarios {
     ]
   })
 }
+
+test "with --parent, copies of one parent count as one, but a mixture's don't" with scenarios {
+  with_tool(() => {
+    acid = "1-2 2-3 3=4 3-5"
+    catalog = [
+      draw("C C C O O", acid, title: "propanoic acid"),
+      draw("C C C O O:5 Ca:2 O:5 C O C C O", "{acid} 7-8 8=9 8-10 10-11", title: "calcium salt"),
+      draw("C C C O O C C C O O:5 Na:3", "{acid} 6-7 7-8 8=9 8-10", title: "acid sodium salt"),
+      draw("C C C O O C N", "{acid} 6-7", title: "methylamine 1:1"),
+      draw("C N:3 C C C O O:5", "1-2 3-4 4-5 5=6 5-7", title: "methylammonium 1:1"),
+      draw("C C C O O C N C C C O O", "{acid} 6-7 8-9 9-10 10=11 10-12", title: "methylamine 2:1"),
+      draw("Na:3 Na:3 O:5 S O O O:5", "3-4 4=5 4=6 4-7", title: "sodium sulfate"),
+      draw("Na:3 O S O O O:5", "2-3 3=4 3=5 3-6", title: "sodium bisulfate"),
+      draw("O", title: "water"),
+      draw("O O", title: "two waters"),
+    ]
+
+    salts = [
+      draw("Ca:2", title: "calcium"),
+      draw("O", title: "water"),
+      draw("Na:3", title: "sodium"),
+      draw("O S O O O", "1-2 2=3 2=4 2-5", title: "sulfuric acid"),
+    ]
+
+    expect rows_for(catalog, salts, "--parent") == [
+      "1,3,c.sdf,1,propanoic acid,,unchanged",
+      "1,3,c.sdf,2,calcium salt,calcium; water,stripped",
+      "1,3,c.sdf,3,acid sodium salt,sodium,stripped",
+      "2,2,c.sdf,4,methylamine 1:1,,unchanged",
+      "2,2,c.sdf,5,methylammonium 1:1,,unchanged",
+      "3,1,c.sdf,6,methylamine 2:1,,unchanged",
+      "4,1,c.sdf,7,sodium sulfate,,kept whole: every fragment is listed",
+      "5,1,c.sdf,8,sodium bisulfate,,kept whole: every fragment is listed",
+      "6,2,c.sdf,9,water,,kept whole: every fragment is listed",
+      "6,2,c.sdf,10,two waters,,kept whole: every fragment is listed",
+    ]
+  })
+}
+
+test "with --parent, a record is still written as it was drawn" with scenarios {
+  with_tool(() => {
+    pyridinium = "2:3 3:4 4:5 5-6 5:7 7:8 2:8"
+    (formic_acid, pyridine) =
+      (draw("O C O", "1-2 2=3"), draw("C C C N C C", "1=2 2-3 3=4 4-5 5=6 1-6"))
+    write_file("salts.sdf", sdf([draw("Ca:2"), draw("Cl")]))
+    write_file("a.sdf", sdf([
+      draw("Ca:2 O:5 C O O C O:5", "2-3 3=4 5=6 6-7", "M  CHG  3   1   2   2  -1   7  -1"),
+      formic_acid,
+      draw("Cl:5 C C C N:3 H C C", pyridinium, "M  CHG  2   1  -1   5   1"),
+      pyridine,
+      draw("C N O O Cl", "1-2 2=3 2=4"),
+    ]))
+
+    written = [
+      draw("O:5 C O O C O:5", "1-2 2=3 4=5 5-6", "M  CHG  2   1  -1   6  -1") + in_group(1),
+      formic_acid + in_group(1),
+      draw("C C C N:3 H C C", "1:2 2:3 3:4 4-5 4:6 6:7 1:7", "M  CHG  1   4   1") + in_group(2),
+      pyridine + in_group(2),
+      draw("C N O O", "1-2 2=3 2=4") + in_group(3),
+    ]
+
+    expect run_command("--parent a.sdf -s salts.sdf")
+      == wrote("5 records in 3 groups (3 stripped, 0 all salt)", written.join(""))
+  })
+}
