@@ -1,4 +1,5 @@
 // What's done to each record: it's stripped, and then grouped by what remains.
+import ./comparison { Compound }
 import ./fragments
 import ./matching { is_same }
 import ./properties { follow_their_atoms }
@@ -13,7 +14,13 @@ pub fn Cleaner.new(take salts: Salts) -> Cleaner { Cleaner { salts, groups: Regi
 
 // Groups are numbered from 1, as they first appear. A record with no atoms is in none, since
 // nothing says that it's the same compound as another.
-pub data Cleaned { record: Record, group: Int?, removed: List<List<Text>>, is_all_listed: Bool }
+pub data Cleaned {
+  record: Record,
+  group: Int?,
+  copies: Int,
+  removed: List<List<Text>>,
+  is_all_listed: Bool,
+}
 
 pub fn Cleaner.clean(edit self, record: Record) -> Cleaned {
   from record
@@ -82,12 +89,18 @@ pub fn Cleaner.clean(edit self, record: Record) -> Cleaned {
 
   choice = @salts.choose(record.tables.molecule)
   stripped = record.keep(choice.kept)
-  remaining = stripped.for_grouping()
-  group = if remaining.atoms.is_empty() {
+  Compound { structure, copies } = @salts.comparison.compound(stripped.for_grouping())
+  group = if stripped.tables.molecule.atoms.is_empty() {
     none
   } else {
-    some(@groups.find_or_add(@salts.comparison.compound(remaining).structure) + 1)
+    some(@groups.find_or_add(structure) + 1)
   }
 
-  Cleaned { record: stripped, group, removed: choice.removed, is_all_listed: choice.is_all_listed }
+  Cleaned {
+    record: stripped,
+    group,
+    copies,
+    removed: choice.removed,
+    is_all_listed: choice.is_all_listed,
+  }
 }

@@ -190,7 +190,10 @@ fn run(options: Options) -> u8 {
   io.save_or_print(options.out?.path(), write => {
     report = clean_catalogs(options, salts, write)
     if options.groups is some(groups) {
-      io.save_or_print(groups.path(), write_row => report.write_csv(write_row))
+      io.save_or_print(
+        groups.path(),
+        write_row => report.write_csv(shows_forms: options.parent, write: write_row),
+      )
     }
   })
 

@@ -505,15 +505,15 @@ test "with --parent, an acid or a base is grouped with its salts" with scenarios
 
     salts = [draw("Na:3", title: "sodium"), draw("Cl", title: "hydrogen chloride")]
     expect rows_for(catalog, salts, "--parent") == [
-      "1,2,c.sdf,1,propanoic acid,,unchanged",
-      "1,2,c.sdf,2,sodium propanoate,sodium,stripped",
-      "2,3,c.sdf,3,glycine,,unchanged",
-      "2,3,c.sdf,4,glycine zwitterion,,unchanged",
-      "2,3,c.sdf,5,glycinium chloride,hydrogen chloride,stripped",
-      "3,2,c.sdf,6,betaine,,unchanged",
-      "3,2,c.sdf,7,betaine hydrochloride,hydrogen chloride,stripped",
-      "4,1,c.sdf,8,ethane,,unchanged",
-      "5,1,c.sdf,9,ethylsodium,sodium,stripped",
+      "1,2,c.sdf,1,propanoic acid,,unchanged,0,1",
+      "1,2,c.sdf,2,sodium propanoate,sodium,stripped,-1,1",
+      "2,3,c.sdf,3,glycine,,unchanged,0,1",
+      "2,3,c.sdf,4,glycine zwitterion,,unchanged,0,1",
+      "2,3,c.sdf,5,glycinium chloride,hydrogen chloride,stripped,1,1",
+      "3,2,c.sdf,6,betaine,,unchanged,0,1",
+      "3,2,c.sdf,7,betaine hydrochloride,hydrogen chloride,stripped,1,1",
+      "4,1,c.sdf,8,ethane,,unchanged,0,1",
+      "5,1,c.sdf,9,ethylsodium,sodium,stripped,-1,1",
     ]
   })
 }
@@ -535,17 +535,17 @@ test "with --parent, a ring's drawings are grouped, but not its tautomers" with 
     ]
 
     expect rows_for(catalog, [draw("O", title: "water")], "--parent") == [
-      "1,3,c.sdf,1,o-cresol,,unchanged",
-      "1,3,c.sdf,2,o-cresol shifted,,unchanged",
-      "1,3,c.sdf,3,o-cresol aromatic,,unchanged",
-      "2,1,c.sdf,4,a dihydrocresol,,unchanged",
-      "3,2,c.sdf,5,thiophene,,unchanged",
-      "3,2,c.sdf,6,thiophene aromatic,,unchanged",
-      "4,2,c.sdf,7,pyrrole,,unchanged",
-      "4,2,c.sdf,8,pyrrole aromatic,,unchanged",
-      "5,1,c.sdf,9,pyrrole with no H drawn,,unchanged",
-      "6,1,c.sdf,10,2-hydroxypyridine,,unchanged",
-      "7,1,c.sdf,11,2-pyridone,,unchanged",
+      "1,3,c.sdf,1,o-cresol,,unchanged,0,1",
+      "1,3,c.sdf,2,o-cresol shifted,,unchanged,0,1",
+      "1,3,c.sdf,3,o-cresol aromatic,,unchanged,0,1",
+      "2,1,c.sdf,4,a dihydrocresol,,unchanged,0,1",
+      "3,2,c.sdf,5,thiophene,,unchanged,0,1",
+      "3,2,c.sdf,6,thiophene aromatic,,unchanged,0,1",
+      "4,2,c.sdf,7,pyrrole,,unchanged,0,1",
+      "4,2,c.sdf,8,pyrrole aromatic,,unchanged,0,1",
+      "5,1,c.sdf,9,pyrrole with no H drawn,,unchanged,0,1",
+      "6,1,c.sdf,10,2-hydroxypyridine,,unchanged,0,1",
+      "7,1,c.sdf,11,2-pyridone,,unchanged,0,1",
     ]
   })
 }
@@ -577,12 +577,12 @@ test "a fragment is only removed for its parent with --parent" with scenarios {
     ]
 
     expect rows_for(catalog, salts, "--parent") == [
-      "1,2,c.sdf,1,ethylamine hydrochloride,chloride or hydrogen chloride,stripped",
-      "1,2,c.sdf,2,ethylammonium tosylate,tosic acid,stripped",
-      "2,2,c.sdf,3,choline hydroxide,water,stripped",
-      "2,2,c.sdf,4,choline chloride,chloride or hydrogen chloride,stripped",
-      "3,1,c.sdf,5,sodium acetate,,kept whole: every fragment is listed",
-      "4,1,c.sdf,6,ethylamine in D2O,,unchanged",
+      "1,2,c.sdf,1,ethylamine hydrochloride,chloride or hydrogen chloride,stripped,0,1",
+      "1,2,c.sdf,2,ethylammonium tosylate,tosic acid,stripped,1,1",
+      "2,2,c.sdf,3,choline hydroxide,water,stripped,1,1",
+      "2,2,c.sdf,4,choline chloride,chloride or hydrogen chloride,stripped,1,1",
+      "3,1,c.sdf,5,sodium acetate,,kept whole: every fragment is listed,0,1",
+      "4,1,c.sdf,6,ethylamine in D2O,,unchanged,0,1",
     ]
 
     expect rows_for(catalog, salts) == [
@@ -620,16 +620,16 @@ test "with --parent, copies of one parent count as one, but a mixture's don't" w
     ]
 
     expect rows_for(catalog, salts, "--parent") == [
-      "1,3,c.sdf,1,propanoic acid,,unchanged",
-      "1,3,c.sdf,2,calcium salt,calcium; water,stripped",
-      "1,3,c.sdf,3,acid sodium salt,sodium,stripped",
-      "2,2,c.sdf,4,methylamine 1:1,,unchanged",
-      "2,2,c.sdf,5,methylammonium 1:1,,unchanged",
-      "3,1,c.sdf,6,methylamine 2:1,,unchanged",
-      "4,1,c.sdf,7,sodium sulfate,,kept whole: every fragment is listed",
-      "5,1,c.sdf,8,sodium bisulfate,,kept whole: every fragment is listed",
-      "6,2,c.sdf,9,water,,kept whole: every fragment is listed",
-      "6,2,c.sdf,10,two waters,,kept whole: every fragment is listed",
+      "1,3,c.sdf,1,propanoic acid,,unchanged,0,1",
+      "1,3,c.sdf,2,calcium salt,calcium; water,stripped,-2,2",
+      "1,3,c.sdf,3,acid sodium salt,sodium,stripped,-1,2",
+      "2,2,c.sdf,4,methylamine 1:1,,unchanged,0,1",
+      "2,2,c.sdf,5,methylammonium 1:1,,unchanged,0,1",
+      "3,1,c.sdf,6,methylamine 2:1,,unchanged,0,1",
+      "4,1,c.sdf,7,sodium sulfate,,kept whole: every fragment is listed,0,1",
+      "5,1,c.sdf,8,sodium bisulfate,,kept whole: every fragment is listed,0,1",
+      "6,2,c.sdf,9,water,,kept whole: every fragment is listed,0,1",
+      "6,2,c.sdf,10,two waters,,kept whole: every fragment is listed,0,2",
     ]
   })
 }
@@ -658,5 +658,58 @@ test "with --parent, a record is still written as it was drawn" with scenarios {
 
     expect run_command("--parent a.sdf -s salts.sdf")
       == wrote("5 records in 3 groups (3 stripped, 0 all salt)", written.join(""))
+  })
+}
+
+test "with --parent, the table ends in a charge and copies, where there's a group" with scenarios {
+  with_tool(() => {
+    acrylic = "1=2 2-3 3=4 3-5"
+    brackets = "M  STY  1   1 SRU\nM  SAL   1  5   1   2   3   4   5\nM  SMT   1 n"
+    whole = sdf([
+      draw("C N:3 O O:5", "1-2 2=3 2-4", title: "nitromethane"),
+      draw("C N O O", "1-2 2=3 2=4", title: "nitromethane uncharged"),
+      draw("C O N O", "1-2 2-3 3=4", title: "methyl nitrite"),
+      draw("C C C O O", acrylic, title: "acrylic acid"),
+      draw("C C C O O", acrylic, brackets, "polyacrylic acid"),
+      draw("C C C O O:5 Na:3", acrylic, brackets, "sodium polyacrylate"),
+      draw("C C C O O:5 Na:3", acrylic, "M  ISO  1   3  13", "labeled acrylate"),
+      draw("C C N:3 O:5 N O O", "1-2 2-3 4-5 5=6 5=7", title: "ethylammonium nitrate"),
+      draw("", title: "empty"),
+    ])
+
+    write_file("c.sdf", whole + draw("C C", "1-2", title: "cut"))
+    write_file("s.sdf", sdf([
+      draw("Na:3", title: "sodium"),
+      draw("O N:3 O O:5", "1-2 2=3 2-4", title: "nitric acid"),
+    ]))
+
+    result = run_command("c.sdf -s s.sdf -g groups.csv --parent")
+    expect result.exit_code == 1 and result.stderr.contains(missing_separator)
+    expect read_file("groups.csv") == """
+      group,group_size,file,record,name,removed,status,charge,copies
+      1,2,c.sdf,1,nitromethane,,unchanged,0,1
+      1,2,c.sdf,2,nitromethane uncharged,,unchanged,0,1
+      2,1,c.sdf,3,methyl nitrite,,unchanged,0,1
+      3,1,c.sdf,4,acrylic acid,,unchanged,0,1
+      4,2,c.sdf,5,polyacrylic acid,,unchanged,0,1
+      4,2,c.sdf,6,sodium polyacrylate,sodium,stripped,-1,1
+      5,1,c.sdf,7,labeled acrylate,sodium,stripped,-1,1
+      6,1,c.sdf,8,ethylammonium nitrate,nitric acid,stripped,1,1
+      ,,c.sdf,9,empty,,no atoms,,
+      ,,c.sdf,10,cut,,skipped: the file ends too soon: $$$$ is missing,,
+
+      """
+  })
+}
+
+test "the largest charges and the most copies fit in the table" with scenarios {
+  with_tool(() => {
+    catalog = [15, -15].map(charge => {
+      lines = List.filled_by(999, at => "M  CHG  1 {at + 1} {charge}")
+      draw("O ".repeat(999), "", lines.join("\n"))
+    })
+
+    expect rows_for(catalog[..], [], "--parent")
+      == ["1,1,c.sdf,1,,,unchanged,14985,999", "2,1,c.sdf,2,,,unchanged,-14985,999"]
   })
 }

@@ -8,7 +8,10 @@ type Outcome = unchanged | stripped | all_listed | no_atoms | skipped(Problem)
 // `file` is the catalog's position on the command line, and `number` the record's place in it.
 pub data Source { file: Size, number: Int, name: Text }
 
-data Row { source: Source, group: Int?, removed: Text, outcome: Outcome }
+// How a grouped record differs from its neutral, single form.
+data Form { charge: i16, copies: u16 }
+
+data Row { source: Source, group: Int?, removed: Text, outcome: Outcome, form: Form? }
 
 pub type Report { files: List<Text>, rows: List<Row> }
 
@@ -20,17 +23,24 @@ pub fn Report.add(edit self, take source: Source, cleaned: Cleaned) {
     group: cleaned.group,
     removed: cleaned.removed.map(names => names.join(" or ")).join("; "),
     outcome: outcome_of(cleaned),
+    form: form_of(cleaned),
   })
 }
 
 pub fn Report.add_skipped(edit self, take source: Source, problem: Problem) {
-  @rows.push(Row { source, group: none, removed: "", outcome: :skipped(problem) })
+  @rows.push(Row { source, group: none, removed: "", outcome: :skipped(problem), form: none })
 }
 
 fn outcome_of(cleaned: Cleaned) -> Outcome {
   if cleaned.group is none { return :no_atoms }
   if cleaned.is_all_listed { return :all_listed }
   if cleaned.removed.is_empty() { :unchanged } else { :stripped }
+}
+
+fn form_of(cleaned: Cleaned) -> Form? {
+  if cleaned.group is none { return none }
+  charge = cleaned.record.tables.molecule.atoms.sum(atom => Int(atom.charge))
+  Form { charge: i16(charge), copies: u16(cleaned.copies) }
 }
 
 fn Outcome.words(self) -> Text {
@@ -65,14 +75,15 @@ pub fn Report.summary(self) -> Text {
 }
 
 // Writes each group's rows together, in the order they were read, and then those with no group.
-pub fn Report.write_csv<E>(self, write: fn([u8]) fails E) {
-  write("group,group_size,file,record,name,removed,status\n")
+pub fn Report.write_csv<E>(self, shows_forms: Bool, write: fn([u8]) fails E) {
+  write("group,group_size,file,record,name,removed,status")
+  write(if shows_forms { ",charge,copies\n" } else { "\n" })
   sizes = @group_sizes()
   var order = List.filled_by(@rows.size, at => at)
   order.sort_by_int(at => @rows[at].group else Int.max_value())
   for at in order {
     row = @rows[at]
-    cells: List<Text> = [
+    var cells: List<Text> = [
       if row.group is some(group) { "{group}" } else { "" },
       if row.group is some(group) { "{sizes[group]}" } else { "" },
       @files[row.source.file],
@@ -81,6 +92,11 @@ pub fn Report.write_csv<E>(self, write: fn([u8]) fails E) {
       row.removed,
       row.outcome.words(),
     ]
+
+    if shows_forms {
+      cells.push(if row.form is some(form) { "{form.charge}" } else { "" })
+      cells.push(if row.form is some(form) { "{form.copies}" } else { "" })
+    }
 
     var line = ""
     csv.add_exact_row(edit line, cells, ',', :lf)
