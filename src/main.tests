@@ -1,6 +1,7 @@
 // These tests run the real main on a simulated machine.
+import random
 import server/scenarios { CommandResult, read_file, read_file_bytes, run_command, write_file }
-import ./drawing { draw }
+import ./drawing { draw, three }
 
 fn sdf(records: [Text]) -> Text { records.map(text => text + "$$$$\n").join("") }
 
@@ -711,5 +712,100 @@ test "the largest charges and the most copies fit in the table" with scenarios {
 
     expect rows_for(catalog[..], [], "--parent")
       == ["1,1,c.sdf,1,,,unchanged,14985,999", "2,1,c.sdf,2,,,unchanged,-14985,999"]
+  })
+}
+
+// Drawings with the same `parent` have one parent, by the rules in README.md.
+table Drawing  | atoms: Str    | bonds: Str                | parent: Str {
+  water        | "H O H"       | "1-2 2-3"                 | "water"
+  hydroxide    | "O:5"         | ""                        | "water"
+  hydronium    | "O:3"         | ""                        | "hydronium"
+  sodium       | "Na:3"        | ""                        | "sodium"
+  pyrrole      | "N C C C C"   | "1-2 2=3 3-4 4=5 5-1"     | "pyrrole"
+  circled      | "N C C C C H" | "1:2 2:3 3:4 4:5 5:1 1-6" | "pyrrole"
+  pyrrolide    | "N:5 C C C C" | "1:2 2:3 3:4 4:5 5:1"     | "pyrrole"
+  pyrrolium    | "N:3 C C C C" | "1-2 2=3 3-4 4=5 5-1"     | "pyrrole"
+  tautomer     | "N C C C C"   | "1=2 2-3 3=4 4-5 5-1"     | "2H-pyrrole"
+  nitrate      | "O:5 N O O"   | "1-2 2=3 2=4"             | "nitric acid"
+  nitric_acid  | "O N:3 O O:5" | "1-2 2=3 2-4"             | "nitric acid"
+  sulfoxide    | "C S C O"     | "1-2 2-3 2=4"             | "sulfoxide"
+  with_charges | "C S:3 C O:5" | "1-2 2-3 2-4"             | "charged sulfoxide"
+}
+
+type Mixture = List<Drawing> where 1 <= it.size <= 3
+type Mixtures = List<Mixture> where it.size <= 6
+
+fn charge_of(atom: Str) -> Int { Int(atom.ends_with(":3")) - Int(atom.ends_with(":5")) }
+
+// Draws the kept parts of a mixture, with their atoms in the order that the seed gives to all of
+// it.
+fn draw_mixture(parts: [Drawing], seed: u32, is_kept: fn(Drawing) -> Bool) -> Text {
+  var order = List<(Int, Text, Str)>(), bonds = List<Text>(), rng = random.new(seed)
+  for part, drawing in parts {
+    for at, atom in drawing.atoms.words().list() { order.push((part, "{at + 1}", atom)) }
+  }
+
+  rng.shuffle(edit order)
+  order.retain(((part, _, _)) => is_kept(parts[part]))
+  numbers = Map.of_pairs(List.filled_by(order.size, at => ((order[at].0, order[at].1), at + 1)))
+  for part, drawing in parts {
+    if not is_kept(drawing) { continue }
+    for bond in drawing.bonds.words() {
+      (first, second) = (numbers[(part, Text(bond[..1]))], numbers[(part, Text(bond[2..]))])
+      bonds.push("{first}{bond[1..2]}{second}")
+    }
+  }
+
+  var charges = List<Text>()
+  for at, (_, _, atom) in order {
+    if charge_of(atom) != 0 { charges.push(" {three(at + 1)} {three(charge_of(atom))}") }
+  }
+
+  line = if charges.is_empty() { "" } else { "M  CHG{three(charges.size)}{charges.join("")}" }
+  draw(order.map(each => each.2).join(" "), bonds.join(" "), line)
+}
+
+test "--parent matches a model that knows each fragment's parent" (
+  catalog: Mixtures,
+  list: Mixture,
+  seed: u32,
+) with scenarios {
+  with_tool(() => {
+    listed = list.map(salt => salt.parent)
+    var groups = List<List<Str>>(), stdout = "", rows = List<Text>()
+    for at, parts in catalog {
+      is_whole = parts.all(part => listed.has(part.parent))
+      kept = parts.filter(part => is_whole or not listed.has(part.parent))
+      is_repeated = kept.all(part => part.parent == kept[0].parent)
+      parents = kept[..if is_repeated { 1 } else { kept.size }].map(part => part.parent).sorted()
+      groups.push_unique(parents)
+      group = (groups.find(parents) else panic("it was just added")) + 1
+      stdout.add(draw_mixture(parts, seed, part => kept.has(part)) + in_group(group))
+
+      removed = parts.filter(part => not kept.has(part)).map(part => {
+        var names = List<Str>()
+        for salt in list {
+          if salt.parent == part.parent { names.push_unique(salt.name) }
+        }
+
+        names.join(" or ")
+      })
+
+      charge = kept.sum(part => part.atoms.words().list().sum(atom => charge_of(atom)))
+      copies = if is_repeated { kept.size } else { 1 }
+      rows.push("{at + 1} {group} {removed.sorted().join("; ")} {charge} {copies}")
+    }
+
+    write_file("s.sdf", sdf(list.map(salt => draw(salt.atoms, salt.bonds, title: salt.name))))
+    write_file("c.sdf", sdf(catalog.map(parts => draw_mixture(parts, seed, _ => true))))
+    result = run_command("c.sdf -s s.sdf -g groups.csv --parent")
+    expect result.exit_code == 0 and result.stdout == stdout
+
+    table_text = read_file("groups.csv") else panic("the table is written")
+    found = table_text.lines()[1..].map(line => line.split(',').list()).map(row => {
+      "{row[3]} {row[0]} {row[5].split_text("; ").list().sorted().join("; ")} {row[7]} {row[8]}"
+    })
+
+    expect found.sorted() == rows
   })
 }

@@ -1,5 +1,6 @@
 #!/usr/bin/env python3
-"""Runs the built program, $PROGRAM, on a large catalog and on the largest records.
+"""Runs the built program, $PROGRAM, on a large catalog and on the largest records, with and without
+--parent.
 
 The output is checked by this script's own reader. Two arguments set the number of compounds and the
 size of the cages, as slow/full_size.sh does.
@@ -109,9 +110,14 @@ def check(name, count, molecule_of, salts_for):
         for number in numbers:
             file.write(record_text([molecule_of(number)] + salts_for(molecule_of(number))))
 
+    for flags in ([], ["--parent"]):
+        check_run(" ".join([name] + flags), flags, numbers, molecule_of)
+
+
+def check_run(name, flags, numbers, molecule_of):
     start = time.time()
     command = [os.environ["PROGRAM"], "in.sdf", "-s", "salts.sdf", "-o", "out.sdf", "-g", "groups.csv"]
-    subprocess.run(command, check=True)
+    subprocess.run(command + flags, check=True)
     print(f"{name}: {len(numbers)} records in {time.time() - start:.1f} s")
 
     groups, rows = {}, []
