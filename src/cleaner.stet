@@ -84,6 +84,11 @@ pub fn Cleaner.clean(edit self, record: Record) -> Cleaned {
     }
   }
 
+  // Its copies are those of the compound that it's grouped by.
+  claim if succeeds {
+    result.copies == @salts.comparison.compound(result.record.for_grouping()).copies
+  }
+
   // The list is the same for every record.
   claim identical(@salts, old @salts)
 

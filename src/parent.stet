@@ -1,21 +1,91 @@
 // A molecule's parent, which is what its acids, bases and drawings have in common. A parent is only
 // compared, and never written.
-import ./molecule { Index, Molecule }
+import ./elements
+import ./fragments { new_position }
+import ./molecule { Atom, Bond, Index, Molecule }
 import ./rings
-import ./structure { AtomKind, Link, Structure }
+import ./structure { AtomKind, Link, Structure, counted }
 
 const single = 1
 const double = 2
 const aromatic = 4
 
+spec fn joins_the_same_atoms(links: [Link], bonds: [Bond], kept: [Bool]) -> Bool {
+  kept_bonds = bonds.filter(bond => kept.get(bond.first) == true and kept.get(bond.second) == true)
+  links.size == kept_bonds.size and every at, bond in kept_bonds {
+    (first, second) = (new_position(kept, bond.first), new_position(kept, bond.second))
+    links[at].low == min(first, second)
+      and links[at].high == max(first, second)
+      and links[at].order == bond.order
+  }
+}
+
+// The charge that would be left if every hydrogen went as a proton.
+spec fn bare_charge(atoms: [AtomKind]) -> Int {
+  atoms.sum(atom => Int(atom.charge) - Int(atom.hydrogens))
+}
+
+spec fn is_nitrogen(atom: AtomKind) -> Bool { atom.symbol[..] == "N  ".bytes }
+
+spec fn is_oxygen(atom: AtomKind) -> Bool { atom.symbol[..] == "O  ".bytes }
+
+spec fn is_neutralized_anion(atom: AtomKind) -> Bool {
+  atom.charge < 0
+    and (is_nitrogen(atom)
+      or is_oxygen(atom)
+      or atom.symbol[..] == "S  ".bytes
+      or atom.symbol[..] == "F  ".bytes
+      or atom.symbol[..] == "Cl ".bytes
+      or atom.symbol[..] == "Br ".bytes
+      or atom.symbol[..] == "I  ".bytes)
+}
+
+spec fn is_neutralized(atom: AtomKind) -> Bool {
+  is_neutralized_anion(atom) or (is_nitrogen(atom) and atom.charge == 1 and atom.hydrogens > 0)
+}
+
 // No rule looks beyond an atom's own fragment, so this holds the parent of each fragment.
 pub fn of(molecule: Molecule) -> Structure {
+  // Ordinary hydrogens aside, it has just the molecule's atoms, and just the same ones are bonded.
+  spec kept = counted(molecule)
+  claim result.atoms.size == kept.count(is_kept => is_kept)
+  claim every at, atom in molecule.atoms {
+    if kept[at] {
+      kind = result.atoms[new_position(kept, at)]
+      (kind.symbol, kind.isotope) == elements.nuclide(atom)
+        and kind.radical == atom.radical
+        and kind.annotation == atom.annotation
+    }
+  }
+
+  claim joins_the_same_atoms(result.links, molecule.bonds, kept)
+
+  // Hydrogens only come and go as protons, each with its charge.
+  spec drawn = Structure.of(with_aromatic_sulfurs_full(molecule))
+  claim bare_charge(result.atoms) == bare_charge(drawn.atoms)
+
+  // An atom that was drawn with a charge loses it by the rule for protons, or else keeps it.
+  claim every at, atom in drawn.atoms {
+    if is_neutralized(atom) {
+      result.atoms[at].charge == 0
+        and Int(result.atoms[at].hydrogens) == Int(atom.hydrogens) - atom.charge
+    } else if atom.charge != 0 or not (is_nitrogen(atom) or is_oxygen(atom)) {
+      result.atoms[at] == atom
+    }
+  }
+
+  // A triple bond, a query bond and a bond that M  ZBO sets aren't redrawn, and none is made.
+  claim every at, link in drawn.links {
+    if link.kind is 1 | 2 | 4 and link.order is none {
+      result.links[at].kind is 1 | 2 | 4
+    } else {
+      result.links[at] == link
+    }
+  }
+
   var found = Structure.of(with_aromatic_sulfurs_full(molecule))
   charge_nitro_groups(edit found)
-  Structure {
-    atoms: found.atoms.map(atom => neutralized(atom)),
-    links: with_ring_bonds_alike(found),
-  }
+  Structure { atoms: all_neutralized(found.atoms), links: with_ring_bonds_alike(found) }
 }
 
 // Two aromatic bonds add up to three, so thiophene's sulfur would be given a hydrogen to make four.
@@ -23,15 +93,28 @@ pub fn of(molecule: Molecule) -> Structure {
 fn with_aromatic_sulfurs_full(molecule: Molecule) -> Molecule {
   from molecule
 
-  var atoms = molecule.atoms
-  for bond in molecule.bonds {
-    if bond.kind != aromatic { continue }
-    for end in [bond.first, bond.second] {
-      if atoms[end].symbol[..] == "S  ".bytes or atoms[end].symbol[..] == "Se ".bytes {
-        atoms[end].valence = 0
-      }
+  claim result.bonds == molecule.bonds and result.atoms.size == molecule.atoms.size
+  claim every at, atom in molecule.atoms {
+    is_aromatic =
+      molecule.bonds.any(bond => bond.kind == 4 and (bond.first == at or bond.second == at))
+    if is_aromatic and (atom.symbol[..] == "S  ".bytes or atom.symbol[..] == "Se ".bytes) {
+      result.atoms[at] == Atom { ..atom, valence: 0 }
+    } else {
+      result.atoms[at] == atom
     }
   }
+
+  // So the same hydrogens are folded into their neighbors.
+  claim counted(result) == counted(molecule)
+
+  atoms = List.filled_by(molecule.atoms.size, at => {
+    atom = molecule.atoms[at]
+    is_full = (atom.symbol[..] == "S  ".bytes or atom.symbol[..] == "Se ".bytes)
+      and molecule.bonds.any(
+        bond => bond.kind == aromatic and (bond.first == at or bond.second == at)
+      )
+    if is_full { Atom { ..atom, valence: 0 } } else { atom }
+  })
 
   Molecule { ..molecule, atoms }
 }
@@ -40,6 +123,12 @@ fn with_aromatic_sulfurs_full(molecule: Molecule) -> Molecule {
 // still tell benzene from cyclohexane. An aromatic bond outside a ring can't be taken for one of
 // these, since a match pairs rings with rings.
 fn with_ring_bonds_alike(found: Structure) -> List<Link> {
+  claim result.size == found.links.size
+  claim every at, link in found.links {
+    result[at] == link
+      or (link.kind is 1 | 2 and link.order is none and result[at] == Link { ..link, kind: 4 })
+  }
+
   in_ring = rings.links_in_rings(found)
   List.filled_by(found.links.size, at => {
     link = found.links[at]
@@ -48,9 +137,34 @@ fn with_ring_bonds_alike(found: Structure) -> List<Link> {
   })
 }
 
+// Whether all that's changed is the charges of uncharged nitrogens and oxygens, by as much up as
+// down, and double bonds that are now single.
+spec fn only_parts_charges(after: Structure, before: Structure) -> Bool {
+  after.atoms.size == before.atoms.size
+    and after.links.size == before.links.size
+    and bare_charge(after.atoms) == bare_charge(before.atoms)
+    and every at, atom in before.atoms {
+      after.atoms[at] == atom
+        or (atom.charge == 0
+          and is_nitrogen(atom)
+          and after.atoms[at] == AtomKind { ..atom, charge: 1 })
+        or (atom.charge == 0
+          and is_oxygen(atom)
+          and after.atoms[at] == AtomKind { ..atom, charge: -1 })
+    }
+    and every at, link in before.links {
+      after.links[at] == link
+        or (link.kind == 2 and link.order is none and after.links[at] == Link { ..link, kind: 1 })
+    }
+}
+
 // Redraws each N(=O)=O as [N+](=O)[O-].
 fn charge_nitro_groups(edit found: Structure) {
+  claim only_parts_charges(found, old found)
+
   for at in 0..found.atoms.size {
+    invariant only_parts_charges(found, old found)
+
     nitrogen = Index(at)
     bond = nitro_bond(found, nitrogen) else continue
     oxygen = found.links[bond].other_end(nitrogen)
@@ -64,6 +178,13 @@ fn charge_nitro_groups(edit found: Structure) {
 // of its double bonds. The oxygens have to be alike, or else the numbering would decide which of
 // them gets the charge.
 fn nitro_bond(found: Structure, nitrogen: Index) -> Size? {
+  claim if result is some(bond) {
+    bond < found.links.size
+      and is_nitrogen(found.atoms[nitrogen])
+      and found.atoms[nitrogen].charge == 0
+      and is_oxo(found, found.links[bond], nitrogen)
+  }
+
   atom = found.atoms[nitrogen]
   if atom.symbol[..] != "N  ".bytes or atom.charge != 0 { return none }
 
@@ -95,6 +216,12 @@ fn links_at(found: Structure, atom: Index) -> List<Size> {
   }
 
   positions
+}
+
+fn all_neutralized(atoms: [AtomKind]) -> List<AtomKind> {
+  claim bare_charge(result) == bare_charge(atoms)
+
+  atoms.map(atom => neutralized(atom))
 }
 
 fn neutralized(atom: AtomKind) -> AtomKind {

@@ -21,6 +21,9 @@ pub fn Salts.add(edit self, name: Str, molecule: Molecule) {
   spec before = old @listed.structures
   spec own = fragments.labels(molecule)
 
+  // Every salt is listed for the same comparison.
+  claim @comparison == old @comparison
+
   // The list only grows, and only by this molecule's fragments.
   claim before.is_prefix_of(@listed.structures)
   claim every at in before.size..@listed.structures.size {

@@ -83,7 +83,7 @@ spec fn adds_hydrogen(molecule: Molecule, bond: Bond, at: Int) -> Bool {
 }
 
 // Says of each atom whether it's in the structure. Only a hydrogen that hangs from another isn't.
-spec fn counted(molecule: Molecule) -> [Bool] {
+pub spec fn counted(molecule: Molecule) -> [Bool] {
   range_list(0, molecule.atoms.size)
     .map(at => not molecule.bonds.any(bond => folds(molecule, bond, at)))
 }
