@@ -163,8 +163,6 @@ fn charge_nitro_groups(edit found: Structure) {
   claim only_parts_charges(found, old found)
 
   for at in 0..found.atoms.size {
-    invariant only_parts_charges(found, old found)
-
     nitrogen = Index(at)
     bond = nitro_bond(found, nitrogen) else continue
     oxygen = found.links[bond].other_end(nitrogen)
