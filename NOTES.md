@@ -19,7 +19,7 @@ None.
 
 ## Other rules
 - A record whose fragments are all listed, such as sodium acetate, is kept whole.
-- Without `--parent`, nothing is neutralized, so the sodium and potassium salts of an acid are grouped together, but not with the free acid. The list needs both HCl and chloride.
+- Without `--parent`, nothing is neutralized, so the sodium and potassium salts of an acid are grouped together, but not with the free acid. The list then needs both HCl and chloride.
 - Without `--parent`, bonds have to match one for one. So the two Kekulé drawings of o-xylene, a drawing with aromatic bonds, and tautomers all stay apart.
 - Two copies of a compound, as are left of a calcium salt, are both kept. They only match one copy with `--parent`.
 - For a parent, a nitro or nitrate nitrogen has no charge, two double bonds to uncharged oxygens that have nothing else, and just one other bond or hydrogen. So nitrogen dioxide and the nitronium ion aren't redrawn. The oxygens are alike if they'd match each other.

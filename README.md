@@ -22,6 +22,7 @@ tmp/clean.sdf has the cleaned records in their old order, each with a new data f
 | `-o`, `--out FILE` | Where the records go, in place of standard output. |
 | `-g`, `--groups FILE` | Where the table goes. Without this, there's none. |
 | `--name-field NAME` | The data field, such as `ID`, that names a record in the table. A record without it goes by its title. |
+| `--parent` | Compare fragments by their [parents](#comparing-by-parents), in removing and in grouping. |
 
 It exits with 0 if every record was written. It exits with 1 if some were damaged or unsupported: each is named on standard error, with its line, and the rest are written. It exits with 2 if it couldn't run, as when a file is missing or the salt list is damaged.
 
@@ -30,14 +31,44 @@ Once a file has had a `$$$$` line, its last record is damaged unless it has one 
 - in the first record, right after `M  END` or a whole data field, which leaves a plain molfile
 - before the first text, which leaves an empty file
 
-Two atoms match if they have the same element, charge, isotope, radical and number of hydrogens, and two bonds if they have the same type. So stereoisomers are grouped, but an acid isn't grouped with its anion. SRU brackets that remain in a cleaned record make it a polymer, which isn't grouped with its monomer. Listed water in such brackets, as in "x H2O", is still removed. [NOTES.md](NOTES.md) has the finer rules.
+Two atoms match if they have the same element, charge, isotope, radical and number of hydrogens, and two bonds if they have the same type. So stereoisomers are grouped, but without `--parent` an acid isn't grouped with its anion. SRU brackets that remain in a cleaned record make it a polymer, which isn't grouped with its monomer. Listed water in such brackets, as in "x H2O", is still removed. [NOTES.md](NOTES.md) has the finer rules.
 
 Listing one stereoisomer removes the others too. So `removed` gives every different name that the list has for a fragment, in the list's order, as in `maleic acid or fumaric acid; water`. If only maleic acid is listed, a fumarate's acid is removed under that name.
 
 A million different records of 30 atoms take about 30 s and 1.3 GB, since each group's structure stays in memory. A pair of 660-atom cages that were built to defeat the search took 20 s. Isomers whose atoms all look alike, as fullerenes' do, are compared pair by pair: 400 such cages of 60 atoms took 55 s.
 
+## Comparing by parents
+`--parent` finds one compound in all its salts and drawings. The sample's four records are in four groups without it, and in one with it:
+
+    tmp/main samples/forms.sdf --salts samples/salts.sdf --out tmp/clean.sdf --groups tmp/groups.csv --parent
+
+    group,group_size,file,record,name,removed,status,charge,copies
+    1,4,samples/forms.sdf,1,nicotinic acid,,unchanged,0,1
+    1,4,samples/forms.sdf,2,sodium nicotinate,sodium,stripped,-1,1
+    1,4,samples/forms.sdf,3,calcium nicotinate,calcium,stripped,-2,2
+    1,4,samples/forms.sdf,4,nicotinic acid hydrochloride,chloride or hydrogen chloride,stripped,1,1
+
+The last two columns let you pick the neutral, single form. `charge` is the sum of the written record's charges. `copies` is the number of its fragments if they all have the same parent, and otherwise 1. Both are empty in a row with no group.
+
+A fragment's parent is found in three steps. Isotopes, radicals, aliases and polymers' brackets still keep atoms apart.
+1. A nitro or nitrate group drawn as `N(=O)=O`, with those two oxygens alike, counts as `[N+](=O)[O-]`.
+2. A negative N, O, S, F, Cl, Br or I loses its charge, and gains a hydrogen for each unit of it. A nitrogen of charge +1 that has an ordinary hydrogen loses the charge and one such hydrogen. Every other charge stays, whatever the net charge.
+3. Single, double and aromatic bonds in a ring all match one another, but each atom's hydrogens still have to agree. No hydrogen is implied on a sulfur or selenium with aromatic bonds. Triple bonds, query bonds and bonds set by `M  ZBO` match as they do without the option.
+
+A fragment is removed if its parent matches a listed fragment's parent, and `removed` gives the names of all that do. So listing hydrogen chloride removes chloride too, and **listing water removes hydroxide too**.
+
+Records are grouped if their fragments' parents match one for one. A record whose fragments all have the same parent counts as one copy. Otherwise every copy counts, so a 2:1 mixture isn't a 1:1 mixture. Parents are only compared: a record is written with the charges, hydrogens, bonds and copies that remain, as they were drawn.
+
+It has these limits:
+- Tautomers stay apart.
+- So do a metal that's drawn bonded and its ion.
+- So do the two drawings of other groups that can be drawn with charges or without, such as sulfoxides.
+- The hydrogen of a pyrrole with aromatic bonds has to be drawn.
+
+A run with `--parent` takes about a fifth longer, in the same memory.
+
 ## What's proved
-A proof covers the calls that return, so it doesn't rule out a crash or a search that never ends.
+A proof covers the calls that return, so it doesn't rule out a crash or a search that never ends. What's said here holds with `--parent` too, and then it's parents that match.
 
 **Reading.** The counts line decides how many atoms and bonds are read. Each bond has the atoms and type that its line shows, and each atom the coordinates and the charge in its columns. This covers numbers that are aligned to the right, as the format asks. It stops before the property lines, which may overrule a charge. No record is cleaned, or added to the salt list, until it has passed the test for a missing `$$$$`.
 
@@ -52,8 +83,15 @@ A proof covers the calls that return, so it doesn't rule out a crash or a search
 - Renumbering never makes another property line name a different atom or bond. That stops before the line is written.
 
 **Grouping**
-- The structure that's compared has every atom, with its element, charge and radical, and every bond, with its type. The one exception is an ordinary hydrogen with just one bond, a single one to something else, which is counted on that atom instead. An isotope is never taken for the natural element.
+- Without `--parent`, the structure that's compared has every atom, with its element, charge and radical, and every bond, with its type. The one exception is an ordinary hydrogen with just one bond, a single one to something else, which is counted on that atom instead. An isotope is never taken for the natural element.
 - Every record with atoms is in a group. It only starts a new one if the search pairs it with no earlier group of the same fingerprint.
+
+**Parents**
+- A parent has just its fragment's atoms, apart from those ordinary hydrogens, each with its element, isotope and radical, and with whatever its property lines were found to make of it. Just the same atoms are bonded.
+- Its total charge and its number of hydrogens change by the same amount, so only protons come and go. That counts from the drawing with no hydrogen implied on an aromatic sulfur or selenium.
+- An atom that's drawn with a charge loses it or keeps it as step 2 says. Of the others, only a nitrogen or an oxygen can change.
+- No triple bond, query bond or bond set by `M  ZBO` is redrawn, and no other bond becomes one.
+- A record only counts as several copies with `--parent`, if every fragment's parent matches the first one's, and then the count is the number of fragments. It always does if it has several, and the search pairs each with the first under the same fingerprint. That stops before the table is written.
 
 **Writing.** These are about the bytes that are made for each cleaned record, split at LF.
 - The counts line shows how many atom lines and bond lines follow it, and the line after those is a property line.
@@ -62,12 +100,14 @@ A proof covers the calls that return, so it doesn't rule out a crash or a search
 - Nothing is written to a file, or to standard output, until it has passed the test for being an input.
 
 ## What's checked on every call
-- A record only joins a group after a pairing with that group's first structure passes a check: atom for atom, and bond for bond in both directions. So does a fragment before it's removed. The check is proved to accept just such pairings, and it's proved that neither happens without one.
+- A record only joins a group after a pairing with that group's first structure passes a check: atom for atom, and bond for bond in both directions. So does a fragment before it's removed, or counted as a copy. The check is proved to accept just such pairings, and it's proved that none of these happens without one.
 - No LF is inside the text that's copied into a header line, an atom line or a bond line.
 
 ## What's only tested
 - That two drawings of one structure have the same fingerprint, and that the search finds their pairing. Both rely on 64-bit hashes. A miss would leave a salt in, leave out one of its names or split a group, but could never make a false match. The search is compared with trying every pairing.
 - The chemistry in a structure: how many hydrogens are implied, which mass a mass difference means, and which property lines make an atom or a bond different. That includes polymers' brackets, and that a record in SRU brackets stays apart from one without. A slip here could make a false match, since the check only compares structures.
+- Which groups are nitro groups, and which bonds are redrawn for lying in a ring. A slip here could make a false match too. Finding rings is compared with looking for a way around each bond, and whole runs with a model that knows each fragment's parent.
+- That `--parent` chooses the comparison, and the `charge` and `copies` columns.
 - Splitting a file into records, the test for a missing `$$$$`, and the rest of reading one, including `M  CHG`, `M  RAD` and `M  ISO` lines.
 - That the other property lines are kept or dropped with their atoms, and how they're read and written. Each known kind has a case.
 - Writing mass columns, data fields and the group's number.

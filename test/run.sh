@@ -3,7 +3,7 @@
 set -eu
 
 samples=$(dirname "$0")/../samples
-cp "$samples/catalog.sdf" "$samples/salts.sdf" .
+cp "$samples/catalog.sdf" "$samples/forms.sdf" "$samples/salts.sdf" .
 
 "$PROGRAM" catalog.sdf --salts salts.sdf --out clean.sdf --groups groups.csv --name-field ID
 diff - groups.csv <<'END'
@@ -13,6 +13,15 @@ group,group_size,file,record,name,removed,status
 2,2,catalog.sdf,2,C-2,sodium,stripped
 2,2,catalog.sdf,4,C-4,potassium,stripped
 3,1,catalog.sdf,5,C-5,,kept whole: every fragment is listed
+END
+
+"$PROGRAM" forms.sdf --salts salts.sdf --out /dev/null --groups forms.csv --parent
+diff - forms.csv <<'END'
+group,group_size,file,record,name,removed,status,charge,copies
+1,4,forms.sdf,1,nicotinic acid,,unchanged,0,1
+1,4,forms.sdf,2,sodium nicotinate,sodium,stripped,-1,1
+1,4,forms.sdf,3,calcium nicotinate,calcium,stripped,-2,2
+1,4,forms.sdf,4,nicotinic acid hydrochloride,chloride or hydrogen chloride,stripped,1,1
 END
 
 # Cleaning the output again changes nothing.
