@@ -1,24 +1,26 @@
 # Notes
 
 ## Open questions
-None.
+- Should a record of nothing but solvents, such as wet ethanol, keep just one of them? Taking them all out would break rule 3, and nothing says which one is the product. So it's kept whole, and isn't grouped with dry ethanol.
 
 ## Rules that must always hold
 1. Every charge and every bond is on the same atoms after renumbering as before.
 2. The counts line says exactly how many atom lines and bond lines follow it.
 3. A record is never stripped to nothing.
-4. Only whole fragments that are on my list are removed. With `--parent`, a fragment is on it if its parent matches a listed fragment's parent.
+4. Only whole fragments that are on my salt list or my solvent list are removed. With `--parent`, a fragment is on a list if its parent matches a listed fragment's parent.
 5. Two records are grouped, or a fragment is removed, only after an atom-for-atom match is found. With `--parent`, that's a match of parents.
 6. Records with the same atoms and bonds are grouped, however they're numbered or arranged in space.
-7. No record goes missing without my being told, and my input files are never overwritten.
-8. For each removed fragment, the table gives every name that my list has for it, and no other.
+7. No record goes missing without my being told, and my input files, including both lists, are never overwritten.
+8. For each removed fragment, the table gives every name that my lists have for it, and no other.
 9. A cleaned record with atoms in SRU brackets is never grouped with one that has no such brackets.
 10. A file with anything but blank lines after its last `$$$$` never gives exit code 0.
 11. Finding a parent only adds or removes protons and redraws bonds. It never changes which other atoms a fragment has, or which of them are bonded.
 12. With `--parent`, every written atom and bond still has the charge or type that it was read with.
+13. A record whose fragments are all listed loses nothing but solvents. A solvent is a fragment that matches one on the solvent list, and whose charges, as drawn, add up to 0.
 
 ## Other rules
-- A record whose fragments are all listed, such as sodium acetate, is kept whole.
+- A record whose fragments are all listed, such as sodium acetate trihydrate, loses its solvents. It's kept whole if it has none, or nothing else.
+- Only the charges in the record decide whether a fragment is a solvent, and not those on the list. So with `--parent`, listing acetate as a solvent makes acetic acid one.
 - Without `--parent`, nothing is neutralized, so the sodium and potassium salts of an acid are grouped together, but not with the free acid. The list then needs both HCl and chloride.
 - Without `--parent`, bonds have to match one for one. So the two Kekulé drawings of o-xylene, a drawing with aromatic bonds, and tautomers all stay apart.
 - Two copies of a compound, as are left of a calcium salt, are both kept. They only match one copy with `--parent`.
@@ -27,18 +29,18 @@ None.
 - For a parent, one aromatic bond, in a ring or not, is enough for a sulfur or selenium to have no implied hydrogen, even if its valence is stated. A drawn one still counts.
 - A hydrogen isn't ordinary if it's an isotope, has a charge, a radical or an alias, or is a polymer's end group. So ND4+ keeps its charge in its parent. A lone H+ is a fragment like any other.
 - Copies have to agree in their polymers' brackets too. Two copies in one pair of brackets count as one copy in such brackets.
-- An `M  ZCH` line only keeps its atom apart from others. Its charge plays no part in finding a parent, or in the `charge` column.
+- An `M  ZCH` line only keeps its atom apart from others. Its charge plays no part in finding a parent or a solvent, or in the `charge` column.
 - What counts is how many hydrogens each atom has, drawn or implied, so `O` in the list removes `H-O-H`. But none is implied on a metal, or on a ring nitrogen with aromatic bonds. So a tin hydride, or such a pyrrole, stays apart from a drawing that shows its hydrogen.
 - The query columns of atom and bond lines, such as the hydrogen count, play no part in matching.
 - An `M  CHG` or `M  RAD` line overrules every atom line's charge column, and an `M  ISO` line every mass column, as the format says. The output has each charge in `M  CHG`, and in its column too if it fits.
 - The header, coordinates, stereo columns and data fields pass through, in any encoding. So a field such as a weight or a formula still describes the salt.
 - Output lines end in LF. The counts line keeps the chiral flag, and its obsolete columns are reset.
 - A `SALTSTRIP_GROUP` field in the input is replaced. Groups are numbered from 1 as they first appear, so numbers from different runs can't be compared.
-- A record with no atoms is written, and is in no group. In the salt list, it's an error.
-- An empty salt list removes nothing, and the records are still grouped.
-- A salt with no title is called `salt N`, after its record. Two names are the same only if they're spelled the same, capitals included.
+- A record with no atoms is written, and is in no group. In either list, it's an error.
+- An empty list removes nothing, and the records are still grouped.
+- A salt with no title is called `salt N`, and a solvent `solvent N`, after its record in its own list. Two names are the same only if they're spelled the same, capitals included.
 - Known property lines are renumbered, and go when their atoms do. An Sgroup goes with its last atom, or with its parent if it has no atoms, and the others keep their numbers.
-- An unknown `M` line is passed through and plays no part in matching. If its record would lose atoms, the record is skipped, since the line may name some.
+- An unknown `M` line is passed through and plays no part in matching. If its record would lose atoms, even just the solvents of a record that's all salt, the record is skipped, since the line may name some.
 - An atom with an alias, an R-group label or a query in a property line, or in a polymer's brackets, only matches one with the same. That holds for removing salts too.
 - Brackets that cut no bond are only a polymer's if their type is MON, MER, COP, CRO, GRA or MOD, or, in grouping, SRU. Grouping goes by the brackets and bonds that remain in the cleaned record, even one that's kept whole.
 - Polymers' brackets have to agree in type, subtype, label and connectivity, which is EU unless it's stated, and in which atoms they hold and cut bonds at. So (A)n(B)n doesn't match (AB)n. Two ways to divide a ring or separate fragments among like brackets may still match.
