@@ -4,7 +4,7 @@ import file_details
 import io
 import system
 import ./cleaner { Cleaner }
-import ./comparison { Comparison }
+import ./molecule { Molecule }
 import ./problem { BadRecord }
 import ./record { Record }
 import ./report { Report, Source }
@@ -14,12 +14,13 @@ import ./tables
 
 // Removes listed salts and solvents from SDF records, and groups the records by what remains.
 data Options {
-  catalogs: Files,    // SDF files to read
-  salts: cli.File,    // an SDF file of the fragments to remove
-  out: cli.File?,     // where to write the cleaned records, in place of standard output
-  groups: cli.File?,  // where to write a CSV table of the groups
-  name_field: Text?,  // the data field that names a record in that table, in place of its title
-  parent: Bool,       // compare fragments by their parents, so that an acid matches its anion
+  catalogs: Files,      // SDF files to read
+  salts: cli.File,      // an SDF file of the fragments to remove
+  solvents: cli.File?,  // a second list, which is also removed from records that are all salt
+  out: cli.File?,       // where to write the cleaned records, in place of standard output
+  groups: cli.File?,    // where to write a CSV table of the groups
+  name_field: Text?,    // the data field that names a record in that table, in place of its title
+  parent: Bool,         // compare fragments by their parents, so that an acid matches its anion
 }
 
 type Files = List<cli.File> where it.size > 0
@@ -27,6 +28,7 @@ type Files = List<cli.File> where it.size > 0
 Options is cli.Cli {
   catalogs as "CATALOG",
   salts as "-s --salts FILE",
+  solvents as "--solvents FILE",
   out as "-o --out FILE",
   groups as "-g --groups FILE",
   name_field as "--name-field NAME"
@@ -94,6 +96,7 @@ fn is_one_new_file(first: Path, second: Path) -> Bool {
 
 fn is_input(path: Path, options: Options) -> Bool {
   is_one_file(path, options.salts.path())
+    or (options.solvents is some(solvents) and is_one_file(path, solvents.path()))
     or options.catalogs.any(catalog => is_one_file(path, catalog.path()))
 }
 
@@ -125,8 +128,7 @@ fn check_outputs(options: Options) {
 }
 
 // A damaged list stops the run, since going on would leave that salt in every record.
-fn read_salts(file: cli.File, comparison: Comparison) -> Salts {
-  var salts = Salts.new(comparison)
+fn read_list(file: cli.File, kind: Str, add: fn(Str, Molecule)) {
   for_each_entry(file, entry => {
     {
       salt = entry.parse()
@@ -136,11 +138,20 @@ fn read_salts(file: cli.File, comparison: Comparison) -> Salts {
 
       entry.check_separator()
       title = entry.title()
-      salts.add(if title.is_empty() { "salt {entry.number}" } else { title }, salt.tables.molecule)
+      add(if title.is_empty() { "{kind} {entry.number}" } else { title }, salt.tables.molecule)
     } catch bad {
       fail Stop { message: describe(file, entry, bad) }
     }
   })
+}
+
+// The solvents come last, so that their names follow the salt list's.
+fn read_salts(options: Options) -> Salts {
+  var salts = Salts.new(if options.parent { :by_parent } else { :as_drawn })
+  read_list(options.salts, "salt", (name, molecule) => salts.add(name, molecule))
+  if options.solvents is some(file) {
+    read_list(file, "solvent", (name, molecule) => salts.add(name, molecule))
+  }
 
   salts
 }
@@ -183,7 +194,7 @@ fn run(options: Options) -> u8 {
   claim before io.save_or_print(output, _) { is_input(destination(output), options) returned false }
 
   check_outputs(options)
-  salts = read_salts(options.salts, if options.parent { :by_parent } else { :as_drawn })
+  salts = read_salts(options)
 
   // The table is saved first, so that if it can't be, the old records still go with the old table.
   var report = Report.new([])

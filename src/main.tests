@@ -809,3 +809,63 @@ test "--parent matches a model that knows each fragment's parent" (
     expect found.sorted() == rows
   })
 }
+
+// Like `rows_for`, with a list of solvents too.
+fn rows_with_solvents(
+  catalog: [Text],
+  salts: [Text],
+  solvents: [Text],
+  flags: Str = "",
+) -> List<Text> {
+  write_file("v.sdf", sdf(solvents))
+  rows_for(catalog, salts, "--solvents v.sdf {flags}")
+}
+
+test "a drug loses its solvents too, whose names come after the salt list's" with scenarios {
+  with_tool(() => {
+    salts = [draw("Cl"), draw("O", title: "H2O"), draw("C C O", "1-2 2-3", title: "ethanol")]
+    solvents = [draw("O", title: "water"), draw("C O", "1-2"), ethanol(), draw("Cl")]
+    catalog = [draw("N"), draw("O N C O O C C Cl", "3-4 5-6 6-7")]
+    expect rows_with_solvents(catalog, salts, solvents) == [
+      "1,2,c.sdf,1,,,unchanged",
+      "1,2,c.sdf,2,,H2O or water; solvent 2; ethanol; salt 1 or solvent 4,stripped",
+    ]
+  })
+}
+
+test "a solvent list that's missing or damaged stops the run, as a salt list does" with scenarios {
+  with_tool(() => {
+    (second, message) = each(
+      (
+        draw("C C O", "1-2 2-7") + "$$$$\n",
+        "16: record 2: this names an atom that the record doesn't have",
+      ),
+      (draw("") + "$$$$\n", "11: record 2: a listed salt has to have an atom"),
+      (draw("N"), "13: record 2: {missing_separator}"),
+    )
+
+    write_file("a.sdf", ethanol())
+    command = "a.sdf -s salts.sdf --solvents v.sdf"
+    expect run_command(command)
+      == CommandResult { exit_code: 2, stderr: "saltstrip: v.sdf: no such file or folder\n" }
+
+    write_file("v.sdf", sdf([draw("O")]) + second)
+    expect run_command(command)
+      == CommandResult { exit_code: 2, stderr: "saltstrip: v.sdf:{message}\n" }
+  })
+}
+
+test "a solvent list doesn't stand in for the salt list, and is never overwritten" with scenarios {
+  with_tool(() => {
+    write_file("a.sdf", ethanol())
+    write_file("v.sdf", draw("O"))
+    expect run_command("a.sdf --solvents v.sdf").exit_code == 2
+    expect run_command("a.sdf -s salts.sdf --solvents v.sdf {each("-o", "-g")} ./v.sdf")
+      == CommandResult {
+        exit_code: 2,
+        stderr: "saltstrip: ./v.sdf is an input, so it can't be written to\n",
+      }
+
+    expect read_file("v.sdf") == draw("O")
+  })
+}

@@ -7,7 +7,7 @@ import tempfile
 from pathlib import Path
 
 SAMPLES = Path(__file__).resolve().parent.parent / "samples"
-INPUTS = ["catalog.sdf", "salts.sdf"]
+INPUTS = ["catalog.sdf", "salts.sdf", "solvents.sdf"]
 
 # The ways to send an output to a file: a command that prepares for it, and then the arguments.
 HARD_LINK = ("touch {file}; ln {file} hard{fd}", "{flag} hard{fd}")
@@ -39,7 +39,8 @@ def table_to(file, way):
 def run(*outputs):
     """Returns the command, its exit code, and the files that it leaves with something in them."""
     command = "; ".join(prepare for prepare, _ in outputs)
-    command += '; "$PROGRAM" catalog.sdf -s salts.sdf ' + " ".join(words for _, words in outputs)
+    command += '; "$PROGRAM" catalog.sdf -s salts.sdf --solvents solvents.sdf '
+    command += " ".join(words for _, words in outputs)
     with tempfile.TemporaryDirectory() as top:
         folder = Path(top, "work")
         shutil.copytree(SAMPLES, folder)
