@@ -55,6 +55,18 @@ proof fn one_label_cuts_no_bond(molecule: Molecule, found: [Size], wanted: Size)
   claim cuts_no_bond(molecule, found.map(label => label == wanted))
 }
 
+// The sum of a fragment's charges, as they're drawn.
+pub fn charge(molecule: Molecule, labels: [Size], wanted: Size) -> Int {
+  require labels.size == molecule.atoms.size
+
+  var total = 0
+  for at, atom in molecule.atoms {
+    if labels[at] == wanted { total += atom.charge }
+  }
+
+  total
+}
+
 // Where an item ends up: after the kept items that came before it.
 pub spec fn new_position(kept: [Bool], at: Int) -> Int {
   if 0 <= at <= kept.size { kept[..at].count(is_kept => is_kept) } else { 0 }

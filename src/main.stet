@@ -150,7 +150,7 @@ fn read_salts(options: Options) -> Salts {
   var salts = Salts.new(if options.parent { :by_parent } else { :as_drawn })
   read_list(options.salts, "salt", (name, molecule) => salts.add(name, molecule))
   if options.solvents is some(file) {
-    read_list(file, "solvent", (name, molecule) => salts.add(name, molecule))
+    read_list(file, "solvent", (name, molecule) => salts.add_solvent(name, molecule))
   }
 
   salts

@@ -3,7 +3,7 @@ import csv
 import ./cleaner { Cleaned }
 import ./problem { Problem }
 
-type Outcome = unchanged | stripped | all_listed | no_atoms | skipped(Problem)
+type Outcome = unchanged | stripped | kept_whole | solvents_removed | no_atoms | skipped(Problem)
 
 // `file` is the catalog's position on the command line, and `number` the record's place in it.
 pub data Source { file: Size, number: Int, name: Text }
@@ -33,7 +33,10 @@ pub fn Report.add_skipped(edit self, take source: Source, problem: Problem) {
 
 fn outcome_of(cleaned: Cleaned) -> Outcome {
   if cleaned.group is none { return :no_atoms }
-  if cleaned.is_all_listed { return :all_listed }
+  if cleaned.is_all_listed {
+    return if cleaned.removed.is_empty() { :kept_whole } else { :solvents_removed }
+  }
+
   if cleaned.removed.is_empty() { :unchanged } else { :stripped }
 }
 
@@ -47,7 +50,8 @@ fn Outcome.words(self) -> Text {
   match self {
     :unchanged => "unchanged"
     :stripped => "stripped"
-    :all_listed => "kept whole: every fragment is listed"
+    :kept_whole => "kept whole: every fragment is listed"
+    :solvents_removed => "all salt: solvents removed"
     :no_atoms => "no atoms"
     :skipped(problem) => "skipped: {problem.message}"
   }
@@ -67,10 +71,10 @@ fn Report.group_sizes(self) -> Map<Int, Int> {
 pub fn Report.summary(self) -> Text {
   skipped = @rows.count(row => row.outcome is :skipped(_))
   stripped = @rows.count(row => row.outcome is :stripped)
-  whole = @rows.count(row => row.outcome is :all_listed)
+  salts = @rows.count(row => row.outcome is :kept_whole | :solvents_removed)
   written = (@rows.size - skipped).with_noun("record", "records")
   groups = @group_sizes().size.with_noun("group", "groups")
-  "wrote {written} in {groups} ({stripped.with_commas()} stripped, {whole.with_commas()} all salt)"
+  "wrote {written} in {groups} ({stripped.with_commas()} stripped, {salts.with_commas()} all salt)"
     + if skipped > 0 { ", and skipped {skipped.with_commas()}" } else { "" }
 }
 

@@ -1,4 +1,4 @@
-// The list of salts and solvents, and the choice of which atoms to remove.
+// The lists of salts and solvents, and the choice of which atoms to remove.
 import ./comparison { Comparison }
 import ./fragments { cuts_no_bond }
 import ./matching { is_same }
@@ -6,14 +6,20 @@ import ./molecule { Molecule }
 import ./registry { Registry, is_recognized }
 import ./structure { Structure }
 
-// Each structure in `listed` has its names at the same position in `names`.
-pub type Salts { pub readonly comparison: Comparison, listed: Registry, names: List<List<Text>> }
+// Each structure in `listed` has its names at the same position in `names`. It holds both lists,
+// and `solvents` the second one again.
+pub type Salts {
+  pub readonly comparison: Comparison,
+  listed: Registry,
+  names: List<List<Text>>,
+  solvents: Registry,
+}
   claim @names.size == @listed.structures.size
 
 pub fn Salts.new(comparison: Comparison) -> Salts {
   claim result.listed.structures.is_empty() and result.comparison == comparison
 
-  Salts { comparison, listed: Registry.new(), names: [] }
+  Salts { comparison, listed: Registry.new(), names: [], solvents: Registry.new() }
 }
 
 // Lists each of the molecule's fragments. One that's already listed gains the name, if it's new.
@@ -69,6 +75,17 @@ pub fn Salts.add(edit self, name: Str, molecule: Molecule) {
   }
 }
 
+// Lists each of the molecule's fragments as `add` does, and as a solvent too.
+pub fn Salts.add_solvent(edit self, name: Str, molecule: Molecule) {
+  @add(name, molecule)
+  labels = fragments.labels(molecule)
+  for at, label in labels {
+    if label == at {
+      _ = @solvents.find_or_add(@comparison.fragment(molecule, labels, label))
+    }
+  }
+}
+
 spec fn stands_for(salt: Structure, wanted: Structure) -> Bool {
   salt == wanted or is_same(wanted, salt)
 }
@@ -92,7 +109,8 @@ spec fn Salts.are_names_of(self, wanted: Structure, names: [Text]) -> Bool {
 // `kept` has an item for each atom, and `removed` the names of each fragment that goes.
 pub data Choice { kept: List<Bool>, removed: List<List<Text>>, is_all_listed: Bool }
 
-// Chooses the listed fragments for removal, unless that would leave nothing.
+// Chooses the listed fragments for removal, or just the solvents if every fragment is listed. If
+// that would still leave nothing, the record is kept whole.
 pub fn Salts.choose(self, molecule: Molecule) -> Choice {
   // A record is never stripped to nothing, and a fragment goes whole or not at all.
   claim if molecule.atoms.size > 0 { result.kept.has(true) }
@@ -106,7 +124,7 @@ pub fn Salts.choose(self, molecule: Molecule) -> Choice {
     }
   }
 
-  // A fragment that's recognized only stays if every fragment is on the list, and then they all do.
+  // A fragment that's recognized only stays if every fragment is on the list.
   claim every at, label in own {
     if result.kept[at] and not result.is_all_listed {
       every salt in @listed.structures {
@@ -116,7 +134,7 @@ pub fn Salts.choose(self, molecule: Molecule) -> Choice {
   }
 
   claim if result.is_all_listed {
-    not result.kept.has(false) and every label in own {
+    every label in own {
       any salt in @listed.structures { is_same(@comparison.fragment(molecule, own, label), salt) }
     }
   }
@@ -135,47 +153,32 @@ pub fn Salts.choose(self, molecule: Molecule) -> Choice {
   }
 
   labels = fragments.labels(molecule)
-  var is_listed = List.filled(labels.size, false), removed = List<List<Text>>()
-  for at, label in labels {
-    invariant every first, is_found in is_listed {
-      if is_found {
-        any salt in @listed.structures {
-          is_same(@comparison.fragment(molecule, labels, first), salt)
-        }
-      }
-    }
-
-    invariant every first in 0..at {
-      if labels[first] == first and not is_listed[first] {
-        every salt in @listed.structures {
-          not is_recognized(@comparison.fragment(molecule, labels, first), salt)
-        }
-      }
-    }
-
-    invariant every first, is_found in is_listed {
-      if is_found {
-        any names in removed {
-          @are_names_of(@comparison.fragment(molecule, labels, first), names)
-        }
-      }
-    }
-
-    invariant every names in removed {
-      any first in 0..at {
-        labels[first] == first
-          and is_listed[first]
-          and @are_names_of(@comparison.fragment(molecule, labels, first), names)
-      }
-    }
-
-    if label == at and @listed.find(@comparison.fragment(molecule, labels, label)) is some(salt) {
-      is_listed[label] = true
-      removed.push(@names[salt])
+  var going = @look_up(molecule, labels)
+  is_all_listed = labels.size > 0 and labels.all(label => going[label] is not none)
+  if is_all_listed {
+    for at, label in labels {
+      if label == at and not @is_solvent(molecule, labels, label) { going[at] = none }
     }
   }
 
-  kept = labels.map(label => not is_listed[label])
-  if kept.has(true) { return Choice { kept, removed, is_all_listed: false } }
-  Choice { kept: List.filled(labels.size, true), removed: [], is_all_listed: labels.size > 0 }
+  kept = labels.map(label => going[label] is none)
+  if not kept.has(true) {
+    return Choice { kept: List.filled(labels.size, true), removed: [], is_all_listed }
+  }
+
+  Choice { kept, removed: going.filter_map(found => @names[try found]), is_all_listed }
+}
+
+// Gives the first atom of each listed fragment its salt's position.
+fn Salts.look_up(self, molecule: Molecule, labels: [Size]) -> List<Size?> {
+  List.filled_by(labels.size, at => {
+    if labels[at] == at { @listed.find(@comparison.fragment(molecule, labels, at)) } else { none }
+  })
+}
+
+// The charge tells a hydroxide from water, which has the same parent.
+fn Salts.is_solvent(self, molecule: Molecule, labels: [Size], label: Size) -> Bool {
+  not @solvents.structures.is_empty()
+    and fragments.charge(molecule, labels, label) == 0
+    and @solvents.find(@comparison.fragment(molecule, labels, label)) is not none
 }
