@@ -737,6 +737,12 @@ type Mixtures = List<Mixture> where it.size <= 6
 
 fn charge_of(atom: Str) -> Int { Int(atom.ends_with(":3")) - Int(atom.ends_with(":5")) }
 
+fn Drawing.charge(self) -> Int { @atoms.words().list().sum(atom => charge_of(atom)) }
+
+fn Drawing.compound(self, by_parent: Bool) -> Str {
+  if by_parent { @parent } else { @name }
+}
+
 // Draws the kept parts of a mixture, with their atoms in the order that the seed gives to all of
 // it.
 fn draw_mixture(parts: [Drawing], seed: u32, is_kept: fn(Drawing) -> Bool) -> Text {
@@ -765,48 +771,93 @@ fn draw_mixture(parts: [Drawing], seed: u32, is_kept: fn(Drawing) -> Bool) -> Te
   draw(order.map(each => each.2).join(" "), bonds.join(" "), line)
 }
 
+// Compares a run with a model that knows what each drawing is. No two match without --parent.
+fn check_model(
+  catalog: [Mixture],
+  salts: [Drawing],
+  solvents: [Drawing],
+  by_parent: Bool,
+  seed: u32,
+) {
+  list = salts + solvents
+  listed = list.map(salt => salt.compound(by_parent))
+  var groups = List<List<Str>>(), stdout = "", rows = List<Text>()
+  for at, parts in catalog {
+    is_all_salt = parts.all(part => listed.has(part.compound(by_parent)))
+    var kept = parts.filter(part => if is_all_salt {
+      part.charge() != 0
+        or solvents.all(solvent => solvent.compound(by_parent) != part.compound(by_parent))
+    } else {
+      not listed.has(part.compound(by_parent))
+    })
+
+    if kept.is_empty() { kept = parts }
+    is_repeated = by_parent and kept.all(part => part.parent == kept[0].parent)
+    compounds =
+      kept[..if is_repeated { 1 } else { kept.size }].map(part => part.compound(by_parent)).sorted()
+    groups.push_unique(compounds)
+    group = (groups.find(compounds) else panic("it was just added")) + 1
+    stdout.add(draw_mixture(parts, seed, part => kept.has(part)) + in_group(group))
+
+    removed = parts.filter(part => not kept.has(part)).map(part => {
+      var names = List<Str>()
+      for salt in list {
+        if salt.compound(by_parent) == part.compound(by_parent) { names.push_unique(salt.name) }
+      }
+
+      names.join(" or ")
+    })
+
+    status = match (is_all_salt, removed.is_empty()) {
+      (true, true) => kept_whole
+      (true, false) => solvents_removed
+      (false, true) => "unchanged"
+      (false, false) => "stripped"
+    }
+
+    charge = kept.sum(part => part.charge())
+    copies = if is_repeated { kept.size } else { 1 }
+    form = if by_parent { " {charge} {copies}" } else { "" }
+    rows.push("{at + 1} {group} {removed.sorted().join("; ")} {status}{form}")
+  }
+
+  for (file, drawings) in [("s.sdf", salts), ("v.sdf", solvents)] {
+    write_file(file, sdf(drawings.map(salt => draw(salt.atoms, salt.bonds, title: salt.name))))
+  }
+
+  write_file("c.sdf", sdf(catalog.map(parts => draw_mixture(parts, seed, _ => true))))
+  var command = "c.sdf -s s.sdf -g groups.csv"
+  if by_parent { command.add(" --parent") }
+  if not solvents.is_empty() { command.add(" --solvents v.sdf") }
+  result = run_command(command)
+  expect result.exit_code == 0 and result.stdout == stdout
+
+  table_text = read_file("groups.csv") else panic("the table is written")
+  found = table_text.lines()[1..].map(line => line.split(',').list()).map(row => {
+    "{row[3]} {row[0]} {row[5].split_text("; ").list().sorted().join("; ")} {row[6..].join(" ")}"
+  })
+
+  expect found.sorted() == rows
+}
+
 test "--parent matches a model that knows each fragment's parent" (
   catalog: Mixtures,
   list: Mixture,
   seed: u32,
 ) with scenarios {
+  with_tool(() => check_model(catalog, list, solvents: [], by_parent: true, seed: seed))
+}
+
+// Most drawings are on the salt list, so that many records are all salt.
+test "--solvents matches that model too, with and without --parent" (
+  catalog: Mixtures,
+  left_out: Mixture,
+  solvents: Mixture,
+  seed: u32,
+) with scenarios {
   with_tool(() => {
-    listed = list.map(salt => salt.parent)
-    var groups = List<List<Str>>(), stdout = "", rows = List<Text>()
-    for at, parts in catalog {
-      is_whole = parts.all(part => listed.has(part.parent))
-      kept = parts.filter(part => is_whole or not listed.has(part.parent))
-      is_repeated = kept.all(part => part.parent == kept[0].parent)
-      parents = kept[..if is_repeated { 1 } else { kept.size }].map(part => part.parent).sorted()
-      groups.push_unique(parents)
-      group = (groups.find(parents) else panic("it was just added")) + 1
-      stdout.add(draw_mixture(parts, seed, part => kept.has(part)) + in_group(group))
-
-      removed = parts.filter(part => not kept.has(part)).map(part => {
-        var names = List<Str>()
-        for salt in list {
-          if salt.parent == part.parent { names.push_unique(salt.name) }
-        }
-
-        names.join(" or ")
-      })
-
-      charge = kept.sum(part => part.atoms.words().list().sum(atom => charge_of(atom)))
-      copies = if is_repeated { kept.size } else { 1 }
-      rows.push("{at + 1} {group} {removed.sorted().join("; ")} {charge} {copies}")
-    }
-
-    write_file("s.sdf", sdf(list.map(salt => draw(salt.atoms, salt.bonds, title: salt.name))))
-    write_file("c.sdf", sdf(catalog.map(parts => draw_mixture(parts, seed, _ => true))))
-    result = run_command("c.sdf -s s.sdf -g groups.csv --parent")
-    expect result.exit_code == 0 and result.stdout == stdout
-
-    table_text = read_file("groups.csv") else panic("the table is written")
-    found = table_text.lines()[1..].map(line => line.split(',').list()).map(row => {
-      "{row[3]} {row[0]} {row[5].split_text("; ").list().sorted().join("; ")} {row[7]} {row[8]}"
-    })
-
-    expect found.sorted() == rows
+    salts = Drawing.all.filter(drawing => not left_out.has(drawing))
+    for by_parent in [false, true] { check_model(catalog, salts, solvents, by_parent, seed) }
   })
 }
 

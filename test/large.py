@@ -1,6 +1,6 @@
 #!/usr/bin/env python3
 """Runs the built program, $PROGRAM, on a large catalog and on the largest records, with and without
---parent.
+--parent and --solvents.
 
 The output is checked by this script's own reader. Two arguments set the number of compounds and the
 size of the cages, as slow/full_size.sh does.
@@ -73,6 +73,10 @@ def largest(cage_sides):
     ]
 
 
+def fill_with_water(molecule):
+    return [SALTS[0]] * (999 - len(molecule[0]))
+
+
 def record_text(parts):
     """Shuffles the parts' atoms together. An atom's x is its place before the shuffle."""
     atoms, bonds = [], []
@@ -104,14 +108,15 @@ def read_record(file):
     return ([(symbol, charges.get(atom, 0)) for atom, symbol in atoms], sorted(bonds)), int(lines[-2])
 
 
-def check(name, count, molecule_of, salts_for):
+def check(name, count, molecule_of, salts_for, options):
     numbers = rng.sample(list(range(count)) * 2, count * 2)
     with open("in.sdf", "w") as file:
         for number in numbers:
             file.write(record_text([molecule_of(number)] + salts_for(molecule_of(number))))
 
-    for flags in ([], ["--parent"]):
-        check_run(" ".join([name] + flags), flags, numbers, molecule_of)
+    for option in options:
+        for flags in (option, option + ["--parent"]):
+            check_run(" ".join([name] + flags), flags, numbers, molecule_of)
 
 
 def check_run(name, flags, numbers, molecule_of):
@@ -136,7 +141,13 @@ def check_run(name, flags, numbers, molecule_of):
 with open("salts.sdf", "w") as salts:
     salts.writelines(record_text([salt]) for salt in SALTS)
 
+with open("solvents.sdf", "w") as solvents:
+    solvents.write(record_text([SALTS[0]]))
+
+WITH_SOLVENTS = ["--solvents", "solvents.sdf"]
 compounds, sides = map(int, sys.argv[1:] or [5000, 20])
-check("catalog", compounds, compound, lambda _: rng.choices(SALTS, k=rng.randrange(4)))
+check("catalog", compounds, compound, lambda _: rng.choices(SALTS, k=rng.randrange(4)), [[], WITH_SOLVENTS])
 extremes = largest(sides)
-check("largest", len(extremes), extremes.__getitem__, lambda molecule: [SALTS[0]] * (999 - len(molecule[0])))
+check("largest", len(extremes), extremes.__getitem__, fill_with_water, [[]])
+ions = [([("Na", 1)] * count + [("Cl", -1)] * count, []) for count in (1, 2, 250, 499)]
+check("all salt", len(ions), ions.__getitem__, fill_with_water, [WITH_SOLVENTS])
