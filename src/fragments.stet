@@ -56,11 +56,20 @@ proof fn one_label_cuts_no_bond(molecule: Molecule, found: [Size], wanted: Size)
 }
 
 // The sum of a fragment's charges, as they're drawn.
+pub spec fn drawn_charge(molecule: Molecule, labels: [Size], wanted: Size) -> Int {
+  range_list(0, min(labels.size, molecule.atoms.size))
+    .sum(at => if labels[at] == wanted { Int(molecule.atoms[at].charge) } else { 0 })
+}
+
 pub fn charge(molecule: Molecule, labels: [Size], wanted: Size) -> Int {
   require labels.size == molecule.atoms.size
 
+  claim result == drawn_charge(molecule, labels, wanted)
+
   var total = 0
   for at, atom in molecule.atoms {
+    invariant total == drawn_charge(molecule, labels[..at], wanted)
+
     if labels[at] == wanted { total += atom.charge }
   }
 

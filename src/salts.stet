@@ -1,6 +1,6 @@
 // The lists of salts and solvents, and the choice of which atoms to remove.
 import ./comparison { Comparison }
-import ./fragments { cuts_no_bond }
+import ./fragments { cuts_no_bond, drawn_charge }
 import ./matching { is_same }
 import ./molecule { Molecule }
 import ./registry { Registry, is_recognized }
@@ -18,6 +18,7 @@ pub type Salts {
 
 pub fn Salts.new(comparison: Comparison) -> Salts {
   claim result.listed.structures.is_empty() and result.comparison == comparison
+  claim result.solvents.structures.is_empty()
 
   Salts { comparison, listed: Registry.new(), names: [], solvents: Registry.new() }
 }
@@ -27,8 +28,9 @@ pub fn Salts.add(edit self, name: Str, molecule: Molecule) {
   spec before = old @listed.structures
   spec own = fragments.labels(molecule)
 
-  // Every salt is listed for the same comparison.
+  // Every salt is listed for the same comparison, and that doesn't make it a solvent.
   claim @comparison == old @comparison
+  claim identical(@solvents, old @solvents)
 
   // The list only grows, and only by this molecule's fragments.
   claim before.is_prefix_of(@listed.structures)
@@ -77,13 +79,48 @@ pub fn Salts.add(edit self, name: Str, molecule: Molecule) {
 
 // Lists each of the molecule's fragments as `add` does, and as a solvent too.
 pub fn Salts.add_solvent(edit self, name: Str, molecule: Molecule) {
+  spec before = old @solvents.structures
+  spec own = fragments.labels(molecule)
+
+  // Apart from the solvents, it does just what `add` does.
+  claim identical(self, Salts { ..(old self).with_salt(name, molecule), solvents: @solvents })
+
+  // The solvents only grow, and only by this molecule's fragments.
+  claim before.is_prefix_of(@solvents.structures)
+  claim every at in before.size..@solvents.structures.size {
+    any label in own {
+      @solvents.structures[at] == @comparison.fragment(molecule, own, label)
+    }
+  }
+
+  // Each of those is now among them, or matches one that is.
+  claim every label in own {
+    any solvent in @solvents.structures {
+      stands_for(solvent, @comparison.fragment(molecule, own, label))
+    }
+  }
+
   @add(name, molecule)
   labels = fragments.labels(molecule)
   for at, label in labels {
+    invariant every first in 0..at {
+      if labels[first] == first {
+        any solvent in @solvents.structures {
+          stands_for(solvent, @comparison.fragment(molecule, labels, first))
+        }
+      }
+    }
+
     if label == at {
       _ = @solvents.find_or_add(@comparison.fragment(molecule, labels, label))
     }
   }
+}
+
+spec fn Salts.with_salt(self, name: Str, molecule: Molecule) -> Salts {
+  var salts = self
+  salts.add(name, molecule)
+  salts
 }
 
 spec fn stands_for(salt: Structure, wanted: Structure) -> Bool {
@@ -133,9 +170,36 @@ pub fn Salts.choose(self, molecule: Molecule) -> Choice {
     }
   }
 
+  // `is_all_listed` is set if every fragment is recognized, and only if each has a match.
   claim if result.is_all_listed {
     every label in own {
       any salt in @listed.structures { is_same(@comparison.fragment(molecule, own, label), salt) }
+    }
+  }
+
+  claim if own.size > 0 and not result.is_all_listed {
+    any label in own {
+      every salt in @listed.structures {
+        not is_recognized(@comparison.fragment(molecule, own, label), salt)
+      }
+    }
+  }
+
+  // Such a record loses nothing but solvents, and so nothing at all if none is listed.
+  claim every at, label in own {
+    if result.is_all_listed and not result.kept[at] {
+      drawn_charge(molecule, own, label) == 0 and any solvent in @solvents.structures {
+        is_same(@comparison.fragment(molecule, own, label), solvent)
+      }
+    }
+  }
+
+  // It loses each solvent that's recognized, unless it has nothing else. Then it's kept whole.
+  claim if result.is_all_listed {
+    if own.all(label => @is_solvent(molecule, own, label)) {
+      not result.kept.has(false)
+    } else {
+      every at, label in own { result.kept[at] == not @is_solvent(molecule, own, label) }
     }
   }
 
@@ -156,8 +220,28 @@ pub fn Salts.choose(self, molecule: Molecule) -> Choice {
   var going = @look_up(molecule, labels)
   is_all_listed = labels.size > 0 and labels.all(label => going[label] is not none)
   if is_all_listed {
+    spec listed = going
     for at, label in labels {
+      invariant going.size == labels.size
+      invariant every first, found in going {
+        if first < at
+            and labels[first] == first
+            and not @is_solvent(molecule, labels, labels[first]) {
+          found is none
+        } else {
+          found == listed[first]
+        }
+      }
+
       if label == at and not @is_solvent(molecule, labels, label) { going[at] = none }
+    }
+  }
+
+  prove every first, found in going {
+    if found is some(salt) {
+      labels[first] == first
+        and salt < @names.size
+        and @are_names_of(@comparison.fragment(molecule, labels, first), @names[salt])
     }
   }
 
@@ -178,6 +262,21 @@ fn Salts.look_up(self, molecule: Molecule, labels: [Size]) -> List<Size?> {
 
 // The charge tells a hydroxide from water, which has the same parent.
 fn Salts.is_solvent(self, molecule: Molecule, labels: [Size], label: Size) -> Bool {
+  require labels.size == molecule.atoms.size
+
+  // A solvent has no net charge and matches one on its list, and none that's recognized is missed.
+  claim if result {
+    drawn_charge(molecule, labels, label) == 0 and any solvent in @solvents.structures {
+      is_same(@comparison.fragment(molecule, labels, label), solvent)
+    }
+  }
+
+  claim if not result and drawn_charge(molecule, labels, label) == 0 {
+    every solvent in @solvents.structures {
+      not is_recognized(@comparison.fragment(molecule, labels, label), solvent)
+    }
+  }
+
   not @solvents.structures.is_empty()
     and fragments.charge(molecule, labels, label) == 0
     and @solvents.find(@comparison.fragment(molecule, labels, label)) is not none
