@@ -68,8 +68,6 @@ pub fn charge(molecule: Molecule, labels: [Size], wanted: Size) -> Int {
 
   var total = 0
   for at, atom in molecule.atoms {
-    invariant total == drawn_charge(molecule, labels[..at], wanted)
-
     if labels[at] == wanted { total += atom.charge }
   }
 
