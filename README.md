@@ -19,12 +19,13 @@ tmp/clean.sdf has the cleaned records in their old order, each with a new data f
 |-|-|
 | `CATALOG...` | V2000 SDF files, which are grouped together. For a pipe, name `/dev/stdin`. |
 | `-s`, `--salts FILE` | An SDF file of what to remove. Each fragment in it is listed, under its record's title. |
+| `--solvents FILE` | A second list in the same form. These are [removed even from a record that's all salt](#removing-solvents). |
 | `-o`, `--out FILE` | Where the records go, in place of standard output. |
 | `-g`, `--groups FILE` | Where the table goes. Without this, there's none. |
 | `--name-field NAME` | The data field, such as `ID`, that names a record in the table. A record without it goes by its title. |
 | `--parent` | Compare fragments by their [parents](#comparing-by-parents), in removing and in grouping. |
 
-It exits with 0 if every record was written. It exits with 1 if some were damaged or unsupported: each is named on standard error, with its line, and the rest are written. It exits with 2 if it couldn't run, as when a file is missing or the salt list is damaged.
+It exits with 0 if every record was written. It exits with 1 if some were damaged or unsupported: each is named on standard error, with its line, and the rest are written. It exits with 2 if it couldn't run, as when a file is missing or a list is damaged.
 
 Once a file has had a `$$$$` line, its last record is damaged unless it has one too. That shows most files that were cut short. These cuts still can't be noticed, since what's left is a whole file:
 - right after a `$$$$`, or in the blank lines that follow one
@@ -36,6 +37,24 @@ Two atoms match if they have the same element, charge, isotope, radical and numb
 Listing one stereoisomer removes the others too. So `removed` gives every different name that the list has for a fragment, in the list's order, as in `maleic acid or fumaric acid; water`. If only maleic acid is listed, a fumarate's acid is removed under that name.
 
 A million different records of 30 atoms take about 30 s and 1.3 GB, since each group's structure stays in memory. A pair of 660-atom cages that were built to defeat the search took 20 s. Isomers whose atoms all look alike, as fullerenes' do, are compared pair by pair: 400 such cages of 60 atoms took 55 s.
+
+## Removing solvents
+A record whose fragments are all listed is all salt. Without `--solvents` it's kept whole. With the option it loses its solvents, keeps its salts, and is grouped by what remains:
+
+    tmp/main samples/reagents.sdf --salts samples/salts.sdf --solvents samples/solvents.sdf --out tmp/clean.sdf --groups tmp/groups.csv
+
+    group,group_size,file,record,name,removed,status
+    1,2,samples/reagents.sdf,1,sodium acetate,,kept whole: every fragment is listed
+    1,2,samples/reagents.sdf,2,sodium acetate trihydrate,water; water; water,all salt: solvents removed
+    2,2,samples/reagents.sdf,3,calcium chloride dihydrate,water; water,all salt: solvents removed
+    2,2,samples/reagents.sdf,4,calcium chloride,,kept whole: every fragment is listed
+    3,1,samples/reagents.sdf,5,water,,kept whole: every fragment is listed
+
+The solvent list's fragments count as listed, as though its records came after the salt list's, which is still required. So a drug loses them as it loses its salts, and `removed` gives the names from both lists. One with no title is called `solvent N`, after its record in the solvent list.
+
+In a record that's all salt, a fragment is a solvent if it matches one on the solvent list and its charges, as drawn, add up to 0. It doesn't matter whether it's on the salt list too. With `--parent` it's parents that match, but sodium hydroxide still keeps its hydroxide, and sodium acetate its acetate, when water and acetic acid are solvents. A salt that's drawn without charges has no such protection: if pyridine is a solvent, pyridine with HCl is left as HCl.
+
+Such a record is still kept whole if it has no solvent. So is one of **nothing but solvents**, such as wet ethanol, since a record is never stripped to nothing. The summary counts all of these as all salt, and none as stripped.
 
 ## Comparing by parents
 `--parent` finds one compound in all its salts and drawings. The sample's four records are in four groups without it, and in one with it:
@@ -70,15 +89,18 @@ A run with `--parent` takes about a fifth longer, in the same memory.
 ## What's proved
 A proof covers the calls that return, so it doesn't rule out a crash or a search that never ends. What's said here holds with `--parent` too, and then it's parents that match.
 
-**Reading.** The counts line decides how many atoms and bonds are read. Each bond has the atoms and type that its line shows, and each atom the coordinates and the charge in its columns. This covers numbers that are aligned to the right, as the format asks. It stops before the property lines, which may overrule a charge. No record is cleaned, or added to the salt list, until it has passed the test for a missing `$$$$`.
+**Reading.** The counts line decides how many atoms and bonds are read. Each bond has the atoms and type that its line shows, and each atom the coordinates and the charge in its columns. This covers numbers that are aligned to the right, as the format asks. It stops before the property lines, which may overrule a charge. No record is cleaned, or added to either list, until it has passed the test for a missing `$$$$`.
 
 **Stripping**
 - A record that has atoms still has some after stripping. Once it's read, it's only refused if it has an unknown property line.
 - Two atoms are in one fragment just when a path of bonds joins them, and no bond is cut.
 - Adding a record to the salt list adds only its fragments, and each is then listed under the record's name or matches one that is. No other salt gains that name, and no name is lost, moved or repeated.
+- Adding a record to the solvent list does the same, and makes just its fragments solvents. Adding one to the salt list makes none.
 - The names that are found for a removed fragment are all those of a salt that it matches. That stops before the table is written.
-- An atom is only removed if its fragment matches one on the list.
-- A fragment is removed if the search pairs it with a listed one of the same fingerprint, unless every fragment is listed. Then the record is kept whole.
+- An atom is only removed if its fragment matches one on either list.
+- A fragment is removed if the search pairs it with a listed one of the same fingerprint, unless every fragment is listed.
+- If the search pairs every fragment in that way, the record only loses fragments that match one on the solvent list, and whose drawn charges add up to 0. So without a solvent list, it's kept whole.
+- It loses each such fragment that the search pairs with a solvent of the same fingerprint, unless every fragment is a solvent. Then it's kept whole.
 - Renumbering keeps each remaining atom with its charge, and each remaining bond between the same two atoms. It adds and loses no others, and leaves the header and the data fields alone.
 - Renumbering never makes another property line name a different atom or bond. That stops before the line is written.
 
@@ -104,10 +126,11 @@ A proof covers the calls that return, so it doesn't rule out a crash or a search
 - No LF is inside the text that's copied into a header line, an atom line or a bond line.
 
 ## What's only tested
-- That two drawings of one structure have the same fingerprint, and that the search finds their pairing. Both rely on 64-bit hashes. A miss would leave a salt in, leave out one of its names or split a group, but could never make a false match. The search is compared with trying every pairing.
+- That two drawings of one structure have the same fingerprint, and that the search finds their pairing. Both rely on 64-bit hashes. A miss would leave a salt or a solvent in, leave out one of its names or split a group, but could never make a false match. It could also take a record that's all salt for a drug, which would then lose its other salts. The search is compared with trying every pairing.
 - The chemistry in a structure: how many hydrogens are implied, which mass a mass difference means, and which property lines make an atom or a bond different. That includes polymers' brackets, and that a record in SRU brackets stays apart from one without. A slip here could make a false match, since the check only compares structures.
 - Which groups are nitro groups, and which bonds are redrawn for lying in a ring. A slip here could make a false match too. Finding rings is compared with looking for a way around each bond, and whole runs with a model that knows each fragment's parent.
 - That `--parent` chooses the comparison, and the `charge` and `copies` columns.
+- That the file after `--solvents` becomes the solvent list, and that its names come last. Whole runs are compared with the same model.
 - Splitting a file into records, the test for a missing `$$$$`, and the rest of reading one, including `M  CHG`, `M  RAD` and `M  ISO` lines.
 - That the other property lines are kept or dropped with their atoms, and how they're read and written. Each known kind has a case.
 - Writing mass columns, data fields and the group's number.

@@ -3,7 +3,7 @@
 set -eu
 
 samples=$(dirname "$0")/../samples
-cp "$samples/catalog.sdf" "$samples/forms.sdf" "$samples/salts.sdf" .
+cp "$samples"/*.sdf .
 
 "$PROGRAM" catalog.sdf --salts salts.sdf --out clean.sdf --groups groups.csv --name-field ID
 diff - groups.csv <<'END'
@@ -22,6 +22,16 @@ group,group_size,file,record,name,removed,status,charge,copies
 1,4,forms.sdf,2,sodium nicotinate,sodium,stripped,-1,1
 1,4,forms.sdf,3,calcium nicotinate,calcium,stripped,-2,2
 1,4,forms.sdf,4,nicotinic acid hydrochloride,chloride or hydrogen chloride,stripped,1,1
+END
+
+"$PROGRAM" reagents.sdf --salts salts.sdf --solvents solvents.sdf --out /dev/null --groups reagents.csv
+diff - reagents.csv <<'END'
+group,group_size,file,record,name,removed,status
+1,2,reagents.sdf,1,sodium acetate,,kept whole: every fragment is listed
+1,2,reagents.sdf,2,sodium acetate trihydrate,water; water; water,all salt: solvents removed
+2,2,reagents.sdf,3,calcium chloride dihydrate,water; water,all salt: solvents removed
+2,2,reagents.sdf,4,calcium chloride,,kept whole: every fragment is listed
+3,1,reagents.sdf,5,water,,kept whole: every fragment is listed
 END
 
 # Cleaning the output again changes nothing.
