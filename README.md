@@ -89,50 +89,55 @@ A run with `--parent` takes about a fifth longer, in the same memory.
 ## What's proved
 A proof covers the calls that return, so it doesn't rule out a crash or a search that never ends. What's said here holds with `--parent` too, and then it's parents that match.
 
-**Reading.** The counts line decides how many atoms and bonds are read. Each bond has the atoms and type that its line shows, and each atom the coordinates and the charge in its columns. This covers numbers that are aligned to the right, as the format asks. It stops before the property lines, which may overrule a charge. No record is cleaned, or added to either list, until it has passed the test for a missing `$$$$`.
+Two structures *match* if their atoms and bonds can be paired one for one. One is *recognized* as the other if the program finds that pairing. What's recognized is proved to match, but that every match is recognized is only tested.
+
+**Reading.** The counts line decides how many atoms and bonds are read. Each bond has the atoms and type that its line shows, and each atom the coordinates and the charge in its columns. This covers numbers that are aligned to the right, as the format asks. Reading elements, masses and the property lines, which may overrule a charge, is only tested. Every record is checked for a missing `$$$$` before it's cleaned or added to either list.
 
 **Stripping**
 - A record that has atoms still has some after stripping. Once it's read, it's only refused if it has an unknown property line.
 - Two atoms are in one fragment just when a path of bonds joins them, and no bond is cut.
 - Adding a record to the salt list adds only its fragments, and each is then listed under the record's name or matches one that is. No other salt gains that name, and no name is lost, moved or repeated.
 - Adding a record to the solvent list does the same, and makes just its fragments solvents. Adding one to the salt list makes none.
-- The names that are found for a removed fragment are all those of a salt that it matches. That stops before the table is written.
+- A removed fragment is given every name of one listed salt that it matches, and no other name.
 - An atom is only removed if its fragment matches one on either list.
-- A fragment is removed if the search pairs it with a listed one of the same fingerprint, unless every fragment is listed.
-- If the search pairs every fragment in that way, the record only loses fragments that match one on the solvent list, and whose drawn charges add up to 0. So without a solvent list, it's kept whole.
-- It loses each such fragment that the search pairs with a solvent of the same fingerprint, unless every fragment is a solvent. Then it's kept whole.
+- A fragment that's recognized as a listed one is removed, unless every fragment is listed.
+- If every fragment is recognized as a listed one, the record only loses fragments that match one on the solvent list, and whose drawn charges add up to 0. So without a solvent list, it's kept whole.
+- That record loses every such solvent that's recognized, unless it has nothing else. Then it's kept whole.
 - Renumbering keeps each remaining atom with its charge, and each remaining bond between the same two atoms. It adds and loses no others, and leaves the header and the data fields alone.
-- Renumbering never makes another property line name a different atom or bond. That stops before the line is written.
+- Renumbering never makes a known property line, such as an alias, name a different atom or bond.
 
 **Grouping**
 - Without `--parent`, the structure that's compared has every atom, with its element, charge and radical, and every bond, with its type. The one exception is an ordinary hydrogen with just one bond, a single one to something else, which is counted on that atom instead. An isotope is never taken for the natural element.
-- Every record with atoms is in a group. It only starts a new one if the search pairs it with no earlier group of the same fingerprint.
+- Every cleaned record with atoms is in a group. It only starts a new one if it isn't recognized as any earlier group's structure.
 
 **Parents**
-- A parent has just its fragment's atoms, apart from those ordinary hydrogens, each with its element, isotope and radical, and with whatever its property lines were found to make of it. Just the same atoms are bonded.
-- Its total charge and its number of hydrogens change by the same amount, so only protons come and go. That counts from the drawing with no hydrogen implied on an aromatic sulfur or selenium.
+- A parent has just its fragment's atoms, apart from those ordinary hydrogens, each with its element, isotope and radical, and any alias or other label that was read for it. Just the same atoms are bonded.
+- Its total charge and its number of hydrogens change by the same amount, so only protons come and go. In that count, a sulfur or selenium with aromatic bonds has no implied hydrogen.
 - An atom that's drawn with a charge loses it or keeps it as step 2 says. Of the others, only a nitrogen or an oxygen can change.
 - No triple bond, query bond or bond set by `M  ZBO` is redrawn, and no other bond becomes one.
-- A record only counts as several copies with `--parent`, if every fragment's parent matches the first one's, and then the count is the number of fragments. It always does if it has several, and the search pairs each with the first under the same fingerprint. That stops before the table is written.
+- A record only counts as several copies with `--parent`, and only if every fragment's parent matches the first one's. Each fragment is then one copy. Fragments that are all recognized as the first are always counted that way.
 
 **Writing.** These are about the bytes that are made for each cleaned record, split at LF.
 - The counts line shows how many atom lines and bond lines follow it, and the line after those is a property line.
 - Each atom line shows its atom's coordinates and element. Its charge column has the atom's charge if that's from -3 to +3, and otherwise none. Each bond line shows its bond's atoms and type.
-- The `M  CHG` lines right after the bonds list every charged atom and no other, each under its new number and with its own charge. The `M  RAD` and `M  ISO` lines do the same for radicals and masses.
-- Nothing is written to a file, or to standard output, until it has passed the test for being an input.
+- The `M  CHG` lines right after the bonds list every charged atom and no other, each under its new number and with its own charge. The `M  RAD` and `M  ISO` lines do the same for radicals, and for masses that were read from `M  ISO`. An isotope that's drawn as D, T or a mass difference isn't added there.
+
+**Saving.** No file is saved until a check has said that it isn't an input. That the check is right is only tested.
 
 ## What's checked on every call
 - A record only joins a group after a pairing with that group's first structure passes a check: atom for atom, and bond for bond in both directions. So does a fragment before it's removed, or counted as a copy. The check is proved to accept just such pairings, and it's proved that none of these happens without one.
 - No LF is inside the text that's copied into a header line, an atom line or a bond line.
 
 ## What's only tested
-- That two drawings of one structure have the same fingerprint, and that the search finds their pairing. Both rely on 64-bit hashes. A miss would leave a salt or a solvent in, leave out one of its names or split a group, but could never make a false match. It could also take a record that's all salt for a drug, which would then lose its other salts. The search is compared with trying every pairing.
+- That every match is recognized. The search for a pairing relies on 64-bit hashes. A miss would leave a salt or a solvent in, leave out one of its names or split a group, but could never make a false match. It could also take a record that's all salt for a drug, which would then lose its other salts. The search is compared with trying every pairing.
 - The chemistry in a structure: how many hydrogens are implied, which mass a mass difference means, and which property lines make an atom or a bond different. That includes polymers' brackets, and that a record in SRU brackets stays apart from one without. A slip here could make a false match, since the check only compares structures.
 - Which groups are nitro groups, and which bonds are redrawn for lying in a ring. A slip here could make a false match too. Finding rings is compared with looking for a way around each bond, and whole runs with a model that knows each fragment's parent.
 - That `--parent` chooses the comparison, and the `charge` and `copies` columns.
-- That the file after `--solvents` becomes the solvent list, and that its names come last. Whole runs are compared with the same model.
+- That each record of the `--salts` and `--solvents` files goes on the right list under its title, and that the solvents' names come last. Whole runs are compared with the same model.
 - Splitting a file into records, the test for a missing `$$$$`, and the rest of reading one, including `M  CHG`, `M  RAD` and `M  ISO` lines.
 - That the other property lines are kept or dropped with their atoms, and how they're read and written. Each known kind has a case.
 - Writing mass columns, data fields and the group's number.
-- That every record is written or reported, and the table, the messages and the exit codes.
-- The test for being an input, which sees through links and redirection, and that the two outputs differ. That each output is replaced whole and the table first, through a kill, a power cut or a failing disk.
+- That every record is written or reported, and the messages and the exit codes.
+- Writing the table. The proofs about names, groups and copies stop before that.
+- That no output, even standard output, is an input or the other output. The check sees through links and redirection, but not a pipe: `cat a.sdf | tmp/main /dev/stdin -s salts.sdf -o a.sdf` replaces a.sdf.
+- That each output is replaced whole and the table first, through a kill, a power cut or a failing disk.
