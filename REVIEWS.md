@@ -1,7 +1,7 @@
 # Reviews
 
 ## 2027-01-09, at b6c13b8
-Three bugs were found. None moves a charge or a bond, empties a record or makes a false match. Structures are given here as SMILES, and were run as V2000 records. Lower case means bonds of type 4.
+Three bugs were found. None was seen to move a charge or a bond, empty a record or make a false match. Structures are given here as SMILES, and were run as V2000 records. Lower case means bonds of type 4.
 
 ### Bugs, worst first
 **1. A charged carbon with aromatic bonds loses its implied hydrogen, which splits a group.**
