@@ -1,7 +1,7 @@
 # Notes
 
 ## Open questions
-- Should a record of nothing but solvents, such as wet ethanol, keep just one of them? Taking them all out would break rule 3, and nothing says which one is the product. So it's kept whole, and isn't grouped with dry ethanol.
+None.
 
 ## Rules that must always hold
 1. Every charge and every bond is on the same atoms after renumbering as before.
@@ -19,7 +19,7 @@
 13. A record whose fragments are all listed loses nothing but solvents. A solvent is a fragment that matches one on the solvent list, and whose charges, as drawn, add up to 0.
 
 ## Other rules
-- A record whose fragments are all listed, such as sodium acetate trihydrate, loses its solvents. It's kept whole if it has none, or nothing else.
+- A record whose fragments are all listed, such as sodium acetate trihydrate, loses its solvents. It's kept whole if it has none, or nothing else. So wet ethanol isn't grouped with dry ethanol.
 - Only the charges in the record decide whether a fragment is a solvent, and not those on the list. So with `--parent`, listing acetate as a solvent makes acetic acid one.
 - Without `--parent`, nothing is neutralized, so the sodium and potassium salts of an acid are grouped together, but not with the free acid. The list then needs both HCl and chloride.
 - Without `--parent`, bonds have to match one for one. So the two Kekulé drawings of o-xylene, a drawing with aromatic bonds, and tautomers all stay apart.
