@@ -1062,3 +1062,19 @@ test "a record of nothing but solvents is kept whole" with scenarios {
     ]
   })
 }
+
+fn given_twice(option: Str) -> CommandResult {
+  CommandResult { exit_code: 2, stderr: "saltstrip: {option} was given twice (see --help)\n" }
+}
+
+test "a second list doesn't take the first one's place" with scenarios {
+  with_tool(() => {
+    write_file("c.sdf", sdf([draw("C N Cl O", "1-2")]))
+    write_file("s.sdf", sdf([draw("Cl")]))
+    for name in ["v.sdf", "w.sdf"] { write_file(name, sdf([water()])) }
+    expect run_command("c.sdf -s s.sdf --salts v.sdf") == given_twice("--salts")
+    expect run_command("c.sdf -s s.sdf --solvents v.sdf --solvents w.sdf -o v.sdf -g /dev/stdout")
+      == given_twice("--solvents")
+    expect read_file("v.sdf") == sdf([water()])
+  })
+}

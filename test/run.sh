@@ -86,3 +86,9 @@ cmp catalog.sdf "$samples/catalog.sdf"
 # An output may be a pipe that has no name, as `>(cmd)` makes.
 "$PROGRAM" salts.sdf -s salts.sdf -o named.sdf -g named.csv
 "$PROGRAM" salts.sdf -s salts.sdf -o named.sdf -g /dev/fd/3 3>&1 > /dev/null | cmp - named.csv
+
+# One pipe can't hold both lists, since the first would leave nothing for the second.
+code=0
+cat salts.sdf | "$PROGRAM" catalog.sdf -s /dev/stdin --solvents /dev/stdin > out 2> err || code=$?
+[ "$code" = 2 ]
+[ ! -s out ]
