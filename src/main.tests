@@ -1078,3 +1078,32 @@ test "a second list doesn't take the first one's place" with scenarios {
     expect read_file("v.sdf") == sdf([water()])
   })
 }
+
+// The options come from the help, so one that's added later is tried too.
+test "any option with a value is refused if it's given twice, however it's spelled" with scenarios {
+  with_tool(() => {
+    for name in ["c.sdf", "a", "b"] { write_file(name, water()) }
+    var tried = 0
+    for line in run_command("--help").stdout.lines() {
+      words = line.trim().cut_text("  ").0.words().map(word => word.trim_suffix(","))
+      if not line.starts_with("  -") or words[words.size - 1].starts_with("-") { continue }
+
+      long = words[words.size - 2]
+      var spellings: List<Text> = ["{long} ", "{long}="]
+      if words[0] != long { spellings.extend(["{words[0]} ", "{words[0]}"]) }
+      others = if long == "--salts" { "c.sdf" } else { "c.sdf -s salts.sdf" }
+      for first in spellings {
+        for second in spellings {
+          for value in ["a", "b"] {
+            expect run_command("{first}a {others} {second}{value}") == given_twice(long)
+          }
+        }
+      }
+
+      tried += 1
+    }
+
+    expect tried >= 5 and read_file("a") == water() and read_file("b") == water()
+    expect run_command("c.sdf -s salts.sdf --parent --parent").exit_code == 0
+  })
+}
