@@ -10,7 +10,7 @@ None.
 4. Only whole fragments that are on my salt list or my solvent list are removed. With `--parent`, a fragment is on a list if its parent matches a listed fragment's parent.
 5. Two records are grouped, or a fragment is removed, only after an atom-for-atom match is found. With `--parent`, that's a match of parents.
 6. Records with the same atoms and bonds are grouped, however they're numbered or arranged in space.
-7. No record goes missing without my being told, and my input files, including both lists, are never overwritten.
+7. No record goes missing without my being told, and no file that I name as an input, including both lists, is ever overwritten or silently ignored.
 8. For each removed fragment, the table gives every name that my lists have for it, and no other.
 9. A cleaned record with atoms in SRU brackets is never grouped with one that has no such brackets.
 10. A file with anything but blank lines after its last `$$$$` never gives exit code 0.
@@ -50,6 +50,7 @@ None.
 - A record is skipped if it's V3000, or has an atom list block, an `S  SKP` line, a bond type outside 1 to 8, an `M  ZBO` order outside 0 to 8, two bonds between the same atoms, or a data line that's `M  END`. A data line that's `$$$$` ends its record.
 - A file that ends inside a data field is damaged, even if it needs no `$$$$`. Only an empty line ends that field.
 - A last record that lacks its `$$$$` is reported for any other damage instead. If it has none, `--name-field` still names its row.
+- An option with a value is refused the second time even if the value is the same, but `--parent` may be repeated. An input that isn't a pipe may be named twice, and is read twice.
 - An output, even standard output, can't be an input or the other output, unless it's a terminal or /dev/null.
 - Each output file is replaced whole or not at all, and the table before the records. So a run that exits with 2 may leave a new table beside the old records.
 - The table has names as they were read, apart from spaces at either end and bytes that aren't UTF-8. So a spreadsheet may run a name that starts with `=`.

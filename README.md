@@ -25,7 +25,7 @@ tmp/clean.sdf has the cleaned records in their old order, each with a new data f
 | `--name-field NAME` | The data field, such as `ID`, that names a record in the table. A record without it goes by its title. |
 | `--parent` | Compare fragments by their [parents](#comparing-by-parents), in removing and in grouping. |
 
-It exits with 0 if every record was written. It exits with 1 if some were damaged or unsupported: each is named on standard error, with its line, and the rest are written. It exits with 2 if it couldn't run, as when a file is missing or a list is damaged.
+It exits with 0 if every record was written. It exits with 1 if some were damaged or unsupported: each is named on standard error, with its line, and the rest are written. It exits with 2 if it couldn't run, as when a file is missing, a list is damaged, an option with a value is given twice, or one pipe is named as two inputs.
 
 Once a file has had a `$$$$` line, its last record is damaged unless it has one too. That shows most files that were cut short. These cuts still can't be noticed, since what's left is a whole file:
 - right after a `$$$$`, or in the blank lines that follow one
@@ -139,5 +139,6 @@ Two structures *match* if their atoms and bonds can be paired one for one. One i
 - Writing mass columns, data fields and the group's number.
 - That every record is written or reported, and the messages and the exit codes.
 - Writing the table. The proofs about names, groups and copies stop before that.
+- That an option with a value can't be given twice, or one pipe be two inputs.
 - That no output, even standard output, is an input or the other output. The check sees through links and redirection, but not a pipe: `cat a.sdf | tmp/main /dev/stdin -s salts.sdf -o a.sdf` replaces a.sdf.
 - That each output is replaced whole and the table first, through a kill, a power cut or a failing disk.

@@ -94,10 +94,28 @@ fn is_one_new_file(first: Path, second: Path) -> Bool {
   io.is_within(file_details.resolve_link(second), file_details.resolve_link(first))
 }
 
+fn Options.inputs(self) -> List<cli.File> {
+  var files: List<cli.File> = [@salts]
+  if @solvents is some(solvents) { files.push(solvents) }
+  files + @catalogs
+}
+
+// A pipe can only be read once, so its second reader would find it empty, or wait for ever.
+fn check_inputs(options: Options) {
+  var pipes = Map<(Int, Int), Text>()
+  for file in options.inputs() {
+    stat = io.stat(file.path()) else continue
+    if stat.kind is not :pipe { continue }
+    if pipes.get((stat.device, stat.inode)) is some(earlier) {
+      fail Stop { message: "{earlier} and {file.text()} are one pipe, which can't be read twice" }
+    }
+
+    pipes[(stat.device, stat.inode)] = file.text()
+  }
+}
+
 fn is_input(path: Path, options: Options) -> Bool {
-  is_one_file(path, options.salts.path())
-    or (options.solvents is some(solvents) and is_one_file(path, solvents.path()))
-    or options.catalogs.any(catalog => is_one_file(path, catalog.path()))
+  options.inputs().any(file => is_one_file(path, file.path()))
 }
 
 fn check_outputs(options: Options) {
@@ -194,6 +212,7 @@ fn run(options: Options) -> u8 {
   claim before io.save_or_print(output, _) { is_input(destination(output), options) returned false }
 
   check_outputs(options)
+  check_inputs(options)
   salts = read_salts(options)
 
   // The table is saved first, so that if it can't be, the old records still go with the old table.
@@ -213,7 +232,7 @@ fn run(options: Options) -> u8 {
 }
 
 fn main() -> u8 {
-  options = cli.read<Options>("saltstrip") catch e { return cli.report(e) }
+  options = cli.read<Options>("saltstrip", reject_repeats: true) catch e { return cli.report(e) }
   run(options) catch failure {
     match failure {
       Stop(stop) => say(stop.message)
