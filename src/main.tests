@@ -1107,3 +1107,44 @@ test "any option with a value is refused if it's given twice, however it's spell
     expect run_command("c.sdf -s salts.sdf --parent --parent").exit_code == 0
   })
 }
+
+fn methoxide(title: Str, sodium: Str, lines: Str = "") -> Text {
+  draw("C O:5 Na", "1-2", lines, title).replace("Na  0  0", sodium)
+}
+
+test "an atom line with a space too many is reported, in a catalog or a list" with scenarios {
+  with_tool(() => {
+    write_file("c.sdf", sdf([
+      methoxide("a space before the mass", "Na   0  3  0"),
+      methoxide("in its columns", "Na  0  3  0"),
+      methoxide("a space before the charge", "Na  0   3  0"),
+      methoxide("blank mass", "Na     3  0"),
+      methoxide("two spaces and a charge line", "Na    0  3  0", "M  CHG  2   2  -1   3   1"),
+      methoxide("a space too few", "Na 0  3  0"),
+      methoxide("short line", "Na  0  3").replace("C   0  0", "C"),
+    ]))
+
+    result = run_command("c.sdf -s salts.sdf -g groups.csv")
+    expect result.exit_code == 1
+    expect result.stderr.starts_with(
+      "saltstrip: skipped c.sdf:7: record 1: expected an atom line\n"
+    )
+    expect read_file("groups.csv") == """
+      group,group_size,file,record,name,removed,status
+      1,4,c.sdf,2,in its columns,sodium,stripped
+      1,4,c.sdf,4,blank mass,sodium,stripped
+      1,4,c.sdf,6,a space too few,sodium,stripped
+      1,4,c.sdf,7,short line,sodium,stripped
+      ,,c.sdf,1,a space before the mass,,skipped: expected an atom line
+      ,,c.sdf,3,a space before the charge,,skipped: expected an atom line
+      ,,c.sdf,5,two spaces and a charge line,,skipped: expected an atom line
+
+      """
+
+    write_file("s.sdf", sdf([draw("Cl").replace("Cl  0  0", "Cl   0  5  0")]))
+    expect run_command("c.sdf {each("-s", "-s salts.sdf --solvents")} s.sdf") == CommandResult {
+      exit_code: 2,
+      stderr: "saltstrip: s.sdf:5: record 1: expected an atom line\n",
+    }
+  })
+}
