@@ -59,3 +59,47 @@ test "two atoms have at most one bond" {
   text = sample.replace("  3  1  0", "  3  2  0") + "\n  1  2  2"
   expect read(lines_of(text)) fails BadRecord { line: 8, problem: :repeated_bond }
 }
+
+// Returns the charge and the isotope, or none if the line is refused.
+fn atom_with(ending: Str) -> (Int, Isotope)? {
+  line = "    0.0000    0.0000    0.0000 {ending}"
+  atom = try read_atom(line.bytes)
+  (Int(atom.charge), atom.isotope)
+}
+
+test "a line in its columns is read, and one or two more spaces never change its atom" {
+  (symbol, mass) = (each("N  ", "Na "), each("  ", " 0", " 1", "-1"))
+  isotope: Isotope = match mass {
+    " 1" => :difference(1)
+    "-1" => :difference(-1)
+    else => :natural
+  }
+
+  for (code, charge) in [("   ", 0), ("  0", 0), ("  1", 3), ("  3", 1), ("  5", -1), ("  7", -3)] {
+    for rest in ["", " ", "  0", "     0", " -1  0", " 12  0", "  0  0  0  0  0  0  0  0  0  0"] {
+      ending = "{symbol}{mass}{code}{rest}"
+      expect atom_with(ending) == (charge, isotope)
+      expect atom_with(ending.trim_end()) == (charge, isotope)
+
+      // The spaces go anywhere from the symbol's end to the charge's digit, but not into a number.
+      for at in symbol.trim().size..=7 {
+        if mass == "-1" and at == 4 { continue }
+        for spaces in [" ", "  "] {
+          found = atom_with("{ending[..at]}{spaces}{ending[at..]}")
+          expect found is none or found == (charge, isotope)
+        }
+      }
+    }
+  }
+}
+
+test "after a blank mass or charge, just the next number has to end at a column's edge" {
+  (start, number) = (each("Na    ", "Na  0   ", "Na      "), each("3", "03"))
+  for spaces in 0..9 {
+    ending = "{start}{" ".repeat(spaces)}{number}"
+    is_at_edge = [39, 42, 45, 48, 51].has(31 + ending.size)
+    for rest in ["", " 0", "  0"] {
+      expect (atom_with("{ending}{rest}") is not none) == is_at_edge
+    }
+  }
+}
