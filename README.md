@@ -32,6 +32,11 @@ Once a file has had a `$$$$` line, its last record is damaged unless it has one 
 - in the first record, right after `M  END` or a whole data field, which leaves a plain molfile
 - before the first text, which leaves an empty file
 
+An atom line is damaged if its mass or charge column is blank, and the next number on the line doesn't end at a column's right edge: position 39, 42, 45 and so on. That holds even with an `M  CHG` line, and shows most lines with a space too many. These still aren't noticed, and are read by what's in their columns:
+- a line that's pushed right by three spaces, or six, since its numbers then end at other columns' edges
+- one where neither column is left blank, as when a mass difference of two digits is pushed by one space
+- one whose extra space comes after the charge, which can lose a stated valence
+
 Two atoms match if they have the same element, charge, isotope, radical and number of hydrogens, and two bonds if they have the same type. So stereoisomers are grouped, but without `--parent` an acid isn't grouped with its anion. SRU brackets that remain in a cleaned record make it a polymer, which isn't grouped with its monomer. Listed water in such brackets, as in "x H2O", is still removed. [NOTES.md](NOTES.md) has the finer rules.
 
 Listing one stereoisomer removes the others too. So `removed` gives every different name that the list has for a fragment, in the list's order, as in `maleic acid or fumaric acid; water`. If only maleic acid is listed, a fumarate's acid is removed under that name.
@@ -134,7 +139,7 @@ Two structures *match* if their atoms and bonds can be paired one for one. One i
 - Which groups are nitro groups, and which bonds are redrawn for lying in a ring. A slip here could make a false match too. Finding rings is compared with looking for a way around each bond, and whole runs with a model that knows each fragment's parent.
 - That `--parent` chooses the comparison, and the `charge` and `copies` columns.
 - That each record of the `--salts` and `--solvents` files goes on the right list under its title, and that the solvents' names come last. Whole runs are compared with the same model.
-- Splitting a file into records, the test for a missing `$$$$`, and the rest of reading one, including `M  CHG`, `M  RAD` and `M  ISO` lines.
+- Splitting a file into records, the tests for a missing `$$$$` and for an atom line that's out of its columns, and the rest of reading one, including `M  CHG`, `M  RAD` and `M  ISO` lines.
 - That the other property lines are kept or dropped with their atoms, and how they're read and written. Each known kind has a case.
 - Writing mass columns, data fields and the group's number.
 - That every record is written or reported, and the messages and the exit codes.

@@ -11,6 +11,7 @@ pub const header_lines = 3
 const doublet = 2
 const doublet_code = 4
 const zero_valence_code = 15
+const digits = ascii_set("0123456789")
 
 pub data Tables { molecule: Molecule, is_chiral: Bool }
 
@@ -111,6 +112,8 @@ fn read_atom(line: [u8]) -> Atom? {
   var symbol: [u8; 3] = [' '; 3]
   for at, letter in name { symbol[at] = letter }
 
+  if is_pushed_out(line, 34, 2) or is_pushed_out(line, 36, 3) { return none }
+
   difference = try MassDifference.of(try columns.number_or_zero(line, 34, 2))
   code = try columns.number_or_zero(line, 36)
   valence = try columns.number_or_zero(line, 48)
@@ -130,6 +133,16 @@ fn read_atom(line: [u8]) -> Atom? {
     },
     other_columns: columns.rest(line, 39),
   }
+}
+
+// A blank column means 0, unless a space too many has pushed its number out. Then the next number
+// doesn't end at a column's right edge, which from the charge on is every third position.
+fn is_pushed_out(line: [u8], start: Size, width: Size) -> Bool {
+  if not columns.text(line, start, width).trim().is_empty() { return false }
+
+  rest = columns.rest(line, start)
+  first_digit = rest.find_in(digits) else return false
+  (start + rest.skip(first_digit, digits)) % 3 != 0
 }
 
 fn read_bond(line: [u8], atom_count: Size) -> Bond {
