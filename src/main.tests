@@ -1148,3 +1148,37 @@ test "an atom line with a space too many is reported, in a catalog or a list" wi
     }
   })
 }
+
+fn abbreviated(label: Str, atom: Int, sgroup: Int = 1) -> Text {
+  number = three(sgroup)
+  "M  STY  1 {number} SUP\nM  SAL {number}  1 {three(atom)}\nM  SMT {number} {label}"
+}
+
+test "Boc isn't Fmoc, though each is only a label on a placeholder atom" with scenarios {
+  with_tool(() => {
+    (amine, acid) = ("1-2 2-3", "1-2 2=3 2-4")
+    carboxyl = "M  STY  1   1 SUP\nM  SAL   1  3   2   3   4\nM  SBL   1  1   1\nM  SMT   1 COOH"
+    catalog = [
+      draw("C N *", amine, "{abbreviated("Boc", 3)}\nM  SBL   1  1   2", "Boc"),
+      draw("C N *", amine, "{abbreviated("Fmoc", 3)}\nM  SBL   1  1   2", "Fmoc"),
+      draw("O * N C", "2-3 3-4", "{abbreviated("Boc", 2, 7)}\nM  SBL   7  1   1", "Boc hydrate"),
+      draw("C N *", amine, title: "no label"),
+      draw("C C O O", acid, title: "acetic acid"),
+      draw("C C O O", acid, carboxyl, "abbreviated"),
+      draw("C C O O R", acid, abbreviated("TFA", 5), "with TFA"),
+      draw("C C O O R", acid, abbreviated("resin", 5), "with resin"),
+    ]
+
+    salts = [water(), draw("R", "", abbreviated("TFA", 1), "trifluoroacetic acid")]
+    expect rows_for(catalog, salts) == [
+      "1,2,c.sdf,1,Boc,,unchanged",
+      "1,2,c.sdf,3,Boc hydrate,water,stripped",
+      "2,1,c.sdf,2,Fmoc,,unchanged",
+      "3,1,c.sdf,4,no label,,unchanged",
+      "4,3,c.sdf,5,acetic acid,,unchanged",
+      "4,3,c.sdf,6,abbreviated,,unchanged",
+      "4,3,c.sdf,7,with TFA,trifluoroacetic acid,stripped",
+      "5,1,c.sdf,8,with resin,,unchanged",
+    ]
+  })
+}
