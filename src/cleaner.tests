@@ -207,3 +207,51 @@ test "copies only count as one if their brackets agree" {
   ].map(text => grouped(edit cleaner, text).0 else 0)
   expect groups[..] == [1, 2, 2, 2, 3, 3]
 }
+
+// The Sgroups around one atom, each with its type and any label. `means` is what they say a
+// placeholder stands for.
+table Marking | sgroups: List<(Str, Str?)>                 | means: Str {
+  bare        | []                                         | ""
+  unlabeled   | [("SUP", none)]                            | ""
+  blank       | [("SUP", some("  "))]                      | ""
+  multiple    | [("MUL", some("Boc"))]                     | ""
+  boc         | [("SUP", some("Boc"))]                     | "Boc"
+  padded      | [("SUP", some("Boc  "))]                   | "Boc"
+  boc_twice   | [("SUP", some("Boc")), ("SUP", some("Boc"))] | "Boc"
+  with_data   | [("DAT", some("x")), ("SUP", some("Boc"))] | "Boc"
+  capitals    | [("SUP", some("BOC"))]                     | "BOC"
+  fmoc        | [("SUP", some("Fmoc"))]                    | "Fmoc"
+  nested      | [("SUP", some("Boc")), ("SUP", some("NHBoc"))] | "Boc in NHBoc"
+  reordered   | [("SUP", some("NHBoc")), ("SUP", some("Boc"))] | "Boc in NHBoc"
+}
+
+fn Marking.lines(self, atoms: [Int]) -> Text {
+  var lines = List<Text>()
+  for at, (kind, label) in @sgroups {
+    lines.push(in_brackets(at + 1, kind, atoms))
+    if label is some(text) { lines.push("M  SMT {three(at + 1)} {text}") }
+  }
+
+  lines.join("\n")
+}
+
+test "an abbreviation's label tells placeholders apart, and no other atoms" {
+  (symbol, is_placeholder) =
+    each(("*", true), ("A", true), ("R", true), ("C", false), ("R#", false), ("Al", false))
+  comparison = each(Comparison.all)
+  for listed in Marking.all {
+    salt = draw("N {symbol}", "1-2", listed.lines([2]))
+    var salts = Salts.new(comparison)
+    salts.add("salt", record.read(lines_of(salt)).tables.molecule)
+    for other in Marking.all {
+      are_alike = not is_placeholder or listed.means == other.means
+
+      // The water goes, so the atom is renumbered. Its Sgroups hold the nitrogen too.
+      var cleaner = new_cleaner(comparison)
+      wet = draw("O {symbol} N", "2-3", other.lines([2, 3]))
+      expect (grouped(edit cleaner, salt).0 == grouped(edit cleaner, wet).0) == are_alike
+      expect salts.choose(record.read(lines_of(wet)).tables.molecule).kept
+        == [true, not are_alike, not are_alike]
+    }
+  }
+}
