@@ -42,6 +42,7 @@ None.
 - Known property lines are renumbered, and go when their atoms do. An Sgroup goes with its last atom, or with its parent if it has no atoms, and the others keep their numbers.
 - An unknown `M` line is passed through and plays no part in matching. If its record would lose atoms, even just the solvents of a record that's all salt, the record is skipped, since the line may name some.
 - An atom with an alias, an R-group label or a query in a property line, or in a polymer's brackets, only matches one with the same. That holds for removing salts too.
+- Spaces at either end of a SUP Sgroup's label don't count, and a blank label is none. A `*`, `A` or `R` atom in several such Sgroups has to agree in all their different labels.
 - Brackets that cut no bond are only a polymer's if their type is MON, MER, COP, CRO, GRA or MOD, or, in grouping, SRU. Grouping goes by the brackets and bonds that remain in the cleaned record, even one that's kept whole.
 - Polymers' brackets have to agree in type, subtype, label and connectivity, which is EU unless it's stated, and in which atoms they hold and cut bonds at. So (A)n(B)n doesn't match (AB)n. Two ways to divide a ring or separate fragments among like brackets may still match.
 - It doesn't count whether brackets hold an ordinary hydrogen, unless they're SRU brackets that hold nothing else.

@@ -39,6 +39,10 @@ An atom line is damaged if its mass or charge column is blank, and the next numb
 
 Two atoms match if they have the same element, charge, isotope, radical and number of hydrogens, and two bonds if they have the same type. So stereoisomers are grouped, but without `--parent` an acid isn't grouped with its anion. SRU brackets that remain in a cleaned record make it a polymer, which isn't grouped with its monomer. Listed water in such brackets, as in "x H2O", is still removed. [NOTES.md](NOTES.md) has the finer rules.
 
+An atom whose symbol is `*`, `A` or `R`, in a labeled SUP Sgroup, only matches one in such an Sgroup with the same label. So Boc isn't grouped with Fmoc, and a listed `R` that's labeled TFA only removes one with that label. This has limits:
+- Labels are compared as they're spelled, and aren't expanded. So `Boc` doesn't match `BOC`, the alias `Boc`, or the group with its atoms drawn.
+- On any other atom, even `R#`, an abbreviation plays no part. So a lone carbon that's labeled Boc is still a methyl.
+
 Listing one stereoisomer removes the others too. So `removed` gives every different name that the list has for a fragment, in the list's order, as in `maleic acid or fumaric acid; water`. If only maleic acid is listed, a fumarate's acid is removed under that name.
 
 A million different records of 30 atoms take about 30 s and 1.3 GB, since each group's structure stays in memory. A pair of 660-atom cages that were built to defeat the search took 20 s. Isomers whose atoms all look alike, as fullerenes' do, are compared pair by pair: 400 such cages of 60 atoms took 55 s.
@@ -74,7 +78,7 @@ Such a record is still kept whole if it has no solvent. So is one of **nothing b
 
 The last two columns let you pick the neutral, single form. `charge` is the sum of the written record's charges. `copies` is the number of its fragments if they all have the same parent, and otherwise 1. Both are empty in a row with no group.
 
-A fragment's parent is found in three steps. Isotopes, radicals, aliases and polymers' brackets still keep atoms apart.
+A fragment's parent is found in three steps. Isotopes, radicals, aliases, placeholders' labels and polymers' brackets still keep atoms apart.
 1. A nitro or nitrate group drawn as `N(=O)=O`, with those two oxygens alike, counts as `[N+](=O)[O-]`.
 2. A negative N, O, S, F, Cl, Br or I loses its charge, and gains a hydrogen for each unit of it. A nitrogen of charge +1 that has an ordinary hydrogen loses the charge and one such hydrogen. Every other charge stays, whatever the net charge.
 3. Single, double and aromatic bonds in a ring all match one another, but each atom's hydrogens still have to agree. No hydrogen is implied on a sulfur or selenium with aromatic bonds. Triple bonds, query bonds and bonds set by `M  ZBO` match as they do without the option.
@@ -135,7 +139,7 @@ Two structures *match* if their atoms and bonds can be paired one for one. One i
 
 ## What's only tested
 - That every match is recognized. The search for a pairing relies on 64-bit hashes. A miss would leave a salt or a solvent in, leave out one of its names or split a group, but could never make a false match. It could also take a record that's all salt for a drug, which would then lose its other salts. The search is compared with trying every pairing.
-- The chemistry in a structure: how many hydrogens are implied, which mass a mass difference means, and which property lines make an atom or a bond different. That includes polymers' brackets, and that a record in SRU brackets stays apart from one without. A slip here could make a false match, since the check only compares structures.
+- The chemistry in a structure: how many hydrogens are implied, which mass a mass difference means, and which property lines make an atom or a bond different. That includes abbreviations' labels, polymers' brackets, and that a record in SRU brackets stays apart from one without. A slip here could make a false match, since the check only compares structures.
 - Which groups are nitro groups, and which bonds are redrawn for lying in a ring. A slip here could make a false match too. Finding rings is compared with looking for a way around each bond, and whole runs with a model that knows each fragment's parent.
 - That `--parent` chooses the comparison, and the `charge` and `copies` columns.
 - That each record of the `--salts` and `--solvents` files goes on the right list under its title, and that the solvents' names come last. Whole runs are compared with the same model.

@@ -3,9 +3,9 @@
 // atom only matches one that's annotated in the same way.
 import ./layouts { Layout }
 import ./molecule { Atom, Bond, BondOrder, Index, Molecule }
-import ./polymers { Purpose }
 import ./problem { BadRecord }
 import ./properties { Part, Property, values }
+import ./sgroups { Purpose }
 
 fn changes_the_atom(layout: Layout) -> Bool {
   layout is :alias | :atom_list | :smarts | :ring_bond_count | :substitution_count | :unsaturated
@@ -48,7 +48,7 @@ pub fn annotate_atoms(all: [Property], edit molecule: Molecule, purpose: Purpose
     }
   }
 
-  for (atom, text) in polymers.notes(all, molecule, purpose) {
+  for (atom, text) in sgroups.notes(all, molecule, purpose) {
     notes.get_or_insert(atom, []).push(text)
   }
 

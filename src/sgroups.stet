@@ -1,5 +1,6 @@
-// Says what a polymer's brackets make of the atoms inside them, and of those just outside.
-import ./molecule { Bond, Index, Molecule }
+// Says what a polymer's brackets make of the atoms inside them and of those just outside, and what
+// an abbreviation makes of an atom that stands in for others.
+import ./molecule { Atom, Bond, Index, Molecule }
 import ./properties { Property, sgroup_in, values }
 import ./structure { is_plain_hydrogen }
 
@@ -16,12 +17,37 @@ data Sgroup {
   listed_bonds: Set<Index> = Set(),
 }
 
+pub fn notes(all: [Property], molecule: Molecule, purpose: Purpose) -> List<(Index, List<u8>)> {
+  sgroups = read_sgroups(all)
+  label_notes(sgroups, molecule) + unit_notes(sgroups, molecule, purpose)
+}
+
+// Returns a note for each different label that a placeholder is abbreviated by.
+fn label_notes(sgroups: Map<Int, Sgroup>, molecule: Molecule) -> List<(Index, List<u8>)> {
+  var found = Set<(Index, List<u8>)>()
+  for _, sgroup in sgroups {
+    if sgroup.kind != "SUP".bytes or sgroup.label.is_empty() { continue }
+    for atom in sgroup.atoms {
+      if is_placeholder(molecule.atoms[atom]) { found.add((atom, concat(["SUP\t", sgroup.label]))) }
+    }
+  }
+
+  found.keys()
+}
+
+// Such an atom stands for a group that isn't drawn, so only a label can say which.
+fn is_placeholder(atom: Atom) -> Bool { atom.symbol[..] is ['*' | 'A' | 'R', ' ', ' '] }
+
 // Returns a note for each atom of a unit, and for both atoms of each bond that its brackets cut.
 // The second kind shows where two units meet, and keeps a hydrogen that's an end group from being
 // counted as one of the unit's own.
-pub fn notes(all: [Property], molecule: Molecule, purpose: Purpose) -> List<(Index, List<u8>)> {
+fn unit_notes(
+  sgroups: Map<Int, Sgroup>,
+  molecule: Molecule,
+  purpose: Purpose,
+) -> List<(Index, List<u8>)> {
   var found = List<(Index, List<u8>)>()
-  for _, sgroup in read_sgroups(all) {
+  for _, sgroup in sgroups {
     cut = sgroup.cut_bonds(molecule)
     if not is_unit(sgroup.kind, purpose, cuts_a_bond: not cut.is_empty()) { continue }
 
@@ -37,7 +63,7 @@ pub fn notes(all: [Property], molecule: Molecule, purpose: Purpose) -> List<(Ind
 
 fn is_unit(kind: [u8], purpose: Purpose, cuts_a_bond: Bool) -> Bool {
   match kind.utf8() else "" {
-    // Abbreviations, multiples and data only change how atoms are shown.
+    // Abbreviations, multiples and data aren't a polymer's brackets.
     "SUP" | "MUL" | "DAT" | "" => false
     // These are only used for polymers, which may be drawn as whole monomers.
     "MON" | "MER" | "COP" | "CRO" | "GRA" | "MOD" => true
