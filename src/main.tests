@@ -1182,3 +1182,17 @@ test "Boc isn't Fmoc, though each is only a label on a placeholder atom" with sc
     ]
   })
 }
+
+test "a line of spaces doesn't cut a value in two, and a field after one is still found"
+    with scenarios {
+  with_tool(() => {
+    (note, lot) =
+      ("> <NOTE>\nassay\n \n>98% pure\n\n> <ID>\nA1\n\n", "> <LOT>\n7\n  \n> <ID>\nA2\n \n")
+    (methylamine, ethane) = (draw("C N", "1-2"), draw("C C", "1-2"))
+    catalog = [draw("C N O", "1-2") + note, ethane + lot]
+    expect run_on(sdf(catalog)).stdout
+      == methylamine + note + in_group(1) + ethane + lot + "\n" + in_group(2)
+    expect rows_for(catalog, [water()], "--name-field ID")
+      == ["1,1,c.sdf,1,A1,water,stripped", "2,1,c.sdf,2,A2,,unchanged"]
+  })
+}
