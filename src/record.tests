@@ -77,3 +77,25 @@ test "an earlier run's group leaves no trace" (before: List<DataLine>, after: Li
   expect rewritten(start + "> <SALTSTRIP_GROUP>\n9\n\n" + text_of(after))
     == rewritten(start + text_of(after))
 }
+
+// Returns the lines, and then an empty one unless they end in one already.
+fn closed(lines: [DataLine]) -> Text {
+  text_of(lines) + if lines.last() is none | some(:empty) { "" } else { "\n" }
+}
+
+test "data lines are written just as they were read, and the last field is closed" (
+  lines: List<DataLine>,
+) {
+  expect rewritten(draw("C") + text_of(lines)) == draw("C") + closed(lines) + "$$$$\n"
+}
+
+test "what was on either side of an earlier run's group isn't joined" (
+  start: List<DataLine>,
+  rest: List<DataLine>,
+) {
+  before = start + [each(DataLine.spaces, DataLine.empty)]
+  after = [DataLine.header] + rest
+  group = "> <SALTSTRIP_GROUP>\n9\n{each("", " ")}\n"
+  expect rewritten(draw("C") + text_of(before) + group + text_of(after))
+    == draw("C") + closed(before) + closed(after) + "$$$$\n"
+}
