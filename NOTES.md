@@ -17,6 +17,7 @@ None.
 11. Finding a parent only adds or removes protons and redraws bonds. It never changes which other atoms a fragment has, or which of them are bonded.
 12. With `--parent`, every written atom and bond still has the charge or type that it was read with.
 13. A record whose fragments are all listed loses nothing but solvents. A solvent is a fragment that matches one on the solvent list, and whose charges, as drawn, add up to 0.
+14. A record's data lines are written together just as they were read, apart from the group's field and their line ends.
 
 ## Other rules
 - A record whose fragments are all listed, such as sodium acetate trihydrate, loses its solvents. It's kept whole if it has none, or nothing else. So wet ethanol isn't grouped with dry ethanol.
@@ -35,6 +36,7 @@ None.
 - An `M  CHG` or `M  RAD` line overrules every atom line's charge column, and an `M  ISO` line every mass column, as the format says. The output has each charge in `M  CHG`, and in its column too if it fits.
 - The header, coordinates, stereo columns and data fields pass through, in any encoding. So a field such as a weight or a formula still describes the salt.
 - Output lines end in LF. The counts line keeps the chiral flag, and its obsolete columns are reset.
+- A line that starts with `>` after a line of spaces is a field's header, for `--name-field` and for finding an old group. An empty line is only added to close the last field, or one that an old group's field followed, so that it doesn't run into the next.
 - A `SALTSTRIP_GROUP` field in the input is replaced. Groups are numbered from 1 as they first appear, so numbers from different runs can't be compared.
 - A record with no atoms is written, and is in no group. In either list, it's an error.
 - An empty list removes nothing, and the records are still grouped.

@@ -145,7 +145,7 @@ Two structures *match* if their atoms and bonds can be paired one for one. One i
 - That each record of the `--salts` and `--solvents` files goes on the right list under its title, and that the solvents' names come last. Whole runs are compared with the same model.
 - Splitting a file into records, the tests for a missing `$$$$` and for an atom line that's out of its columns, and the rest of reading one, including `M  CHG`, `M  RAD` and `M  ISO` lines.
 - That the other property lines are kept or dropped with their atoms, and how they're read and written. Each known kind has a case.
-- Writing mass columns, data fields and the group's number.
+- Writing mass columns, data fields and the group's number. Generated data lines are compared with what's written for them.
 - That every record is written or reported, and the messages and the exit codes.
 - Writing the table. The proofs about names, groups and copies stop before that.
 - That an option with a value can't be given twice, or one pipe be two inputs.

@@ -31,13 +31,15 @@ pub fn Field.is_unended(self) -> Bool {
   @lines.any(line => not line.trim().is_empty()) and not @lines.any(line => line.is_empty())
 }
 
-// Supplies a missing blank line, so that a field that's added next doesn't join this one's value.
 pub fn Field.write(self, edit out: List<u8>) {
   for line in @lines {
     out.extend(line)
     out.push('\n')
   }
+}
 
+// Supplies a missing empty line, so that what's written next doesn't join this one's value.
+pub fn Field.close(self, edit out: List<u8>) {
   if @lines.last() is some(last) and not last.is_empty() { out.push('\n') }
 }
 

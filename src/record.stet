@@ -155,8 +155,13 @@ fn Record.add_properties(self, edit out: List<u8>) {
 fn Record.add_fields(self, group: Int?, edit out: List<u8>) {
   claim (old out).is_prefix_of(out)
 
-  for field in @fields {
-    if not field.is_named(group_field) { field.write(edit out) }
+  for at, field in @fields {
+    if field.is_named(group_field) { continue }
+    field.write(edit out)
+
+    // Nothing goes between lines that were read together, since they may be one value.
+    keeps_next = @fields.get(at + 1) is some(next) and not next.is_named(group_field)
+    if not keeps_next { field.close(edit out) }
   }
 
   if group is some(number) { out.extend("> <{group_field}>\n{number}\n\n") }
