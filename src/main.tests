@@ -1196,3 +1196,34 @@ test "a line of spaces doesn't cut a value in two, and a field after one is stil
       == ["1,1,c.sdf,1,A1,water,stripped", "2,1,c.sdf,2,A2,,unchanged"]
   })
 }
+
+test "drawing its hydrogens doesn't put ferrocene or cisplatin in another group" with scenarios {
+  with_tool(() => {
+    ferrocene = "Fe:2 C:5 C C C C C:5 C C C C"
+    rings = "2:3 3:4 4:5 5:6 2:6 7:8 8:9 9:10 10:11 7:11"
+    ring_hydrogens = List.filled_by(10, at => "{at + 2}-{at + 12}").join(" ")
+    (tropylium, seven) = ("C:3 C C C C C C", "1:2 2:3 3:4 4:5 5:6 6:7 1:7")
+    (cisplatin, square) = ("N Pt Cl Cl N", "1-2 2-3 2-4 2-5")
+    dative = "M  ZBO  2   1   0   4   0"
+    catalog = [
+      draw(ferrocene, rings),
+      draw(ferrocene + " H".repeat(10), "{rings} {ring_hydrogens}"),
+      draw(ferrocene, "2-3 3=4 4-5 5=6 2-6 7-8 8=9 9-10 10=11 7-11"),
+      draw(tropylium, seven),
+      draw("{tropylium} H", "{seven} 1-8"),
+      draw(tropylium, "1-2 2=3 3-4 4=5 5-6 6=7 1-7"),
+      draw(cisplatin, square, dative),
+      draw(cisplatin + " H".repeat(6), "{square} 1-6 1-7 1-8 5-9 5-10 5-11", dative),
+      draw(cisplatin, square),
+      // The phenyl and furyl anions have no hydrogen on their charged carbons.
+      draw("C:5 C C C C C", "1:2 2:3 3:4 4:5 5:6 1:6"),
+      draw("C:5 C C C C C", "1=2 2-3 3=4 4-5 5=6 1-6"),
+      draw("C:5 C C C O", "1:2 2:3 3:4 4:5 1:5"),
+      draw("C:5 C C C O", "1=2 2-3 3=4 4-5 1-5"),
+    ]
+
+    (flags, groups) =
+      each(("", "1 1 2 3 3 4 5 5 6 7 8 9 10"), ("--parent", "1 1 1 2 2 2 3 3 4 5 5 6 6"))
+    expect rows_for(catalog, [], flags).map(row => row.cut(',').0).join(" ") == groups
+  })
+}
