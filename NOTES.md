@@ -27,7 +27,7 @@ None.
 - Two copies of a compound, as are left of a calcium salt, are both kept. They only match one copy with `--parent`.
 - For a parent, a nitro or nitrate nitrogen has no charge, two double bonds to uncharged oxygens that have nothing else, and just one other bond or hydrogen. So nitrogen dioxide and the nitronium ion aren't redrawn. The oxygens are alike if they'd match each other.
 - For a parent, a ring is any closed path of bonds, even through a metal, a triple bond, a query bond or a bond that's set by `M  ZBO`.
-- For a parent, one aromatic bond, in a ring or not, is enough for a sulfur or selenium to have no implied hydrogen, even if its valence is stated. A drawn one still counts.
+- For a parent, one aromatic bond, in a ring or not, is enough for a sulfur or selenium to have no implied hydrogen, even if its valence is stated. A drawn one still counts. A bond that's set to order 0 only has that effect if the valence is stated.
 - A hydrogen isn't ordinary if it's an isotope, has a charge, a radical or an alias, or is a polymer's end group. So ND4+ keeps its charge in its parent. A lone H+ is a fragment like any other.
 - Copies have to agree in their polymers' brackets too. Two copies in one pair of brackets count as one copy in such brackets.
 - An `M  ZCH` line only keeps its atom apart from others. Its charge plays no part in finding a parent or a solvent, or in the `charge` column.

@@ -39,6 +39,9 @@ An atom line is damaged if its mass or charge column is blank, and the next numb
 
 Two atoms match if they have the same element, charge, isotope, radical and number of hydrogens, and two bonds if they have the same type. So stereoisomers are grouped, but without `--parent` an acid isn't grouped with its anion. SRU brackets that remain in a cleaned record make it a polymer, which isn't grouped with its monomer. Listed water in such brackets, as in "x H2O", is still removed. [NOTES.md](NOTES.md) has the finer rules.
 
+An atom's hydrogens count alike, drawn or implied. For an atom with no stated valence:
+- A bond that `M  ZBO` sets to order 0 takes the place of no hydrogen, so each nitrogen of cisplatin has three.
+
 An atom whose symbol is `*`, `A` or `R`, in a labeled SUP Sgroup, only matches one in such an Sgroup with the same label. So Boc isn't grouped with Fmoc, and a listed `R` that's labeled TFA only removes one with that label. This has limits:
 - Labels are compared as they're spelled, and aren't expanded. So `Boc` doesn't match `BOC`, the alias `Boc`, or the group with its atoms drawn.
 - On any other atom, even `R#`, an abbreviation plays no part. So a lone carbon that's labeled Boc is still a methyl.

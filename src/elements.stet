@@ -1,5 +1,5 @@
 // The little chemistry that's needed to see that two drawings show the same atom.
-import ./molecule { Atom, Isotope, Mass }
+import ./molecule { Atom, Bond, Isotope, Mass }
 
 // The elements that carry hydrogens without their being drawn. `mass` is what an atom line's mass
 // difference counts from, and is none where programs disagree on it.
@@ -56,6 +56,9 @@ fn mass_of(symbol: [u8; 3], difference: Int) -> Mass? {
   usual = if symbol == hydrogen { 1 } else { try (try element_of(symbol)).mass }
   Mass.of(usual + difference)
 }
+
+// A bond of order 0 takes the place of no hydrogen. But a stated valence is taken to include it.
+pub fn uses_valence(bond: Bond, atom: Atom) -> Bool { bond.order != 0 or atom.valence is not none }
 
 // Returns how many hydrogens fill the rest of the atom's valence, when its bonds use `bonded`.
 pub fn implied_hydrogens(atom: Atom, bonded: Int) -> Int {

@@ -95,8 +95,12 @@ fn with_aromatic_sulfurs_full(molecule: Molecule) -> Molecule {
 
   claim result.bonds == molecule.bonds and result.atoms.size == molecule.atoms.size
   claim every at, atom in molecule.atoms {
-    is_aromatic =
-      molecule.bonds.any(bond => bond.kind == 4 and (bond.first == at or bond.second == at))
+    is_aromatic = molecule.bonds.any(bond => {
+      bond.kind == 4
+        and (bond.first == at or bond.second == at)
+        and not (bond.order == 0 and atom.valence is none)
+    })
+
     if is_aromatic and (atom.symbol[..] == "S  ".bytes or atom.symbol[..] == "Se ".bytes) {
       result.atoms[at] == Atom { ..atom, valence: 0 }
     } else {
@@ -110,9 +114,12 @@ fn with_aromatic_sulfurs_full(molecule: Molecule) -> Molecule {
   atoms = List.filled_by(molecule.atoms.size, at => {
     atom = molecule.atoms[at]
     is_full = (atom.symbol[..] == "S  ".bytes or atom.symbol[..] == "Se ".bytes)
-      and molecule.bonds.any(
-        bond => bond.kind == aromatic and (bond.first == at or bond.second == at)
-      )
+      and molecule.bonds.any(bond => {
+        bond.kind == aromatic
+          and (bond.first == at or bond.second == at)
+          and elements.uses_valence(bond, atom)
+      })
+
     if is_full { Atom { ..atom, valence: 0 } } else { atom }
   })
 

@@ -46,9 +46,10 @@ spec fn ends_at(bond: Bond, at: Int) -> Int { Int(bond.first == at) + Int(bond.s
 
 spec fn bonds_at(bonds: [Bond], at: Int) -> Int { bonds.sum(bond => ends_at(bond, at)) }
 
-spec fn half_orders_at(bonds: [Bond], at: Int) -> Int {
+spec fn half_orders_at(bonds: [Bond], at: Int, atom: Atom) -> Int {
   bonds.sum(bond => {
-    halves = if bond.kind <= 3 { 2 * bond.kind } else if bond.kind == 4 { 3 } else { 2 }
+    by_type = if bond.kind <= 3 { 2 * bond.kind } else if bond.kind == 4 { 3 } else { 2 }
+    halves = if bond.order == 0 and atom.valence is none { 0 } else { by_type }
     (if bond.first == at { halves } else { 0 }) + (if bond.second == at { halves } else { 0 })
   })
 }
@@ -117,7 +118,7 @@ pub fn Structure.of(molecule: Molecule) -> Structure {
         and (kind.symbol, kind.isotope) == elements.nuclide(atom)
         and kind.hydrogens
           == drawn_hydrogens(molecule, at)
-            + elements.implied_hydrogens(atom, half_orders_at(molecule.bonds, at) / 2)
+            + elements.implied_hydrogens(atom, half_orders_at(molecule.bonds, at, atom) / 2)
     }
   }
 
@@ -180,7 +181,7 @@ fn links_between(bonds: [Bond], positions: [Index?], kept: ProofOnly<[Bool]>) ->
 fn tally_bonds(molecule: Molecule) -> List<Tally> {
   claim result.size == molecule.atoms.size
   claim every at, tally in result {
-    tally.half_orders == half_orders_at(molecule.bonds, at)
+    tally.half_orders == half_orders_at(molecule.bonds, at, molecule.atoms[at])
       and tally.hydrogens == drawn_hydrogens(molecule, at)
       and tally.is_folded == not counted(molecule)[at]
   }
@@ -190,7 +191,7 @@ fn tally_bonds(molecule: Molecule) -> List<Tally> {
     invariant tallies.size == molecule.atoms.size
     invariant every at, tally in tallies {
       tally.bonds == bonds_at(molecule.bonds, at)
-        and tally.half_orders == half_orders_at(molecule.bonds, at)
+        and tally.half_orders == half_orders_at(molecule.bonds, at, molecule.atoms[at])
     }
 
     invariant every at, tally in tallies {
@@ -213,7 +214,7 @@ fn count_bonds(molecule: Molecule) -> List<Tally> {
   claim result.size == molecule.atoms.size
   claim every at, tally in result {
     tally.bonds == bonds_at(molecule.bonds, at)
-      and tally.half_orders == half_orders_at(molecule.bonds, at)
+      and tally.half_orders == half_orders_at(molecule.bonds, at, molecule.atoms[at])
       and tally.hydrogens == 0
       and not tally.is_folded
   }
@@ -222,19 +223,19 @@ fn count_bonds(molecule: Molecule) -> List<Tally> {
   for done, bond in molecule.bonds {
     invariant every at, tally in tallies { tally.bonds == bonds_at(molecule.bonds[..done], at) }
     invariant every at, tally in tallies {
-      tally.half_orders == half_orders_at(molecule.bonds[..done], at)
+      tally.half_orders == half_orders_at(molecule.bonds[..done], at, molecule.atoms[at])
     }
 
-    tallies[bond.first].add(bond)
-    tallies[bond.second].add(bond)
+    tallies[bond.first].add(bond, molecule.atoms[bond.first])
+    tallies[bond.second].add(bond, molecule.atoms[bond.second])
   }
 
   tallies
 }
 
-fn Tally.add(edit self, bond: Bond) {
+fn Tally.add(edit self, bond: Bond, atom: Atom) {
   @bonds += 1
-  @half_orders += half_orders(bond.kind)
+  if elements.uses_valence(bond, atom) { @half_orders += half_orders(bond.kind) }
 }
 
 // Folds one end of a single bond into the other, if it's a hydrogen that hangs from it.
