@@ -1,7 +1,7 @@
 # Notes
 
 ## Open questions
-None.
+- Should a bond of order 0 count toward a charged ring carbon's "just two bonds"? It's taken to, so that carbon counts as it did, with no implied hydrogen. Ferrocene with charged aromatic rings, and bonds of order 0 from the iron to every carbon, is then still in two groups, with its hydrogens drawn and undrawn.
 
 ## Rules that must always hold
 1. Every charge and every bond is on the same atoms after renumbering as before.
@@ -32,6 +32,7 @@ None.
 - Copies have to agree in their polymers' brackets too. Two copies in one pair of brackets count as one copy in such brackets.
 - An `M  ZCH` line only keeps its atom apart from others. Its charge plays no part in finding a parent or a solvent, or in the `charge` column.
 - What counts is how many hydrogens each atom has, drawn or implied, so `O` in the list removes `H-O-H`. But none is implied on a metal, or on a ring nitrogen with aromatic bonds. So a tin hydride, or such a pyrrole, stays apart from a drawing that shows its hydrogen.
+- For a charged carbon's hydrogen, a ring is any closed path of five or seven carbons, whatever else is bonded or fused to it. A bond that's set by `M  ZBO` isn't aromatic there.
 - The query columns of atom and bond lines, such as the hydrogen count, play no part in matching.
 - An `M  CHG` or `M  RAD` line overrules every atom line's charge column, and an `M  ISO` line every mass column, as the format says. The output has each charge in `M  CHG`, and in its column too if it fits.
 - The header, coordinates, stereo columns and data fields pass through, in any encoding. So a field such as a weight or a formula still describes the salt.

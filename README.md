@@ -41,6 +41,13 @@ Two atoms match if they have the same element, charge, isotope, radical and numb
 
 An atom's hydrogens count alike, drawn or implied. For an atom with no stated valence:
 - A bond that `M  ZBO` sets to order 0 takes the place of no hydrogen, so each nitrogen of cisplatin has three.
+- A carbon of charge +1 or -1, with no radical and just two bonds, has one hydrogen if it's in a ring of five or seven carbons whose bonds are all aromatic. So with `--parent`, ferrocene's anions and tropylium match their drawings with double bonds.
+
+That leaves these limits, where a compound may still be in two groups:
+- No hydrogen is implied on any other charged carbon with two aromatic bonds. That's right for the phenyl anion. But it has to be drawn if the ring has another size, as in cyclopropenylium, or another element, or if the carbon has a third bond, even one of order 0 to a metal.
+- A charged carbon in such a ring of five or seven that has no hydrogen needs its valence stated, as 3. Otherwise it's taken for the ion that has one.
+- A ring phosphorus or tellurium with aromatic bonds may be given a hydrogen that it doesn't have, and so miss its other drawings, even with `--parent`.
+- A bond that's set to another order counts by its type, and so does one of order 0 on an atom with a stated valence. A query bond, even one of type 8 that stands for a dative bond, counts as single.
 
 An atom whose symbol is `*`, `A` or `R`, in a labeled SUP Sgroup, only matches one in such an Sgroup with the same label. So Boc isn't grouped with Fmoc, and a listed `R` that's labeled TFA only removes one with that label. This has limits:
 - Labels are compared as they're spelled, and aren't expanded. So `Boc` doesn't match `BOC`, the alias `Boc`, or the group with its atoms drawn.
@@ -94,7 +101,7 @@ It has these limits:
 - Tautomers stay apart.
 - So do a metal that's drawn bonded and its ion.
 - So do the two drawings of other groups that can be drawn with charges or without, such as sulfoxides.
-- The hydrogen of a pyrrole with aromatic bonds has to be drawn.
+- The hydrogen of a pyrrole with aromatic bonds has to be drawn, and the limits on implied hydrogens above still hold.
 
 A run with `--parent` takes about a fifth longer, in the same memory.
 
@@ -142,7 +149,7 @@ Two structures *match* if their atoms and bonds can be paired one for one. One i
 
 ## What's only tested
 - That every match is recognized. The search for a pairing relies on 64-bit hashes. A miss would leave a salt or a solvent in, leave out one of its names or split a group, but could never make a false match. It could also take a record that's all salt for a drug, which would then lose its other salts. The search is compared with trying every pairing.
-- The chemistry in a structure: how many hydrogens are implied, which mass a mass difference means, and which property lines make an atom or a bond different. That includes abbreviations' labels, polymers' brackets, and that a record in SRU brackets stays apart from one without. A slip here could make a false match, since the check only compares structures.
+- The chemistry in a structure: how many hydrogens are implied, including which charged carbons are in a ring of five or seven, which mass a mass difference means, and which property lines make an atom or a bond different. That includes abbreviations' labels, polymers' brackets, and that a record in SRU brackets stays apart from one without. A slip here could make a false match, since the check only compares structures.
 - Which groups are nitro groups, and which bonds are redrawn for lying in a ring. A slip here could make a false match too. Finding rings is compared with looking for a way around each bond, and whole runs with a model that knows each fragment's parent.
 - That `--parent` chooses the comparison, and the `charge` and `copies` columns.
 - That each record of the `--salts` and `--solvents` files goes on the right list under its title, and that the solvents' names come last. Whole runs are compared with the same model.

@@ -5,6 +5,7 @@ import ./fragments { new_position }
 import ./molecule {
   Annotation, Atom, Bond, BondOrder, BondType, Charge, Index, Isotope, Molecule, Radical,
 }
+import ./ring_ions
 
 // Two atoms can be matched only if these are equal.
 pub data AtomKind {
@@ -119,6 +120,7 @@ pub fn Structure.of(molecule: Molecule) -> Structure {
         and kind.hydrogens
           == drawn_hydrogens(molecule, at)
             + elements.implied_hydrogens(atom, half_orders_at(molecule.bonds, at, atom) / 2)
+            + Int(ring_ions.implies_hydrogen(molecule, at))
     }
   }
 
@@ -133,7 +135,7 @@ pub fn Structure.of(molecule: Molecule) -> Structure {
   tallies = tally_bonds(molecule)
   var atoms = List<AtomKind>(), positions = List<Index?>()
   atoms.reserve(tallies.count(tally => not tally.is_folded))
-  for at, atom in molecule.atoms {
+  for at in 0..molecule.atoms.size {
     invariant positions.size == at and atoms.size == new_position(kept, at)
     invariant atoms.sum(kind => kind.charge) == molecule.atoms[..at].sum(each => each.charge)
     invariant atoms.count(kind => not is_hydrogen(kind.symbol))
@@ -143,7 +145,7 @@ pub fn Structure.of(molecule: Molecule) -> Structure {
         position is some(moved)
           and moved == new_position(kept, before)
           and moved < atoms.size
-          and atoms[moved] == kind_of(molecule.atoms[before], tallies[before])
+          and atoms[moved] == kind_of(molecule, before, tallies[before])
       } else {
         position is none
       }
@@ -153,7 +155,7 @@ pub fn Structure.of(molecule: Molecule) -> Structure {
       positions.push(none)
     } else {
       positions.push(Index(atoms.size))
-      atoms.push(kind_of(atom, tallies[at]))
+      atoms.push(kind_of(molecule, at, tallies[at]))
     }
   }
 
@@ -258,9 +260,11 @@ pub fn is_plain_hydrogen(atom: Atom) -> Bool {
     and atom.annotation is none
 }
 
-fn kind_of(atom: Atom, tally: Tally) -> AtomKind {
+fn kind_of(molecule: Molecule, at: Size, tally: Tally) -> AtomKind {
+  atom = molecule.atoms[at]
   (symbol, isotope) = elements.nuclide(atom)
   implied = elements.implied_hydrogens(atom, tally.half_orders / 2)
+    + Int(ring_ions.implies_hydrogen(molecule, at))
   AtomKind {
     symbol,
     charge: atom.charge,
