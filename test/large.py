@@ -56,6 +56,14 @@ def ring(size, start=0):
     return [(start + at, start + (at + 1) % size) for at in range(size)]
 
 
+def ions_on_a_mesh(side):
+    """Charged carbons on aromatic paths that are many, and never close a ring of five or seven."""
+    ions = (999 - side * side) // 2
+    pairs = [(first, side + second) for first in range(side) for second in range(side)]
+    pairs += [(2 * side + ion, (ion + step) % side) for ion in range(ions) for step in (0, 1)]
+    return [("C", 0)] * (2 * side) + [("C", -1)] * ions, [(first, second, 4) for first, second in pairs]
+
+
 def largest(cage_sides):
     """Different molecules, at or near the limit of 999 atoms or bonds."""
     rungs = [(at, at + 333) for at in range(333)]
@@ -68,6 +76,8 @@ def largest(cage_sides):
         carbons(45, [(first, second) for first in range(45) for second in range(first)]),
         carbons(666, ring(333) + ring(333, 333) + rungs),
         carbons(666, ring(666) + rungs),
+        ions_on_a_mesh(2),
+        ions_on_a_mesh(22),
         cage(cage_sides, False),
         cage(cage_sides, True),
     ]
