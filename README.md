@@ -43,8 +43,8 @@ An atom's hydrogens count alike, drawn or implied. For an atom with no stated va
 - A bond that `M  ZBO` sets to order 0 takes the place of no hydrogen, so each nitrogen of cisplatin has three.
 - A carbon of charge +1 or -1, with no radical and just two bonds, has one hydrogen if it's in a ring of five or seven carbons whose bonds are all aromatic. So with `--parent`, ferrocene's anions and tropylium match their drawings with double bonds.
 
-That leaves these limits, where a compound may still be in two groups:
-- No hydrogen is implied on any other charged carbon with two aromatic bonds. That's right for the phenyl anion. But it has to be drawn if the ring has another size, as in cyclopropenylium, or another element, or if the carbon has a third bond, even one of order 0 to a metal.
+That leaves these limits:
+- No hydrogen is implied on any other charged carbon with two aromatic bonds. That's right for the phenyl anion. But an ion that does have one is in two groups, with it drawn and undrawn, if its ring has another size, as in cyclopropenylium, or another element, or if the carbon has a third bond, even one of order 0 to a metal.
 - A charged carbon in such a ring of five or seven that has no hydrogen needs its valence stated, as 3. Otherwise it's taken for the ion that has one.
 - A ring phosphorus or tellurium with aromatic bonds may be given a hydrogen that it doesn't have, and so miss its other drawings, even with `--parent`.
 - A bond that's set to another order counts by its type, and so does one of order 0 on an atom with a stated valence. A query bond, even one of type 8 that stands for a dative bond, counts as single.
@@ -91,7 +91,7 @@ The last two columns let you pick the neutral, single form. `charge` is the sum 
 A fragment's parent is found in three steps. Isotopes, radicals, aliases, placeholders' labels and polymers' brackets still keep atoms apart.
 1. A nitro or nitrate group drawn as `N(=O)=O`, with those two oxygens alike, counts as `[N+](=O)[O-]`.
 2. A negative N, O, S, F, Cl, Br or I loses its charge, and gains a hydrogen for each unit of it. A nitrogen of charge +1 that has an ordinary hydrogen loses the charge and one such hydrogen. Every other charge stays, whatever the net charge.
-3. Single, double and aromatic bonds in a ring all match one another, but each atom's hydrogens still have to agree. No hydrogen is implied on a sulfur or selenium with aromatic bonds. Triple bonds, query bonds and bonds set by `M  ZBO` match as they do without the option.
+3. Single, double and aromatic bonds in a ring all match one another, but each atom's hydrogens still have to agree. No hydrogen is implied on a sulfur or selenium with aromatic bonds, not counting one that's set to order 0 unless the valence is stated. Triple bonds, query bonds and bonds set by `M  ZBO` match as they do without the option.
 
 A fragment is removed if its parent matches a listed fragment's parent, and `removed` gives the names of all that do. So listing hydrogen chloride removes chloride too, and **listing water removes hydroxide too**.
 
@@ -131,7 +131,7 @@ Two structures *match* if their atoms and bonds can be paired one for one. One i
 
 **Parents**
 - A parent has just its fragment's atoms, apart from those ordinary hydrogens, each with its element, isotope and radical, and any alias or other label that was read for it. Just the same atoms are bonded.
-- Its total charge and its number of hydrogens change by the same amount, so only protons come and go. In that count, a sulfur or selenium with aromatic bonds has no implied hydrogen.
+- Its total charge and its number of hydrogens change by the same amount, so only protons come and go. In that count, a sulfur or selenium with aromatic bonds has no implied hydrogen, as step 3 says.
 - An atom that's drawn with a charge loses it or keeps it as step 2 says. Of the others, only a nitrogen or an oxygen can change.
 - No triple bond, query bond or bond set by `M  ZBO` is redrawn, and no other bond becomes one.
 - A record only counts as several copies with `--parent`, and only if every fragment's parent matches the first one's. Each fragment is then one copy. Fragments that are all recognized as the first are always counted that way.
