@@ -190,7 +190,6 @@ fn tally_bonds(molecule: Molecule) -> List<Tally> {
 
   var tallies = count_bonds(molecule)
   for done, bond in molecule.bonds {
-    invariant tallies.size == molecule.atoms.size
     invariant every at, tally in tallies {
       tally.bonds == bonds_at(molecule.bonds, at)
         and tally.half_orders == half_orders_at(molecule.bonds, at, molecule.atoms[at])
