@@ -1,23 +1,16 @@
 # Notes
 
-## Open questions
-- Should a bond of order 0 count toward a charged ring carbon's "just two bonds"? It's taken to, so that carbon counts as it did, with no implied hydrogen. Ferrocene with charged aromatic rings, and bonds of order 0 from the iron to every carbon, is then still in two groups, with its hydrogens drawn and undrawn.
-
 ## Rules that must always hold
-1. Every charge and every bond is on the same atoms after renumbering as before.
+1. Every charge and every bond is written as it was read, and on the same atoms, whatever is renumbered and even with `--parent`.
 2. The counts line says exactly how many atom lines and bond lines follow it.
 3. A record is never stripped to nothing.
-4. Only whole fragments that are on my salt list or my solvent list are removed. With `--parent`, a fragment is on a list if its parent matches a listed fragment's parent.
-5. Two records are grouped, or a fragment is removed, only after an atom-for-atom match is found. With `--parent`, that's a match of parents.
-6. Records with the same atoms and bonds are grouped, however they're numbered or arranged in space.
-7. No record goes missing without my being told, and no file that I name as an input, including both lists, is ever overwritten or silently ignored.
-8. For each removed fragment, the table gives every name that my lists have for it, and no other.
-9. A cleaned record with atoms in SRU brackets is never grouped with one that has no such brackets.
-10. A file with anything but blank lines after its last `$$$$` never gives exit code 0.
-11. Finding a parent only adds or removes protons and redraws bonds. It never changes which other atoms a fragment has, or which of them are bonded.
-12. With `--parent`, every written atom and bond still has the charge or type that it was read with.
-13. A record whose fragments are all listed loses nothing but solvents. A solvent is a fragment that matches one on the solvent list, and whose charges, as drawn, add up to 0.
-14. A record's data lines are written together just as they were read, apart from the group's field and their line ends.
+4. Nothing is removed or grouped until an atom-for-atom match is found, which with `--parent` is a match of parents. Only whole fragments that match one on either list are removed. If every fragment does, the record loses nothing but solvents: fragments that match one on the solvent list, and whose charges, as drawn, add up to 0.
+5. Records with the same atoms and bonds are grouped, however they're numbered or arranged in space. But a cleaned record with atoms in SRU brackets is never grouped with one that has no such brackets.
+6. No record goes missing, and no input is ignored, without the user being told. So a file with anything but blank lines after its last `$$$$` never gives exit code 0.
+7. No input, including either list, is ever overwritten.
+8. For each removed fragment, the table gives every name that the lists have for it, and no other.
+9. Finding a parent only adds or removes protons and redraws bonds. It never changes which other atoms a fragment has, or which of them are bonded.
+10. A record's data lines are written together just as they were read, apart from the group's field and their line ends.
 
 ## Other rules
 - A record whose fragments are all listed, such as sodium acetate trihydrate, loses its solvents. It's kept whole if it has none, or nothing else. So wet ethanol isn't grouped with dry ethanol.
@@ -31,8 +24,8 @@
 - A hydrogen isn't ordinary if it's an isotope, has a charge, a radical or an alias, or is a polymer's end group. So ND4+ keeps its charge in its parent. A lone H+ is a fragment like any other.
 - Copies have to agree in their polymers' brackets too. Two copies in one pair of brackets count as one copy in such brackets.
 - An `M  ZCH` line only keeps its atom apart from others. Its charge plays no part in finding a parent or a solvent, or in the `charge` column.
-- What counts is how many hydrogens each atom has, drawn or implied, so `O` in the list removes `H-O-H`. But none is implied on a metal, or on a ring nitrogen with aromatic bonds. So a tin hydride, or such a pyrrole, stays apart from a drawing that shows its hydrogen.
-- For a charged carbon's hydrogen, a ring is any closed path of five or seven carbons, whatever else is bonded or fused to it. A bond that's set by `M  ZBO` isn't aromatic there.
+- What counts is how many hydrogens each atom has, drawn or implied, so `O` in the list removes `H-O-H`. Unless its valence is stated, none is implied on a metal, or on an uncharged ring nitrogen with aromatic bonds. So a tin hydride, or such a pyrrole, stays apart from a drawing that shows its hydrogen. A stated valence can imply some on either, and pyridinium's nitrogen gets one from its charge.
+- For a charged carbon's hydrogen, a ring is any closed path of five or seven carbons, whatever else is bonded or fused to it. A bond that's set by `M  ZBO` isn't aromatic there, and one of order 0 counts toward the carbon's two bonds.
 - The query columns of atom and bond lines, such as the hydrogen count, play no part in matching.
 - An `M  CHG` or `M  RAD` line overrules every atom line's charge column, and an `M  ISO` line every mass column, as the format says. The output has each charge in `M  CHG`, and in its column too if it fits.
 - The header, coordinates, stereo columns and data fields pass through, in any encoding. So a field such as a weight or a formula still describes the salt.
