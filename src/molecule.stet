@@ -12,6 +12,13 @@ pub type BondOrder = u8 where it <= 8
 pub type Mass = u16 where 1 <= it <= max_count
 pub type MassDifference = i8 where -9 <= it <= 99
 
+// The types of bond. Claims spell these numbers out instead, so that a slip here doesn't change
+// them too.
+pub const single = 1
+pub const double = 2
+pub const triple = 3
+pub const aromatic = 4
+
 pub type Isotope = natural | mass(Mass) | difference(MassDifference)
 
 // What property lines say an atom stands for. It's only compared, and never written.

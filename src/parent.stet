@@ -2,13 +2,9 @@
 // compared, and never written.
 import ./elements
 import ./fragments { new_position }
-import ./molecule { Atom, Bond, Index, Molecule }
+import ./molecule { Atom, Bond, Index, Molecule, aromatic, double, single }
 import ./rings
 import ./structure { AtomKind, Link, Structure, counted }
-
-const single = 1
-const double = 2
-const aromatic = 4
 
 spec fn joins_the_same_atoms(links: [Link], bonds: [Bond], kept: [Bool]) -> Bool {
   kept_bonds = bonds.filter(bond => kept.get(bond.first) == true and kept.get(bond.second) == true)

@@ -1,9 +1,7 @@
 // Finds the charged carbon of an ion such as cyclopentadienide or tropylium. Its two aromatic bonds
 // add up to all of its valence, but the rest of its ring takes the double bonds, so it has a
 // hydrogen. In the phenyl anion's ring of six, one double bond is its own, and it has none.
-import ./molecule { Atom, Index, Molecule }
-
-const aromatic = 4
+import ./molecule { Atom, Index, Molecule, aromatic }
 
 // Whether the atom is such a carbon, with its hydrogen neither drawn nor given by a stated valence.
 pub fn implies_hydrogen(molecule: Molecule, at: Size) -> Bool {

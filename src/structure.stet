@@ -3,7 +3,8 @@ import ./columns { max_count }
 import ./elements { is_hydrogen }
 import ./fragments { new_position }
 import ./molecule {
-  Annotation, Atom, Bond, BondOrder, BondType, Charge, Index, Isotope, Molecule, Radical,
+  Annotation, Atom, Bond, BondOrder, BondType, Charge, Index, Isotope, Molecule, Radical, aromatic,
+  double, single, triple,
 }
 import ./ring_ions
 
@@ -32,11 +33,8 @@ pub data Structure { atoms: List<AtomKind>, links: List<Link> }
   where atoms.size <= max_count, every link in links { link.high < atoms.size }
 
 // In halves, since an aromatic bond counts as one and a half. A query bond counts as single.
-table half_orders(kind: BondType) -> Int {
-  2    => 4
-  3    => 6
-  4    => 3
-  else => 2
+fn half_orders(kind: BondType) -> Int {
+  if kind == double { 4 } else if kind == triple { 6 } else if kind == aromatic { 3 } else { 2 }
 }
 
 // What an atom's bonds add up to.
@@ -203,7 +201,7 @@ fn tally_bonds(molecule: Molecule) -> List<Tally> {
       tally.is_folded == molecule.bonds[..done].any(other => folds(molecule, other, at))
     }
 
-    if bond.kind != 1 { continue }
+    if bond.kind != single { continue }
     fold(edit tallies, molecule.atoms, bond.first, bond.second)
     fold(edit tallies, molecule.atoms, bond.second, bond.first)
   }

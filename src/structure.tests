@@ -128,7 +128,7 @@ test "a charged carbon has a hydrogen just if it's in an aromatic ring of five o
   rng.shuffle(edit pairs)
   others = List.filled_by(size + 1, _ => if rng.chance(0.9) { "C" } else { "N" })
   signs = pairs.map(_ => if rng.chance(0.9) { ":" } else { "-" })
-  var bonds = "", aromatic = List<(Int, Int)>(), has_room = false
+  var bonds = "", ring_bonds = List<(Int, Int)>(), has_room = false
   for at, (first, second) in pairs {
     bonds.add(
       if rng.chance(0.5) { "{first}{signs[at]}{second} " } else { "{second}{signs[at]}{first} " }
@@ -137,11 +137,11 @@ test "a charged carbon has a hydrogen just if it's in an aromatic ring of five o
     // A single bond leaves room for a hydrogen anyway.
     if first == 1 and signs[at] == "-" { has_room = true }
     if signs[at] == ":" and [first, second].all(atom => atom == 1 or others[atom - 2] == "C") {
-      aromatic.push((first, second))
+      ring_bonds.push((first, second))
     }
   }
 
-  expected = has_room or closes_ring([1], aromatic, [5, 7])
+  expected = has_room or closes_ring([1], ring_bonds, [5, 7])
   for ion in ["C:3", "C:5"] {
     expect drawn("{ion} {others.join(" ")}", bonds).atoms[0].hydrogens == u16(Int(expected))
   }
