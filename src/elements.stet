@@ -1,23 +1,23 @@
 // The little chemistry that's needed to see that two drawings show the same atom.
-import ./molecule { Atom, Bond, Isotope, Mass }
+import ./molecule { Atom, Isotope, Mass }
 
 // The elements that carry hydrogens without their being drawn. `mass` is what an atom line's mass
 // difference counts from, and is none where programs disagree on it.
-table Element | symbol: Str | outer_electrons: Int | can_expand: Bool | mass: Int? {
-  boron       | "B  "       | 3                    | false            | 11
-  carbon      | "C  "       | 4                    | false            | 12
-  silicon     | "Si "       | 4                    | false            | 28
-  nitrogen    | "N  "       | 5                    | false            | 14
-  phosphorus  | "P  "       | 5                    | true             | 31
-  arsenic     | "As "       | 5                    | true             | 75
-  oxygen      | "O  "       | 6                    | false            | 16
-  sulfur      | "S  "       | 6                    | true             | 32
-  selenium    | "Se "       | 6                    | true             | none
-  tellurium   | "Te "       | 6                    | true             | none
-  fluorine    | "F  "       | 7                    | false            | 19
-  chlorine    | "Cl "       | 7                    | false            | 35
-  bromine     | "Br "       | 7                    | false            | none
-  iodine      | "I  "       | 7                    | false            | 127
+pub table Element | symbol: Str | outer_electrons: Int | can_expand: Bool | mass: Int? {
+  boron           | "B  "       | 3                    | false            | 11
+  carbon          | "C  "       | 4                    | false            | 12
+  silicon         | "Si "       | 4                    | false            | 28
+  nitrogen        | "N  "       | 5                    | false            | 14
+  phosphorus      | "P  "       | 5                    | true             | 31
+  arsenic         | "As "       | 5                    | true             | 75
+  oxygen          | "O  "       | 6                    | false            | 16
+  sulfur          | "S  "       | 6                    | true             | 32
+  selenium        | "Se "       | 6                    | true             | none
+  tellurium       | "Te "       | 6                    | true             | none
+  fluorine        | "F  "       | 7                    | false            | 19
+  chlorine        | "Cl "       | 7                    | false            | 35
+  bromine         | "Br "       | 7                    | false            | none
+  iodine          | "I  "       | 7                    | false            | 127
 }
 
 pub const hydrogen: [u8; 3] = ['H', ' ', ' ']
@@ -26,7 +26,9 @@ pub spec fn is_hydrogen(symbol: [u8; 3]) -> Bool {
   symbol[0] is 'H' | 'D' | 'T' and symbol[1] == ' ' and symbol[2] == ' '
 }
 
-fn element_of(symbol: [u8]) -> Element? {
+pub fn is_carbon(atom: Atom) -> Bool { atom.symbol[..] == "C  ".bytes }
+
+pub fn element_of(symbol: [u8]) -> Element? {
   Element.all.first_where(element => element.symbol.bytes == symbol)
 }
 
@@ -55,25 +57,4 @@ pub fn nuclide(atom: Atom) -> ([u8; 3], Isotope) {
 fn mass_of(symbol: [u8; 3], difference: Int) -> Mass? {
   usual = if symbol == hydrogen { 1 } else { try (try element_of(symbol)).mass }
   Mass.of(usual + difference)
-}
-
-// A bond of order 0 takes the place of no hydrogen. But a stated valence is taken to include it.
-pub fn uses_valence(bond: Bond, atom: Atom) -> Bool { bond.order != 0 or atom.valence is not none }
-
-// Returns how many hydrogens fill the rest of the atom's valence, when its bonds use `bonded`.
-pub fn implied_hydrogens(atom: Atom, bonded: Int) -> Int {
-  if atom.valence is some(stated) { return max(stated - bonded, 0) }
-
-  element = element_of(atom.symbol) else return 0
-  used = bonded + unshared_electrons(atom.radical)
-  electrons = element.outer_electrons - atom.charge
-  var valence = min(electrons, 8 - electrons)
-  while element.can_expand and valence < used and valence + 2 <= electrons { valence += 2 }
-  max(valence - used, 0)
-}
-
-table unshared_electrons(radical: u8) -> Int {
-  0    => 0
-  2    => 1
-  else => 2
 }

@@ -2,7 +2,7 @@
 // compared, and never written.
 import ./elements
 import ./fragments { new_position }
-import ./molecule { Atom, Bond, Index, Molecule, aromatic, double, single }
+import ./molecule { Bond, Index, Molecule, aromatic, double, single }
 import ./rings
 import ./structure { AtomKind, Link, Structure, counted }
 
@@ -57,7 +57,7 @@ pub fn of(molecule: Molecule) -> Structure {
   claim joins_the_same_atoms(result.links, molecule.bonds, kept)
 
   // Hydrogens only come and go as protons, each with its charge.
-  spec drawn = Structure.of(with_aromatic_sulfurs_full(molecule))
+  spec drawn = Structure.of(molecule, sulfur: :full)
   claim bare_charge(result.atoms) == bare_charge(drawn.atoms)
 
   // An atom that was drawn with a charge loses it by the rule for protons, or else keeps it.
@@ -79,47 +79,9 @@ pub fn of(molecule: Molecule) -> Structure {
     }
   }
 
-  var found = Structure.of(with_aromatic_sulfurs_full(molecule))
+  var found = Structure.of(molecule, sulfur: :full)
   charge_nitro_groups(edit found)
   Structure { atoms: all_neutralized(found.atoms), links: with_ring_bonds_alike(found) }
-}
-
-// Two aromatic bonds add up to three, so thiophene's sulfur would be given a hydrogen to make four.
-// Stating a valence of 0 keeps any from being implied, and leaves those that are drawn.
-fn with_aromatic_sulfurs_full(molecule: Molecule) -> Molecule {
-  from molecule
-
-  claim result.bonds == molecule.bonds and result.atoms.size == molecule.atoms.size
-  claim every at, atom in molecule.atoms {
-    is_aromatic = molecule.bonds.any(bond => {
-      bond.kind == 4
-        and (bond.first == at or bond.second == at)
-        and not (bond.order == 0 and atom.valence is none)
-    })
-
-    if is_aromatic and (atom.symbol[..] == "S  ".bytes or atom.symbol[..] == "Se ".bytes) {
-      result.atoms[at] == Atom { ..atom, valence: 0 }
-    } else {
-      result.atoms[at] == atom
-    }
-  }
-
-  // So the same hydrogens are folded into their neighbors.
-  claim counted(result) == counted(molecule)
-
-  atoms = List.filled_by(molecule.atoms.size, at => {
-    atom = molecule.atoms[at]
-    is_full = (atom.symbol[..] == "S  ".bytes or atom.symbol[..] == "Se ".bytes)
-      and molecule.bonds.any(bond => {
-        bond.kind == aromatic
-          and (bond.first == at or bond.second == at)
-          and elements.uses_valence(bond, atom)
-      })
-
-    if is_full { Atom { ..atom, valence: 0 } } else { atom }
-  })
-
-  Molecule { ..molecule, atoms }
 }
 
 // Calls a ring's single and double bonds aromatic. The hydrogens have been counted by now, so they

@@ -2,11 +2,10 @@
 import ./columns { max_count }
 import ./elements { is_hydrogen }
 import ./fragments { new_position }
+import ./implied_hydrogens { AromaticSulfur }
 import ./molecule {
-  Annotation, Atom, Bond, BondOrder, BondType, Charge, Index, Isotope, Molecule, Radical, aromatic,
-  double, single, triple,
+  Annotation, Atom, Bond, BondOrder, BondType, Charge, Index, Isotope, Molecule, Radical, single,
 }
-import ./ring_ions
 
 // Two atoms can be matched only if these are equal.
 pub data AtomKind {
@@ -32,26 +31,13 @@ pub fn Link.other_end(self, end: Index) -> Index {
 pub data Structure { atoms: List<AtomKind>, links: List<Link> }
   where atoms.size <= max_count, every link in links { link.high < atoms.size }
 
-// In halves, since an aromatic bond counts as one and a half. A query bond counts as single.
-fn half_orders(kind: BondType) -> Int {
-  if kind == double { 4 } else if kind == triple { 6 } else if kind == aromatic { 3 } else { 2 }
-}
-
-// What an atom's bonds add up to.
-data Tally { bonds: Int = 0, half_orders: Int = 0, hydrogens: u16 = 0, is_folded: Bool = false }
+// How many bonds and drawn hydrogens an atom has, and whether it's such a hydrogen itself.
+data Tally { bonds: Int = 0, hydrogens: u16 = 0, is_folded: Bool = false }
 
 // How many ends of this bond are at the atom.
 spec fn ends_at(bond: Bond, at: Int) -> Int { Int(bond.first == at) + Int(bond.second == at) }
 
 spec fn bonds_at(bonds: [Bond], at: Int) -> Int { bonds.sum(bond => ends_at(bond, at)) }
-
-spec fn half_orders_at(bonds: [Bond], at: Int, atom: Atom) -> Int {
-  bonds.sum(bond => {
-    by_type = if bond.kind <= 3 { 2 * bond.kind } else if bond.kind == 4 { 3 } else { 2 }
-    halves = if bond.order == 0 and atom.valence is none { 0 } else { by_type }
-    (if bond.first == at { halves } else { 0 }) + (if bond.second == at { halves } else { 0 })
-  })
-}
 
 spec fn is_ordinary_hydrogen(atom: Atom) -> Bool {
   atom.symbol[..] == "H  ".bytes
@@ -104,7 +90,7 @@ spec fn are_links(links: [Link], bonds: [Bond], kept: [Bool]) -> Bool {
 }
 
 // An ordinary hydrogen is folded into its neighbor's count, so it doesn't matter if it was drawn.
-pub fn Structure.of(molecule: Molecule) -> Structure {
+pub fn Structure.of(molecule: Molecule, sulfur: AromaticSulfur = :by_valence) -> Structure {
   // The atoms are the molecule's, in order, apart from those hydrogens.
   spec kept = counted(molecule)
   claim result.atoms.size == kept.count(is_kept => is_kept)
@@ -116,9 +102,7 @@ pub fn Structure.of(molecule: Molecule) -> Structure {
         and kind.annotation == atom.annotation
         and (kind.symbol, kind.isotope) == elements.nuclide(atom)
         and kind.hydrogens
-          == drawn_hydrogens(molecule, at)
-            + elements.implied_hydrogens(atom, half_orders_at(molecule.bonds, at, atom) / 2)
-            + Int(ring_ions.implies_hydrogen(molecule, at))
+          == drawn_hydrogens(molecule, at) + implied_hydrogens.counts(molecule, sulfur)[at]
     }
   }
 
@@ -131,6 +115,7 @@ pub fn Structure.of(molecule: Molecule) -> Structure {
     == molecule.atoms.count(atom => not is_hydrogen(atom.symbol))
 
   tallies = tally_bonds(molecule)
+  implied = implied_hydrogens.counts(molecule, sulfur)
   var atoms = List<AtomKind>(), positions = List<Index?>()
   atoms.reserve(tallies.count(tally => not tally.is_folded))
   for at in 0..molecule.atoms.size {
@@ -143,7 +128,8 @@ pub fn Structure.of(molecule: Molecule) -> Structure {
         position is some(moved)
           and moved == new_position(kept, before)
           and moved < atoms.size
-          and atoms[moved] == kind_of(molecule, before, tallies[before])
+          and atoms[moved]
+            == kind_of(molecule.atoms[before], tallies[before].hydrogens + implied[before])
       } else {
         position is none
       }
@@ -153,7 +139,7 @@ pub fn Structure.of(molecule: Molecule) -> Structure {
       positions.push(none)
     } else {
       positions.push(Index(atoms.size))
-      atoms.push(kind_of(molecule, at, tallies[at]))
+      atoms.push(kind_of(molecule.atoms[at], tallies[at].hydrogens + implied[at]))
     }
   }
 
@@ -181,17 +167,13 @@ fn links_between(bonds: [Bond], positions: [Index?], kept: ProofOnly<[Bool]>) ->
 fn tally_bonds(molecule: Molecule) -> List<Tally> {
   claim result.size == molecule.atoms.size
   claim every at, tally in result {
-    tally.half_orders == half_orders_at(molecule.bonds, at, molecule.atoms[at])
-      and tally.hydrogens == drawn_hydrogens(molecule, at)
+    tally.hydrogens == drawn_hydrogens(molecule, at)
       and tally.is_folded == not counted(molecule)[at]
   }
 
   var tallies = count_bonds(molecule)
   for done, bond in molecule.bonds {
-    invariant every at, tally in tallies {
-      tally.bonds == bonds_at(molecule.bonds, at)
-        and tally.half_orders == half_orders_at(molecule.bonds, at, molecule.atoms[at])
-    }
+    invariant every at, tally in tallies { tally.bonds == bonds_at(molecule.bonds, at) }
 
     invariant every at, tally in tallies {
       tally.hydrogens == molecule.bonds[..done].count(other => adds_hydrogen(molecule, other, at))
@@ -212,29 +194,18 @@ fn tally_bonds(molecule: Molecule) -> List<Tally> {
 fn count_bonds(molecule: Molecule) -> List<Tally> {
   claim result.size == molecule.atoms.size
   claim every at, tally in result {
-    tally.bonds == bonds_at(molecule.bonds, at)
-      and tally.half_orders == half_orders_at(molecule.bonds, at, molecule.atoms[at])
-      and tally.hydrogens == 0
-      and not tally.is_folded
+    tally.bonds == bonds_at(molecule.bonds, at) and tally.hydrogens == 0 and not tally.is_folded
   }
 
   var tallies = List.filled(molecule.atoms.size, Tally {})
   for done, bond in molecule.bonds {
     invariant every at, tally in tallies { tally.bonds == bonds_at(molecule.bonds[..done], at) }
-    invariant every at, tally in tallies {
-      tally.half_orders == half_orders_at(molecule.bonds[..done], at, molecule.atoms[at])
-    }
 
-    tallies[bond.first].add(bond, molecule.atoms[bond.first])
-    tallies[bond.second].add(bond, molecule.atoms[bond.second])
+    tallies[bond.first].bonds += 1
+    tallies[bond.second].bonds += 1
   }
 
   tallies
-}
-
-fn Tally.add(edit self, bond: Bond, atom: Atom) {
-  @bonds += 1
-  if elements.uses_valence(bond, atom) { @half_orders += half_orders(bond.kind) }
 }
 
 // Folds one end of a single bond into the other, if it's a hydrogen that hangs from it.
@@ -257,17 +228,14 @@ pub fn is_plain_hydrogen(atom: Atom) -> Bool {
     and atom.annotation is none
 }
 
-fn kind_of(molecule: Molecule, at: Size, tally: Tally) -> AtomKind {
-  atom = molecule.atoms[at]
+fn kind_of(atom: Atom, hydrogens: u16) -> AtomKind {
   (symbol, isotope) = elements.nuclide(atom)
-  implied = elements.implied_hydrogens(atom, tally.half_orders / 2)
-    + Int(ring_ions.implies_hydrogen(molecule, at))
   AtomKind {
     symbol,
     charge: atom.charge,
     radical: atom.radical,
     isotope,
-    hydrogens: tally.hydrogens + u16(implied),
+    hydrogens,
     annotation: atom.annotation,
   }
 }
