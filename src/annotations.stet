@@ -2,8 +2,7 @@
 // unit in a polymer's brackets isn't the monomer. This copies them to their atoms, so that such an
 // atom only matches one that's annotated in the same way.
 import ./layouts { Layout }
-import ./molecule { Atom, Bond, BondOrder, Index, Molecule }
-import ./problem { BadRecord }
+import ./molecule { Atom, Index, Molecule }
 import ./properties { Part, Property, values }
 import ./sgroups { Purpose }
 
@@ -11,15 +10,6 @@ fn changes_the_atom(layout: Layout) -> Bool {
   layout is :alias | :atom_list | :smarts | :ring_bond_count | :substitution_count | :unsaturated
     | :link_atom | :r_group | :attachment_point | :charge_override | :hydrogen_override
     | :bond_override
-}
-
-// Readies a molecule that's just been read for comparing with the salt list.
-pub fn apply(all: [Property], edit molecule: Molecule) {
-  for property in all {
-    if property.layout is :bond_override { override_bonds(property, edit molecule.bonds) }
-  }
-
-  annotate_atoms(all, edit molecule, :stripping)
 }
 
 // Whether they differ in nothing but their atoms' annotations.
@@ -57,18 +47,6 @@ pub fn annotate_atoms(all: [Property], edit molecule: Molecule, purpose: Purpose
     molecule.atoms[atom].annotation = Frozen.of(texts.sorted().join("\n"))
   }
 }
-
-// A note on its atoms can't say which of their bonds is meant, so the bond holds its own order.
-fn override_bonds(property: Property, edit bonds: [Bond]) {
-  for parts in property.entries {
-    order = order_in(parts) else fail BadRecord { line: property.line, problem: :bad_property }
-    for part in parts {
-      if part is :bond(at) { bonds[at].order = order }
-    }
-  }
-}
-
-fn order_in(parts: [Part]) -> BondOrder? { BondOrder.of(try values(parts).to_int()) }
 
 // Returns the first atom that's named, or both atoms of the first bond.
 fn subjects(parts: [Part], molecule: Molecule) -> List<Index> {

@@ -25,7 +25,7 @@ fn aromatic_neighbors(molecule: Molecule) -> List<List<Index>> {
   var neighbors = List.filled(molecule.atoms.size, List<Index>())
   for bond in molecule.bonds {
     if bond.kind == aromatic
-        and bond.order is none
+        and bond.order_override is none
         and is_carbon(molecule.atoms[bond.first])
         and is_carbon(molecule.atoms[bond.second]) {
       neighbors[bond.first].push(bond.second)

@@ -23,7 +23,7 @@ pub fn Colored.of(structure: Structure) -> Colored {
     edges: structure.links.map(link => Edge {
       first: link.low,
       second: link.high,
-      color: if link.order is some(order) {
+      color: if link.order_override is some(order) {
         combine(mix(link.kind), order)
       } else {
         mix(link.kind)

@@ -115,7 +115,7 @@ spec fn is_moved(after: Bond, before: Bond, kept: [Bool]) -> Bool {
   after.first == new_position(kept, before.first)
     and after.second == new_position(kept, before.second)
     and after.kind == before.kind
-    and after.order == before.order
+    and after.order_override == before.order_override
     and after.other_columns == before.other_columns
 }
 

@@ -10,7 +10,7 @@ pub type AromaticSulfur = by_valence | full
 spec fn used_halves_at(bonds: [Bond], at: Int, atom: Atom) -> Int {
   bonds.sum(bond => {
     by_type = if bond.kind <= 3 { 2 * bond.kind } else if bond.kind == 4 { 3 } else { 2 }
-    halves = if bond.order == 0 and atom.valence is none { 0 } else { by_type }
+    halves = if bond.order_override == 0 and atom.valence is none { 0 } else { by_type }
     (if bond.first == at { halves } else { 0 }) + (if bond.second == at { halves } else { 0 })
   })
 }
@@ -23,7 +23,7 @@ pub fn counts(molecule: Molecule, sulfur: AromaticSulfur) -> List<u16> {
     is_aromatic = molecule.bonds.any(bond => {
       bond.kind == 4
         and (bond.first == at or bond.second == at)
-        and not (bond.order == 0 and atom.valence is none)
+        and not (bond.order_override == 0 and atom.valence is none)
     })
 
     if sulfur is :full and is_sulfur and is_aromatic {
@@ -72,7 +72,9 @@ fn halves_used_by(bond: Bond, atom: Atom) -> Int {
 }
 
 // A bond of order 0 takes the place of no hydrogen. But a stated valence is taken to include it.
-fn uses_valence(bond: Bond, atom: Atom) -> Bool { bond.order != 0 or atom.valence is not none }
+fn uses_valence(bond: Bond, atom: Atom) -> Bool {
+  bond.order_override != 0 or atom.valence is not none
+}
 
 // Returns what's left of the atom's stated or usual valence, when its bonds use `bonded`.
 fn unused_valence(atom: Atom, bonded: Int) -> Int {

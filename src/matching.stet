@@ -8,7 +8,7 @@ import ./structure { Link, Structure }
 spec fn is_image(link: Link, original: Link, partners: [Size]) -> Bool {
   original.high < partners.size
     and link.kind == original.kind
-    and link.order == original.order
+    and link.order_override == original.order_override
     and ((link.low == partners[original.low] and link.high == partners[original.high])
       or (link.low == partners[original.high] and link.high == partners[original.low]))
 }
@@ -59,7 +59,12 @@ fn check(left: Structure, right: Structure, partners: [Size]) -> Bool {
   }
 
   images = left.links.map(link => {
-    Link.between(Index(partners[link.low]), Index(partners[link.high]), link.kind, link.order)
+    Link.between(
+      Index(partners[link.low]),
+      Index(partners[link.high]),
+      link.kind,
+      link.order_override,
+    )
   })
 
   images.all(link => right.links.has(link)) and right.links.all(link => images.has(link))

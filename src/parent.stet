@@ -12,7 +12,7 @@ spec fn joins_the_same_atoms(links: [Link], bonds: [Bond], kept: [Bool]) -> Bool
     (first, second) = (new_position(kept, bond.first), new_position(kept, bond.second))
     links[at].low == min(first, second)
       and links[at].high == max(first, second)
-      and links[at].order == bond.order
+      and links[at].order_override == bond.order_override
   }
 }
 
@@ -72,7 +72,7 @@ pub fn of(molecule: Molecule) -> Structure {
 
   // A triple bond, a query bond and a bond that M  ZBO sets aren't redrawn, and none is made.
   claim every at, link in drawn.links {
-    if link.kind is 1 | 2 | 4 and link.order is none {
+    if link.kind is 1 | 2 | 4 and link.order_override is none {
       result.links[at].kind is 1 | 2 | 4
     } else {
       result.links[at] == link
@@ -91,13 +91,16 @@ fn with_ring_bonds_alike(found: Structure) -> List<Link> {
   claim result.size == found.links.size
   claim every at, link in found.links {
     result[at] == link
-      or (link.kind is 1 | 2 and link.order is none and result[at] == Link { ..link, kind: 4 })
+      or (link.kind is 1 | 2
+        and link.order_override is none
+        and result[at] == Link { ..link, kind: 4 })
   }
 
   in_ring = rings.links_in_rings(found)
   List.filled_by(found.links.size, at => {
     link = found.links[at]
-    is_redrawn = in_ring[at] and link.order is none and (link.kind == single or link.kind == double)
+    is_redrawn =
+      in_ring[at] and link.order_override is none and (link.kind == single or link.kind == double)
     if is_redrawn { Link { ..link, kind: aromatic } } else { link }
   })
 }
@@ -119,7 +122,9 @@ spec fn only_parts_charges(after: Structure, before: Structure) -> Bool {
     }
     and every at, link in before.links {
       after.links[at] == link
-        or (link.kind == 2 and link.order is none and after.links[at] == Link { ..link, kind: 1 })
+        or (link.kind == 2
+          and link.order_override is none
+          and after.links[at] == Link { ..link, kind: 1 })
     }
 }
 
@@ -165,7 +170,7 @@ fn is_oxo(found: Structure, link: Link, center: Index) -> Bool {
   end = link.other_end(center)
   atom = found.atoms[end]
   link.kind == double
-    and link.order is none
+    and link.order_override is none
     and atom.symbol[..] == "O  ".bytes
     and atom.charge == 0
     and atom.hydrogens == 0

@@ -1,6 +1,7 @@
 // One SDF record: a header, the tables, property lines and named data fields. A record is read as
 // bytes, since catalogs' names and notes aren't always UTF-8.
 import ./annotations
+import ./bond_orders
 import ./charges
 import ./fields { Field }
 import ./fragments
@@ -25,7 +26,8 @@ pub data Record {
 pub fn read(lines: [[u8]]) -> Record {
   var found = tables.read(lines)
   (others, end) = read_properties(lines, found.end(), edit found.molecule)
-  annotations.apply(others, edit found.molecule)
+  bond_orders.read_overrides(others, edit found.molecule.bonds)
+  annotations.annotate_atoms(others, edit found.molecule, :stripping)
   for at in end + 1..lines.size {
     if is_end(lines[at]) { fail BadRecord { line: at, problem: :no_separator } }
   }

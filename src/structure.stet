@@ -18,10 +18,16 @@ pub data AtomKind {
 }
 
 // A bond, without a direction.
-pub data Link { low: Index, high: Index, kind: BondType, order: BondOrder? } where low <= high
+pub data Link { low: Index, high: Index, kind: BondType, order_override: BondOrder? }
+  where low <= high
 
-pub fn Link.between(first: Index, second: Index, kind: BondType, order: BondOrder? = none) -> Link {
-  Link { low: min(first, second), high: max(first, second), kind, order }
+pub fn Link.between(
+  first: Index,
+  second: Index,
+  kind: BondType,
+  order_override: BondOrder? = none,
+) -> Link {
+  Link { low: min(first, second), high: max(first, second), kind, order_override }
 }
 
 pub fn Link.other_end(self, end: Index) -> Index {
@@ -85,7 +91,7 @@ spec fn are_links(links: [Link], bonds: [Bond], kept: [Bool]) -> Bool {
     links[at].low == min(first, second)
       and links[at].high == max(first, second)
       and links[at].kind == bond.kind
-      and links[at].order == bond.order
+      and links[at].order_override == bond.order_override
   }
 }
 
@@ -160,7 +166,12 @@ fn links_between(bonds: [Bond], positions: [Index?], kept: ProofOnly<[Bool]>) ->
   claim are_links(result, bonds, kept)
 
   bonds.filter_map(bond => {
-    Link.between(try positions[bond.first], try positions[bond.second], bond.kind, bond.order)
+    Link.between(
+      try positions[bond.first],
+      try positions[bond.second],
+      bond.kind,
+      bond.order_override,
+    )
   })
 }
 
