@@ -49,10 +49,10 @@ fn unit_notes(
   var found = List<(Index, List<u8>)>()
   for _, sgroup in sgroups {
     cut = sgroup.cut_bonds(molecule)
-    if not is_unit(sgroup.kind, purpose, cuts_a_bond: not cut.is_empty()) { continue }
+    held = sgroup.unit_atoms(molecule, purpose, cuts_a_bond: not cut.is_empty()) else continue
 
     unit = [sgroup.kind, sgroup.subtype, sgroup.connectivity, sgroup.label].join("\t")
-    for atom in sgroup.noted_atoms(molecule, purpose) { found.push((atom, unit)) }
+    for atom in held { found.push((atom, unit)) }
     for bond in cut {
       for atom in [bond.first, bond.second] { found.push((atom, concat(["cut by ", unit]))) }
     }
@@ -61,25 +61,31 @@ fn unit_notes(
   found
 }
 
-fn is_unit(kind: [u8], purpose: Purpose, cuts_a_bond: Bool) -> Bool {
-  match kind.utf8() else "" {
+// Returns the atoms that are noted as a polymer's unit, or none if the brackets aren't a polymer's.
+fn Sgroup.unit_atoms(
+  self,
+  molecule: Molecule,
+  purpose: Purpose,
+  cuts_a_bond: Bool,
+) -> List<Index>? {
+  match @kind.utf8() else "" {
     // Abbreviations, multiples and data aren't a polymer's brackets.
-    "SUP" | "MUL" | "DAT" | "" => false
+    "SUP" | "MUL" | "DAT" | "" => none
     // These are only used for polymers, which may be drawn as whole monomers.
-    "MON" | "MER" | "COP" | "CRO" | "GRA" | "MOD" => true
-    // Once the salts are gone, these are a polymer's too.
-    "SRU" if purpose is :grouping => true
+    "MON" | "MER" | "COP" | "CRO" | "GRA" | "MOD" => @without_hydrogens(molecule)
+    // Once the salts are gone, these are a polymer's too, even if hydrogens are all that they hold.
+    "SRU" if purpose is :grouping => {
+      others = @without_hydrogens(molecule)
+      if others.is_empty() { @atoms.keys() } else { others }
+    }
     // Otherwise brackets may just give an amount, as around the water in "x H2O".
-    else => cuts_a_bond
+    else => if cuts_a_bond { @without_hydrogens(molecule) } else { none }
   }
 }
 
-// A note would keep a drawn hydrogen from being counted on its atom, like an implied one. But in
-// grouping, SRU brackets have to leave a mark even if hydrogens are all that they hold.
-fn Sgroup.noted_atoms(self, molecule: Molecule, purpose: Purpose) -> List<Index> {
-  others = @atoms.keys().filter(atom => not is_plain_hydrogen(molecule.atoms[atom]))
-  needs_mark = purpose is :grouping and @kind == "SRU".bytes
-  if needs_mark and others.is_empty() { @atoms.keys() } else { others }
+// A note would keep a drawn hydrogen from being counted on its atom, like an implied one.
+fn Sgroup.without_hydrogens(self, molecule: Molecule) -> List<Index> {
+  @atoms.keys().filter(atom => not is_plain_hydrogen(molecule.atoms[atom]))
 }
 
 // Writers may leave out M  SBL. But they also leave a unit's own hydrogens out of M  SAL, so a bond
