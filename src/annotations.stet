@@ -12,8 +12,7 @@ fn changes_the_atom(layout: Layout) -> Bool {
     | :bond_override
 }
 
-// Whether they differ in nothing but their atoms' annotations.
-pub spec fn is_reannotated(after: Molecule, before: Molecule) -> Bool {
+pub spec fn differs_only_in_annotations(after: Molecule, before: Molecule) -> Bool {
   after.bonds == before.bonds
     and after.atoms.size == before.atoms.size
     and every at, atom in after.atoms {
@@ -21,11 +20,11 @@ pub spec fn is_reannotated(after: Molecule, before: Molecule) -> Bool {
     }
 }
 
-// Replaces any annotations that the atoms had.
-pub fn annotate_atoms(all: [Property], edit molecule: Molecule, purpose: Purpose) {
-  claim is_reannotated(molecule, old molecule)
+// Returns a copy of a record's molecule, with what its property lines say of each atom.
+pub fn annotated(molecule: Molecule, all: [Property], purpose: Purpose) -> Molecule {
+  from molecule
 
-  for at in 0..molecule.atoms.size { molecule.atoms[at].annotation = none }
+  claim differs_only_in_annotations(result, molecule)
 
   var notes = Map<Index, List<List<u8>>>()
   for property in all {
@@ -43,9 +42,12 @@ pub fn annotate_atoms(all: [Property], edit molecule: Molecule, purpose: Purpose
   }
 
   // They're sorted so that the order of the lines doesn't matter.
+  var noted = molecule
   for atom, texts in notes {
-    molecule.atoms[atom].annotation = Frozen.of(texts.sorted().join("\n"))
+    noted.atoms[atom].annotation = Frozen.of(texts.sorted().join("\n"))
   }
+
+  noted
 }
 
 // Returns the first atom that's named, or both atoms of the first bond.

@@ -9,7 +9,7 @@ import ./structure { Structure }
 // Returns the structure, which has to be the same in stripping and in grouping.
 fn drawn(atoms: Str, bonds: Str = "", lines: Str = "") -> Structure {
   text = draw(atoms, bonds, lines)
-  in_grouping = Structure.of(record.read(lines_of(text)).for_grouping())
+  in_grouping = Structure.of(record.read(lines_of(text)).annotated(:grouping))
   expect in_grouping == drawing.structure_of(text)
   in_grouping
 }

@@ -42,8 +42,10 @@ pub fn Cleaner.clean(edit self, record: Record) -> Cleaned {
 
   // The record's atoms and bonds are the chosen ones, renumbered.
   claim if succeeds {
-    result.record.tables.molecule
-      == fragments.keep(record.tables.molecule, (old @salts).choose(record.tables.molecule).kept)
+    result.record.tables.molecule == fragments.keep(
+      record.tables.molecule,
+      (old @salts).choose(record.annotated(:stripping)).kept,
+    )
   }
 
   // Its other property lines name the same atoms and bonds as before.
@@ -52,7 +54,7 @@ pub fn Cleaner.clean(edit self, record: Record) -> Cleaned {
       result.record.properties,
       record.properties,
       record.tables.molecule,
-      (old @salts).choose(record.tables.molecule).kept,
+      (old @salts).choose(record.annotated(:stripping)).kept,
     )
   }
 
@@ -61,13 +63,13 @@ pub fn Cleaner.clean(edit self, record: Record) -> Cleaned {
   claim if succeeds and result.group is some(number) {
     if number <= before.size {
       is_same(
-        @salts.comparison.compound(result.record.for_grouping()).structure,
+        @salts.comparison.compound(result.record.annotated(:grouping)).structure,
         before[number - 1],
       ) and @groups.structures == before
     } else {
       number == before.size + 1
         and @groups.structures
-          == before + [@salts.comparison.compound(result.record.for_grouping()).structure]
+          == before + [@salts.comparison.compound(result.record.annotated(:grouping)).structure]
     }
   } else {
     @groups.structures == before
@@ -80,21 +82,24 @@ pub fn Cleaner.clean(edit self, record: Record) -> Cleaned {
 
   claim if succeeds and result.group is some(number) and number > before.size {
     every first in before {
-      not is_recognized(@salts.comparison.compound(result.record.for_grouping()).structure, first)
+      not is_recognized(
+        @salts.comparison.compound(result.record.annotated(:grouping)).structure,
+        first,
+      )
     }
   }
 
   // Its copies are those of the compound that it's grouped by.
   claim if succeeds {
-    result.copies == @salts.comparison.compound(result.record.for_grouping()).copies
+    result.copies == @salts.comparison.compound(result.record.annotated(:grouping)).copies
   }
 
   // The list is the same for every record.
   claim identical(@salts, old @salts)
 
-  choice = @salts.choose(record.tables.molecule)
+  choice = @salts.choose(record.annotated(:stripping))
   stripped = record.keep(choice.kept)
-  Compound { structure, copies } = @salts.comparison.compound(stripped.for_grouping())
+  Compound { structure, copies } = @salts.comparison.compound(stripped.annotated(:grouping))
   group = if stripped.tables.molecule.atoms.is_empty() {
     none
   } else {

@@ -3,7 +3,7 @@ import ./record
 
 fn Comparison.compound_of(self, atoms: Str, bonds: Str = "") -> Compound {
   text = draw(atoms, bonds)
-  @compound(record.read(lines_of(text)).for_grouping())
+  @compound(record.read(lines_of(text)).annotated(:grouping))
 }
 
 test "fragments count as one only by parent, and only if they all have the same one" {

@@ -29,7 +29,7 @@ pub fn three(number: Int) -> Text { "{number}".pad_start(3) }
 pub fn lines_of(text: Str) -> List<[u8]> { text.lines().map(line => line.bytes) }
 
 pub fn structure_of(text: Str) -> Structure {
-  Structure.of(record.read(lines_of(text)).tables.molecule)
+  Structure.of(record.read(lines_of(text)).annotated(:stripping))
 }
 
 pub fn drawn(atoms: Str, bonds: Str = "", properties: Str = "") -> Structure {

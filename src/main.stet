@@ -156,7 +156,10 @@ fn read_list(file: cli.File, kind: Str, add: fn(Str, Molecule)) {
 
       entry.check_separator()
       title = entry.title()
-      add(if title.is_empty() { "{kind} {entry.number}" } else { title }, salt.tables.molecule)
+      add(
+        if title.is_empty() { "{kind} {entry.number}" } else { title },
+        salt.annotated(:stripping),
+      )
     } catch bad {
       fail Stop { message: describe(file, entry, bad) }
     }

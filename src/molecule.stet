@@ -21,7 +21,8 @@ pub const aromatic = 4
 
 pub type Isotope = natural | mass(Mass) | difference(MassDifference)
 
-// What property lines say an atom stands for. It's only compared, and never written.
+// What property lines say an atom stands for. It's only set in the copy of a molecule that
+// `Record.annotated` makes for comparing, and is never written.
 pub type Annotation = Frozen<List<u8>>
 
 // An atom holds its own charge, radical and isotope, wherever the file gave them, so renumbering

@@ -5,7 +5,7 @@ import ./record
 
 fn parent_of(atoms: Str, bonds: Str = "", lines: Str = "") -> Structure {
   text = draw(atoms, bonds, lines)
-  of(record.read(lines_of(text)).tables.molecule)
+  of(record.read(lines_of(text)).annotated(:stripping))
 }
 
 fn is_own_parent(atoms: Str, bonds: Str = "", lines: Str = "") -> Bool {
@@ -106,13 +106,16 @@ test "no hydrogen is implied on a sulfur or selenium with aromatic bonds" {
   expect is_own_parent("S C C", "1-2 2:3")
 
   stated = draw("S C C C C", circled).replace("S   0  0", "S   0  0  0  0  0  4")
-  expect same(of(record.read(lines_of(stated)).tables.molecule), parent_of("S C C C C", plain))
+  expect same(
+    of(record.read(lines_of(stated)).annotated(:stripping)),
+    parent_of("S C C C C", plain),
+  )
 }
 
 // No hydrogen is implied on an X, so only the type of the bond from 1 to 2 tells these apart.
 fn with_first_bond(kind: Int, other_bonds: Str, lines: Str = "") -> Structure {
   text = draw("X X X X X X", "1-2 {other_bonds}", lines).replace("  1  2  1", "  1  2  {kind}")
-  of(record.read(lines_of(text)).tables.molecule)
+  of(record.read(lines_of(text)).annotated(:stripping))
 }
 
 test "only single, double and aromatic bonds in a ring match another type" {

@@ -9,25 +9,29 @@ import ./molecule { Molecule }
 import ./output { add_line }
 import ./problem { BadRecord, Problem }
 import ./properties { Property }
+import ./sgroups { Purpose }
 import ./tables { Tables, header_lines }
 
 pub const separator = "$$$$"
 const group_field = "SALTSTRIP_GROUP"
 const end_of_properties = "M  END"
 
+// A record holds no annotations, since they depend on why it's compared. `annotated` works them
+// out.
 pub data Record {
   header: [[u8]; 3],
   tables: Tables,
   properties: List<Property>,
   fields: List<Field>,
-} where every line in header { not line.has('\n') }
+}
+  where every line in header { not line.has('\n') },
+    every atom in tables.molecule.atoms { atom.annotation is none }
 
 // Reads a record's lines, which don't include the separator.
 pub fn read(lines: [[u8]]) -> Record {
   var found = tables.read(lines)
   (others, end) = read_properties(lines, found.end(), edit found.molecule)
   bond_orders.read_overrides(others, edit found.molecule.bonds)
-  annotations.annotate_atoms(others, edit found.molecule, :stripping)
   for at in end + 1..lines.size {
     if is_end(lines[at]) { fail BadRecord { line: at, problem: :no_separator } }
   }
@@ -81,17 +85,15 @@ pub fn Record.keep(self, kept: [Bool]) -> Record {
   }
 }
 
-// Returns the molecule that the record is grouped by. Its annotations come from the property lines
-// that are left, so brackets that went with a salt don't count.
-pub fn Record.for_grouping(self) -> Molecule {
+// Returns the molecule to compare. Its annotations come from the property lines that the record has
+// now, so brackets that went with a salt don't count.
+pub fn Record.annotated(self, purpose: Purpose) -> Molecule {
   from self
 
   // Apart from those, it has just the record's atoms and bonds.
-  claim annotations.is_reannotated(result, @tables.molecule)
+  claim annotations.differs_only_in_annotations(result, @tables.molecule)
 
-  var molecule = @tables.molecule
-  annotations.annotate_atoms(@properties, edit molecule, :grouping)
-  molecule
+  annotations.annotated(@tables.molecule, @properties, purpose)
 }
 
 // Returns the record with its separator. Lines end in LF. A group from an earlier run is dropped,

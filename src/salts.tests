@@ -8,7 +8,7 @@ fn sample_list() -> Salts {
     ("sodium acetate", draw("Na:3 C C O O:5", "2-3 3=4 3-5")),
     ("water again", draw("H O H", "1-2 2-3")),
   ] {
-    salts.add(name, record.read(lines_of(text)).tables.molecule)
+    salts.add(name, record.read(lines_of(text)).annotated(:stripping))
   }
 
   salts
@@ -16,7 +16,7 @@ fn sample_list() -> Salts {
 
 fn choice(atoms: Str, bonds: Str = "") -> Choice {
   text = draw(atoms, bonds)
-  sample_list().choose(record.read(lines_of(text)).tables.molecule)
+  sample_list().choose(record.read(lines_of(text)).annotated(:stripping))
 }
 
 test "every copy of a listed fragment is removed" {

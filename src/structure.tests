@@ -72,7 +72,7 @@ test "any of a molecule's implied hydrogens can be drawn without changing it" (s
 }
 
 fn first_hydrogens(comparison: Comparison, text: Str) -> Int {
-  comparison.structure(record.read(lines_of(text)).tables.molecule).atoms[0].hydrogens
+  comparison.structure(record.read(lines_of(text)).annotated(:stripping)).atoms[0].hydrogens
 }
 
 // States the first atom's valence.
