@@ -94,7 +94,7 @@ pub fn Cleaner.clean(edit self, record: Record) -> Cleaned {
     result.copies == @salts.comparison.compound(result.record.annotated(:grouping)).copies
   }
 
-  // The list is the same for every record.
+  // The lists are the same for every record.
   claim identical(@salts, old @salts)
 
   choice = @salts.choose(record.annotated(:stripping))

@@ -109,18 +109,18 @@ pub fn Colored.undecided_pieces(self) -> List<Colored> {
   edges = @edges.filter(edge => is_left[edge.first] and is_left[edge.second])
   var sets = graph.UnionFind.new()
   for edge in edges { _ = sets.union(edge.first, edge.second) }
-  labels = sets.labels(@nodes.size)
+  piece_of = sets.labels(@nodes.size)
 
   var pieces = Map<Size, Colored>(), positions = List.filled(@nodes.size, Size(0))
   for at, node in @nodes {
     if not is_left[at] { continue }
-    edit piece = pieces.get_or_insert(labels[at], Colored { nodes: [], edges: [] })
+    edit piece = pieces.get_or_insert(piece_of[at], Colored { nodes: [], edges: [] })
     positions[at] = piece.nodes.size
     piece.nodes.push(node)
   }
 
   for edge in edges {
-    edit piece = pieces.get(labels[edge.first]) else panic("an edge's nodes are in a piece")
+    edit piece = pieces.get(piece_of[edge.first]) else panic("an edge's nodes are in a piece")
     piece.edges.push(Edge { ..edge, first: positions[edge.first], second: positions[edge.second] })
   }
 

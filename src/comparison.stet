@@ -1,6 +1,6 @@
 // What a run compares: structures as they're drawn, or their parents.
 import ./coloring { Colored }
-import ./fragments
+import ./fragments { Split }
 import ./matching { is_same }
 import ./molecule { Molecule }
 import ./parent
@@ -16,44 +16,38 @@ pub fn Comparison.structure(self, molecule: Molecule) -> Structure {
   }
 }
 
-pub fn Comparison.fragment(self, molecule: Molecule, labels: [Size], wanted: Size) -> Structure {
-  // The claims that call this rely on its being the structure of just the atoms with that label.
+pub fn Comparison.fragment(self, molecule: Molecule, split: Split, wanted: Size) -> Structure {
+  // The claims that call this rely on its being the structure of just that fragment's atoms.
   claim every own: List<Bool> {
-    if own.size == labels.size and every at, is_own in own { is_own == (labels[at] == wanted) } {
+    if own.size == split.fragment_of.size
+        and every at, is_own in own { is_own == (split.fragment_of[at] == wanted) } {
       result == @structure(fragments.keep(molecule, own))
     }
   }
 
-  @structure(fragments.keep(molecule, labels.map(label => label == wanted)))
+  @structure(fragments.keep(molecule, split.fragment_of.map(fragment => fragment == wanted)))
 }
 
 // What a record is grouped by, and how many copies of that it holds.
 pub data Compound { structure: Structure, copies: Int }
 
-// A fragment's label is its first atom.
-spec fn fragment_count(labels: [Size]) -> Int {
-  range_list(0, labels.size).count(at => labels[at] == at)
-}
-
 // Fragments that all have the same parent count as one of them. Otherwise every copy counts.
 pub fn Comparison.compound(self, molecule: Molecule) -> Compound {
   // A fragment is only left out if its parent matches the first one's, and then each is a copy.
-  spec own = fragments.labels(molecule)
+  spec own = fragments.of(molecule)
   claim if result.copies == 1 {
     result.structure == @structure(molecule)
   } else {
     self is :by_parent
       and result.structure == @fragment(molecule, own, 0)
-      and result.copies == fragment_count(own)
-      and every label in own {
-        label == 0 or is_same(result.structure, @fragment(molecule, own, label))
-      }
+      and result.copies == own.count
+      and every other in 1..own.count { is_same(result.structure, @fragment(molecule, own, other)) }
   }
 
   // By parent, several fragments only stay whole if one of them isn't recognized as the first.
-  claim if self is :by_parent and result.copies == 1 and own.any(label => label != 0) {
-    any label in own {
-      label != 0 and not is_recognized(@fragment(molecule, own, 0), @fragment(molecule, own, label))
+  claim if self is :by_parent and result.copies == 1 and own.count > 1 {
+    any other in 1..own.count {
+      not is_recognized(@fragment(molecule, own, 0), @fragment(molecule, own, other))
     }
   }
 
@@ -63,39 +57,28 @@ pub fn Comparison.compound(self, molecule: Molecule) -> Compound {
 
 // Returns the first fragment, if there are others and they all match it.
 fn Comparison.repeated_fragment(self, molecule: Molecule) -> Compound? {
-  spec own = fragments.labels(molecule)
+  spec own = fragments.of(molecule)
   claim if result is some(found) {
     found.copies > 1
-      and found.copies == fragment_count(own)
+      and found.copies == own.count
       and found.structure == @fragment(molecule, own, 0)
-      and every label in own {
-        label == 0 or is_same(found.structure, @fragment(molecule, own, label))
-      }
+      and every other in 1..own.count { is_same(found.structure, @fragment(molecule, own, other)) }
   }
 
-  claim if result is none and own.any(label => label != 0) {
-    any label in own {
-      label != 0 and not is_recognized(@fragment(molecule, own, 0), @fragment(molecule, own, label))
+  claim if result is none and own.count > 1 {
+    any other in 1..own.count {
+      not is_recognized(@fragment(molecule, own, 0), @fragment(molecule, own, other))
     }
   }
 
-  labels = fragments.labels(molecule)
-  if labels.all(label => label == 0) { return none }
+  split = fragments.of(molecule)
+  if split.count <= 1 { return none }
 
-  first = @fragment(molecule, labels, 0)
+  first = @fragment(molecule, split, 0)
   colored = Colored.of(first)
-  var copies = 1
-  for at in 1..labels.size {
-    invariant copies == fragment_count(labels[..at])
-    invariant (copies > 1) == labels[..at].any(label => label != 0)
-    invariant every other in 1..at {
-      if labels[other] == other { is_same(first, @fragment(molecule, labels, labels[other])) }
-    }
-
-    if labels[at] != at { continue }
-    if not matching.matches(first, colored, @fragment(molecule, labels, labels[at])) { return none }
-    copies += 1
+  for other in 1..split.count {
+    if not matching.matches(first, colored, @fragment(molecule, split, other)) { return none }
   }
 
-  Compound { structure: first, copies }
+  Compound { structure: first, copies: split.count }
 }

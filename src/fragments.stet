@@ -12,20 +12,63 @@ pub spec fn is_joined(molecule: Molecule, first: Int, second: Int) -> Bool {
     }
 }
 
-// Labels each atom with the position of its fragment's first atom.
-pub fn labels(molecule: Molecule) -> List<Size> {
+// A molecule's fragments, numbered from 0. `fragment_of` has an item for each atom.
+pub data Split { count: Size, fragment_of: List<Size> }
+
+pub fn of(molecule: Molecule) -> Split {
+  spec numbers = result.fragment_of
+  claim numbers.size == molecule.atoms.size
+  claim every bond in molecule.bonds { numbers[bond.first] == numbers[bond.second] }
+
+  // So atoms of one fragment share a number, and no others do.
+  claim every first in 0..numbers.size {
+    every second in 0..numbers.size {
+      (numbers[first] == numbers[second]) == is_joined(molecule, first, second)
+    }
+  }
+
+  // The count is exact, and fragments are numbered in the order of their first atoms.
+  claim is_numbered_in_order(numbers, result.count)
+
+  firsts = first_atoms(molecule)
+  var fragment_of = List.filled(firsts.size, Size(0)), count: Size = 0
+  for at, first in firsts {
+    invariant is_numbered_in_order(fragment_of[..at], count)
+    invariant every one in 0..at {
+      every other in 0..at {
+        (fragment_of[one] == fragment_of[other]) == (firsts[one] == firsts[other])
+      }
+    }
+
+    if first == at {
+      fragment_of[at] = count
+      count += 1
+    } else {
+      fragment_of[at] = fragment_of[first]
+    }
+  }
+
+  Split { count, fragment_of }
+}
+
+// Whether just the numbers below `count` are used, and each only after the one below it.
+spec fn is_numbered_in_order(numbers: [Size], count: Int) -> Bool {
+  every at, number in numbers {
+    number < count and (number == 0 or numbers[..at].has(number - 1))
+  } and every number in 0..count { numbers.has(number) }
+}
+
+// Returns for each atom the position of its fragment's first atom.
+fn first_atoms(molecule: Molecule) -> List<Size> {
   claim result.size == molecule.atoms.size
   claim every bond in molecule.bonds { result[bond.first] == result[bond.second] }
-
-  // So atoms of one fragment share a label, and no others do.
   claim every first in 0..result.size {
     every second in 0..result.size {
       (result[first] == result[second]) == is_joined(molecule, first, second)
     }
   }
 
-  // A label is the first of the atoms that have it.
-  claim every at, label in result { label <= at and result[label] == label }
+  claim every at, first in result { first <= at and result[first] == first }
 
   var sets = graph.UnionFind.new()
   for bond in molecule.bonds {
@@ -38,37 +81,37 @@ pub fn labels(molecule: Molecule) -> List<Size> {
 
   found = sets.labels(molecule.atoms.size)
 
-  prove every first in 0..found.size {
-    cuts_no_bond(molecule, found.map(label => label == found[first]))
+  prove every at in 0..found.size {
+    cuts_no_bond(molecule, found.map(first => first == found[at]))
   } by {
-    one_label_cuts_no_bond(molecule, found, found[first])
+    one_fragment_cuts_no_bond(molecule, found, found[at])
   }
 
   found
 }
 
-// Keeping just the atoms that have one label parts them from all the others.
-proof fn one_label_cuts_no_bond(molecule: Molecule, found: [Size], wanted: Size) {
+// Keeping just the atoms that have one first atom parts them from all the others.
+proof fn one_fragment_cuts_no_bond(molecule: Molecule, found: [Size], wanted: Size) {
   require found.size == molecule.atoms.size
   require every bond in molecule.bonds { found[bond.first] == found[bond.second] }
 
-  claim cuts_no_bond(molecule, found.map(label => label == wanted))
+  claim cuts_no_bond(molecule, found.map(first => first == wanted))
 }
 
 // The sum of a fragment's charges, as they're drawn.
-pub spec fn drawn_charge(molecule: Molecule, labels: [Size], wanted: Size) -> Int {
-  range_list(0, min(labels.size, molecule.atoms.size))
-    .sum(at => if labels[at] == wanted { Int(molecule.atoms[at].charge) } else { 0 })
+pub spec fn drawn_charge(molecule: Molecule, split: Split, wanted: Size) -> Int {
+  range_list(0, min(split.fragment_of.size, molecule.atoms.size))
+    .sum(at => if split.fragment_of[at] == wanted { Int(molecule.atoms[at].charge) } else { 0 })
 }
 
-pub fn charge(molecule: Molecule, labels: [Size], wanted: Size) -> Int {
-  require labels.size == molecule.atoms.size
+pub fn charge(molecule: Molecule, split: Split, wanted: Size) -> Int {
+  require split.fragment_of.size == molecule.atoms.size
 
-  claim result == drawn_charge(molecule, labels, wanted)
+  claim result == drawn_charge(molecule, split, wanted)
 
   var total = 0
   for at, atom in molecule.atoms {
-    if labels[at] == wanted { total += atom.charge }
+    if split.fragment_of[at] == wanted { total += atom.charge }
   }
 
   total

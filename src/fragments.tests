@@ -3,7 +3,9 @@ import ./tables
 
 test "a fragment's atoms needn't be next to each other" {
   text = draw("C Na O O H C", "6-3 4-5 1-6")
-  expect labels(tables.read(lines_of(text)).molecule) == [0, 1, 0, 3, 3, 0]
+  molecule = tables.read(lines_of(text)).molecule
+  expect first_atoms(molecule) == [0, 1, 0, 3, 3, 0]
+  expect of(molecule) == Split { count: 3, fragment_of: [0, 1, 0, 2, 2, 0] }
 }
 
 test "charges and bonds follow their atoms" {
@@ -15,12 +17,14 @@ test "charges and bonds follow their atoms" {
 
 type Place = Int where 1 <= it <= 7
 
-test "each atom's label is the first atom that a walk along the bonds reaches" (
+test "fragments are numbered by the first atom that a walk along the bonds reaches" (
   pairs: List<(Place, Place)>,
 ) {
   bonds = Set.of(pairs.filter(((a, b)) => a != b).map(((a, b)) => (min(a, b), max(a, b)))).keys()
   text = draw("C ".repeat(7), bonds.map(((low, high)) => "{high}-{low}").join(" "))
-  for at, label in labels(tables.read(lines_of(text)).molecule) {
+  molecule = tables.read(lines_of(text)).molecule
+  var firsts = List<Size>()
+  for at, first in first_atoms(molecule) {
     var reached: List<Int> = [at + 1]
     for _ in 0..7 {
       for (low, high) in bonds {
@@ -29,6 +33,10 @@ test "each atom's label is the first atom that a walk along the bonds reaches" (
       }
     }
 
-    expect reached.min() == label + 1
+    expect reached.min() == first + 1
+    firsts.push_unique(first)
+    expect of(molecule).fragment_of[at] == firsts.find(first)
   }
+
+  expect of(molecule).count == firsts.size
 }

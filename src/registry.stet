@@ -1,4 +1,5 @@
-// A numbered collection of distinct structures. It holds the salt list, and the groups.
+// A numbered collection of distinct structures. A run has one for the fragments of both lists, one
+// for just the solvents, and one for the groups.
 import ./coloring { Colored }
 import ./matching { is_same }
 import ./structure { Structure }
