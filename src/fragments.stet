@@ -136,6 +136,7 @@ pub fn new_positions(kept: [Bool]) -> List<Index?> {
   }
 
   var positions = List<Index?>(), next = 0
+  positions.reserve(kept.size)
   for is_kept in kept {
     if is_kept {
       positions.push(Index(next))
@@ -207,6 +208,7 @@ fn select(atoms: [Atom], kept: [Bool]) -> List<Atom> {
   }
 
   var selected = List<Atom>()
+  selected.reserve(kept.count(is_kept => is_kept))
   for at, atom in atoms {
     if kept[at] { selected.push(atom) }
   }
