@@ -1,38 +1,19 @@
-// The command line, the files and the exit codes. No other module uses a port.
+// Reads the lists and the catalogs, saves the outputs and chooses the exit code. The only other
+// module that uses a port is file_checks.
 import cli
 import file_details
 import io
 import system
 import ./cleaner { Cleaner }
+import ./file_checks { check_inputs, check_outputs, destination, is_input }
 import ./molecule { Molecule }
-import ./problem { BadRecord }
+import ./options { Options }
+import ./problem { BadRecord, Stop }
 import ./record { Record }
 import ./report { Report, Source }
 import ./salts { Salts }
 import ./splitter { Entry, Splitter }
 import ./tables
-
-// Removes listed salts and solvents from SDF records, and groups the records by what remains.
-data Options {
-  catalogs: Files,      // SDF files to read
-  salts: cli.File,      // an SDF file of the fragments to remove
-  solvents: cli.File?,  // a second list, which is also removed from records that are all salt
-  out: cli.File?,       // where to write the cleaned records, in place of standard output
-  groups: cli.File?,    // where to write a CSV table of the groups
-  name_field: Text?,    // the data field that names a record in that table, in place of its title
-  parent: Bool,         // compare fragments by their parents, so that an acid matches its anion
-}
-
-type Files = List<cli.File> where it.size > 0
-
-Options is cli.Cli {
-  catalogs as "CATALOG",
-  salts as "-s --salts FILE",
-  solvents as "--solvents FILE",
-  out as "-o --out FILE",
-  groups as "-g --groups FILE",
-  name_field as "--name-field NAME"
-}
 
 // Files are only changed by `save_or_print`, and only once the outputs have passed their check.
 claim never uses files except [
@@ -58,9 +39,6 @@ claim before Cleaner.clean(_, _) {
 const some_records_skipped = 1
 const could_not_run = 2
 
-// Ends the run, with a message for the user.
-type Stop { message: Text }
-
 fn for_each_entry<E>(file: cli.File, handle: fn(Entry) fails E) {
   var splitter = Splitter.new()
   io.reader(file.path()).each_line(line => {
@@ -75,75 +53,6 @@ fn describe(file: cli.File, entry: Entry, bad: BadRecord) -> Text {
 }
 
 fn say(message: Str) { Log.line("saltstrip: {system.unquoted_line(message)}") }
-
-// Standard output has a path too, since the shell may have sent it to any file.
-fn destination(output: Path?) -> Path { output else "/dev/stdout" }
-
-// Whether the file at `first` is the one at `second`. A terminal or /dev/null doesn't count, since
-// it keeps nothing that could be spoiled.
-fn is_one_file(first: Path, second: Path) -> Bool {
-  (some(one), some(other)) = (io.stat(first), io.stat(second)) else return false
-  one.is_same_file(other) and one.kind is not :char_device
-}
-
-// Only missing files are compared by their full paths, since a pipe has none.
-fn is_one_new_file(first: Path, second: Path) -> Bool {
-  if io.stat(first) is not none or io.stat(second) is not none { return false }
-
-  // `is_within` doesn't see through a link to a missing file.
-  io.is_within(file_details.resolve_link(second), file_details.resolve_link(first))
-}
-
-fn Options.inputs(self) -> List<cli.File> {
-  var files: List<cli.File> = [@salts]
-  if @solvents is some(solvents) { files.push(solvents) }
-  files + @catalogs
-}
-
-// A pipe can only be read once, so its second reader would find it empty, or wait for ever.
-fn check_inputs(options: Options) {
-  var pipes = Map<(Int, Int), Text>()
-  for file in options.inputs() {
-    stat = io.stat(file.path()) else continue
-    if stat.kind is not :pipe { continue }
-    if pipes.get((stat.device, stat.inode)) is some(earlier) {
-      fail Stop { message: "{earlier} and {file.text()} are one pipe, which can't be read twice" }
-    }
-
-    pipes[(stat.device, stat.inode)] = file.text()
-  }
-}
-
-fn is_input(path: Path, options: Options) -> Bool {
-  options.inputs().any(file => is_one_file(path, file.path()))
-}
-
-fn check_outputs(options: Options) {
-  claim if succeeds {
-    is_input(destination(options.out?.path()), options) returned false
-  }
-
-  claim if succeeds and options.groups is some(file) {
-    is_input(file.path(), options) returned false
-  }
-
-  records = destination(options.out?.path())
-  if is_input(records, options) {
-    name = options.out?.text() else "standard output"
-    fail Stop { message: "{name} is an input, so it can't be written to" }
-  }
-
-  groups = options.groups else return
-  if is_input(groups.path(), options) {
-    fail Stop { message: "{groups.text()} is an input, so it can't be written to" }
-  }
-
-  if is_one_file(records, groups.path())
-      or (options.out is some(out) and is_one_new_file(out.path(), groups.path())) {
-    name = if options.out is none { "standard output" } else { "--out" }
-    fail Stop { message: "{name} and --groups have to be different files" }
-  }
-}
 
 // A damaged list stops the run, since going on would leave that salt in every record.
 fn read_list(file: cli.File, kind: Str, add: fn(Str, Molecule)) {

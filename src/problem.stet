@@ -1,4 +1,4 @@
-// Why a record can't be used.
+// Why a record can't be used, or a run can't go on.
 
 pub table Problem  | message: Str {
   cut_short        | "the record ends too soon"
@@ -22,3 +22,6 @@ pub table Problem  | message: Str {
 
 // `line` counts from 0, at the record's title.
 pub data BadRecord { line: Int, problem: Problem }
+
+// Ends the run, with a message for the user.
+pub data Stop { message: Text }
