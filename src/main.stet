@@ -87,7 +87,12 @@ fn read_salts(options: Options) -> Salts {
 }
 
 // Writes each record as soon as it's cleaned, so that a catalog needn't fit in memory.
-fn clean_catalogs(options: Options, take salts: Salts, write: fn([u8]) fails io.Error) -> Report {
+fn clean_catalogs(
+  options: Options,
+  take salts: Salts,
+  edit report: Report,
+  write: fn([u8]) fails io.Error,
+) {
   // What's turned into text is the record that was just cleaned, with its group.
   claim before Record.text(record, group) {
     last Cleaner.clean returned cleaned
@@ -95,7 +100,7 @@ fn clean_catalogs(options: Options, take salts: Salts, write: fn([u8]) fails io.
       and group == cleaned.group
   }
 
-  var cleaner = Cleaner.new(salts), report = Report.new(options.catalogs.map(file => file.text()))
+  var cleaner = Cleaner.new(salts)
   for position, file in options.catalogs {
     for_each_entry(file, entry => {
       var source = Source { file: position, number: entry.number, name: entry.title() }
@@ -115,8 +120,6 @@ fn clean_catalogs(options: Options, take salts: Salts, write: fn([u8]) fails io.
       }
     })
   }
-
-  report
 }
 
 fn run(options: Options) -> u8 {
@@ -126,11 +129,11 @@ fn run(options: Options) -> u8 {
   check_outputs(options)
   check_inputs(options)
   salts = read_salts(options)
+  var report = Report.new(options.catalogs.map(file => file.text()))
 
   // The table is saved first, so that if it can't be, the old records still go with the old table.
-  var report = Report.new([])
   io.save_or_print(options.out?.path(), write => {
-    report = clean_catalogs(options, salts, write)
+    clean_catalogs(options, salts, edit report, write)
     if options.groups is some(groups) {
       io.save_or_print(
         groups.path(),
