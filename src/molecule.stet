@@ -44,7 +44,6 @@ pub data Bond {
   first: Index,
   second: Index,
   kind: BondType,
-  // what an M  ZBO line puts in its type's place. It's only compared.
   order_override: BondOrder? = none,  // none unless an M  ZBO line sets it. It's only compared.
   other_columns: [u8],
 } where not other_columns.has('\n')
