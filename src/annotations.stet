@@ -20,11 +20,11 @@ pub spec fn differs_only_in_annotations(after: Molecule, before: Molecule) -> Bo
     }
 }
 
-// Returns a copy of a record's molecule, with what its property lines say of each atom.
-pub fn annotated(molecule: Molecule, all: [Property], purpose: Purpose) -> Molecule {
+// Returns a record's molecule, with what its property lines say of each atom.
+pub fn annotated(take molecule: Molecule, all: [Property], purpose: Purpose) -> Molecule {
   from molecule
 
-  claim differs_only_in_annotations(result, molecule)
+  claim differs_only_in_annotations(result, old molecule)
 
   var notes = Map<Index, List<List<u8>>>()
   for property in all {
@@ -42,12 +42,11 @@ pub fn annotated(molecule: Molecule, all: [Property], purpose: Purpose) -> Molec
   }
 
   // They're sorted so that the order of the lines doesn't matter.
-  var noted = molecule
   for atom, texts in notes {
-    noted.atoms[atom].annotation = Frozen.of(texts.sorted().join("\n"))
+    molecule.atoms[atom].annotation = Frozen.of(texts.sorted().join("\n"))
   }
 
-  noted
+  molecule
 }
 
 // Returns the first atom that's named, or both atoms of the first bond.

@@ -1,20 +1,17 @@
 import random
-import ./coloring { Colored }
-import ./drawing { draw, lines_of, three }
-import ./matching { matches }
-import ./record
+import ./drawing { draw, drawn, record_of, same, structure_of, three }
 import ./registry { Registry }
 import ./structure { Structure }
 
 // Returns the structure, which has to be the same in stripping and in grouping.
-fn drawn(atoms: Str, bonds: Str = "", lines: Str = "") -> Structure {
+fn for_both_purposes(atoms: Str, bonds: Str = "", lines: Str = "") -> Structure {
   text = draw(atoms, bonds, lines)
-  in_grouping = Structure.of(record.read(lines_of(text)).annotated(:grouping))
-  expect in_grouping == drawing.structure_of(text)
+  in_grouping = Structure.of(record_of(text).annotated(:grouping))
+  expect in_grouping == structure_of(text)
   in_grouping
 }
 
-fn glycol(lines: Str = "") -> Structure { drawn("O C C O", "1-2 2-3 3-4", lines) }
+fn glycol(lines: Str = "") -> Structure { for_both_purposes("O C C O", "1-2 2-3 3-4", lines) }
 
 fn bracketed(kind: Str, label: Str) -> Structure {
   glycol("M  STY  1   1 {kind}\nM  SAL   1  3   2   3   4\nM  SBL   1  1   1\nM  SMT   1 {label}")
@@ -24,7 +21,7 @@ test "an alias makes a different atom" {
   expect glycol("A    1\nOBn") != glycol()
   expect glycol("A    1\nOBn") != glycol("A    1\nOMe")
   expect glycol("A    1\nOBn") == glycol("A    1\nOBn  ")
-  expect drawn("O H", "1-2", "A    2\nBoc").atoms.size == 2
+  expect for_both_purposes("O H", "1-2", "A    2\nBoc").atoms.size == 2
 }
 
 test "R-groups differ by their number, and not by the order of their lines" {
@@ -44,16 +41,21 @@ test "what only changes the display is ignored" {
 }
 
 test "in stripping, SRU brackets that cut no bond are ignored" {
-  expect drawing.drawn("O", "", "M  STY  1   1 SRU\nM  SAL   1  1   1\nM  SMT   1 x") == drawn("O")
+  expect drawn("O", "", "M  STY  1   1 SRU\nM  SAL   1  1   1\nM  SMT   1 x")
+    == for_both_purposes("O")
 }
-
-fn same(left: Structure, right: Structure) -> Bool { matches(left, Colored.of(left), right) }
 
 test "an overridden bond only matches a bond that's overridden in the same way" {
   // Each atom has one bond of order 0 either way, so the atoms alone don't say which they are.
-  first = drawn("Pd Cl Pt Br", "1-2 2-3 3-4 4-1", "M  ZBO  2   1   0   3   0")
-  expect not same(first, drawn("Pd Cl Pt Br", "1-2 2-3 3-4 4-1", "M  ZBO  2   2   0   4   0"))
-  expect same(first, drawn("Br Pd Cl Pt", "1-2 2-3 3-4 4-1", "M  ZBO  2   2   0   4   0"))
+  first = for_both_purposes("Pd Cl Pt Br", "1-2 2-3 3-4 4-1", "M  ZBO  2   1   0   3   0")
+  expect not same(
+    first,
+    for_both_purposes("Pd Cl Pt Br", "1-2 2-3 3-4 4-1", "M  ZBO  2   2   0   4   0"),
+  )
+  expect same(
+    first,
+    for_both_purposes("Br Pd Cl Pt", "1-2 2-3 3-4 4-1", "M  ZBO  2   2   0   4   0"),
+  )
 }
 
 test "two blocks aren't one repeating unit of the same atoms" {
@@ -73,8 +75,14 @@ test "two blocks aren't one repeating unit of the same atoms" {
     M  SBL   2  2   3   5
     M  SMT   2 n
     """
-  expect not same(drawn(atoms, bonds, alternating), drawn(atoms, bonds, blocks))
-  expect same(drawn(atoms, bonds, blocks), drawn("Br S C O C Cl", bonds, blocks))
+  expect not same(
+    for_both_purposes(atoms, bonds, alternating),
+    for_both_purposes(atoms, bonds, blocks),
+  )
+  expect same(
+    for_both_purposes(atoms, bonds, blocks),
+    for_both_purposes("Br S C O C Cl", bonds, blocks),
+  )
 }
 
 test "every kind of query or override makes a different atom" {
@@ -97,12 +105,12 @@ const whole_unit = "M  STY  1   1 SRU\nM  SAL   1  3   2   3   4\nM  SBL   1  2 
 
 test "polyethylene glycol isn't polyvinyl alcohol, though both units are ethanol with their ends" {
   expect not same(
-    drawn("H O C C H", "1-2 2-3 3-4 4-5", whole_unit),
-    drawn("H C C O H", "1-2 2-3 3-4 3-5", whole_unit),
+    for_both_purposes("H O C C H", "1-2 2-3 3-4 4-5", whole_unit),
+    for_both_purposes("H C C O H", "1-2 2-3 3-4 3-5", whole_unit),
   )
 }
 
-fn vinyl(lines: Str) -> Structure { drawn("* C C Cl *", "1-2 2-3 3-4 3-5", lines) }
+fn vinyl(lines: Str) -> Structure { for_both_purposes("* C C Cl *", "1-2 2-3 3-4 3-5", lines) }
 
 test "polymers differ by how their units are joined" {
   expect not same(
@@ -121,7 +129,7 @@ test "a polymer that lists no crossing bonds isn't its monomer" {
 
 test "a polymer's own hydrogens may be drawn inside its brackets" {
   lines = "M  STY  1   1 SRU\nM  SAL   1  4   2   3   4   6\nM  SBL   1  2   1   4"
-  expect same(drawn("* C C Cl * H", "1-2 2-3 3-4 3-5 3-6", lines), vinyl(whole_unit))
+  expect same(for_both_purposes("* C C Cl * H", "1-2 2-3 3-4 3-5 3-6", lines), vinyl(whole_unit))
 }
 
 // Every polymer here is cut from the chain Si-C-N. That has no symmetry, so two of them are the
@@ -212,7 +220,7 @@ fn Polymer.drawn(self, edit rng: random.Rng) -> Structure {
   }
 
   rng.shuffle(edit lines)
-  drawn(
+  for_both_purposes(
     order.map(atom => symbols[atom]).join(" "),
     bonds.map(((first, second)) => "{numbers[first]}-{numbers[second]}").join(" "),
     lines.join("\n"),
@@ -221,7 +229,7 @@ fn Polymer.drawn(self, edit rng: random.Rng) -> Structure {
 
 test "each polymer has a group of its own, however it's drawn" {
   var rng = random.new(1), groups = Registry.new()
-  _ = groups.find_or_add(drawn("Si C N", "1-2 2-3"))
+  _ = groups.find_or_add(for_both_purposes("Si C N", "1-2 2-3"))
   for at, polymer in all_polymers() {
     for _ in 0..6 { expect groups.find_or_add(polymer.drawn(edit rng)) == at + 1 }
   }

@@ -1,6 +1,5 @@
 import random
-import ./drawing { draw, lines_of, three }
-import ./record
+import ./drawing { draw, record_of, three }
 
 // Returns the lines that give each atom, numbered from 1, its value, `per_line` at a time.
 fn listing(tag: Str, entries: [(Int, Int)], per_line: Int) -> List<Text> {
@@ -31,7 +30,7 @@ test "charges, radicals and isotopes follow their atoms, however they're listed"
 
   rng.shuffle(edit before)
   text = draw("C ".repeat(size), "", before.join("\n"))
-  written = record.read(lines_of(text)).keep(kept).text().utf8_lossy()
+  written = record_of(text).keep(kept).text().utf8_lossy()
   expect written.lines()[4 + kept.count(is_kept => is_kept)..].join("\n")
     == (after + ["M  END", "$$$$"]).join("\n")
 }

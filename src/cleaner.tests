@@ -1,6 +1,6 @@
 import random
 import ./comparison { Comparison }
-import ./drawing { draw, lines_of, three }
+import ./drawing { draw, molecule_of, record_of, three }
 import ./splitter { Entry }
 
 // Pieces with the same `compound` are one structure, drawn in different ways.
@@ -47,7 +47,7 @@ fn draw_pieces(pieces: [Piece], order: [Drawn], is_chosen: fn(Piece) -> Bool) ->
 fn new_cleaner(comparison: Comparison = :as_drawn) -> Cleaner {
   var salts = Salts.new(comparison)
   text = draw("O Na:3")
-  salts.add("salt", record.read(lines_of(text)).annotated(:stripping))
+  salts.add("salt", molecule_of(text))
   Cleaner.new(salts)
 }
 
@@ -109,7 +109,7 @@ test "a damaged record is refused, or else cleaned for good" {
 
 // Returns the group that the record joins, and what's written for it, without the separator.
 fn grouped(edit cleaner: Cleaner, text: Str) -> (Int?, Text) {
-  parsed = record.read(lines_of(text))
+  parsed = record_of(text)
   cleaned = cleaner.clean(parsed)
   (cleaned.group, cleaned.record.text().utf8_lossy().replace("$$$$\n", ""))
 }
@@ -187,7 +187,7 @@ test "records in brackets that cut no bond are grouped just if what remains of t
 test "it doesn't matter that brackets cut a bond in a fragment that was removed" {
   var salts = Salts.new(:as_drawn)
   resin = draw("* S", "1-2", in_brackets(1, "SRU", [2]))
-  salts.add("resin", record.read(lines_of(resin)).annotated(:stripping))
+  salts.add("resin", molecule_of(resin))
   var cleaner = Cleaner.new(salts)
   alone = draw("N", "", in_brackets(1, "SRU", [1]))
   for text in [alone, draw("N * S", "2-3", in_brackets(1, "SRU", [1, 3]))] {
@@ -242,7 +242,7 @@ test "an abbreviation's label tells placeholders apart, and no other atoms" {
   for listed in Marking.all {
     salt = draw("N {symbol}", "1-2", listed.lines([2]))
     var salts = Salts.new(comparison)
-    salts.add("salt", record.read(lines_of(salt)).annotated(:stripping))
+    salts.add("salt", molecule_of(salt))
     for other in Marking.all {
       are_alike = not is_placeholder or listed.means == other.means
 
@@ -250,8 +250,7 @@ test "an abbreviation's label tells placeholders apart, and no other atoms" {
       var cleaner = new_cleaner(comparison)
       wet = draw("O {symbol} N", "2-3", other.lines([2, 3]))
       expect (grouped(edit cleaner, salt).0 == grouped(edit cleaner, wet).0) == are_alike
-      expect salts.choose(record.read(lines_of(wet)).annotated(:stripping)).kept
-        == [true, not are_alike, not are_alike]
+      expect salts.choose(molecule_of(wet)).kept == [true, not are_alike, not are_alike]
     }
   }
 }

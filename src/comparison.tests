@@ -1,9 +1,8 @@
-import ./drawing { bicyclopentyl_bonds, decalin_bonds, draw, drawn, lines_of }
-import ./record
+import ./drawing { bicyclopentyl_bonds, decalin_bonds, draw, drawn, record_of }
 
 fn Comparison.compound_of(self, atoms: Str, bonds: Str = "") -> Compound {
   text = draw(atoms, bonds)
-  @compound(record.read(lines_of(text)).annotated(:grouping))
+  @compound(record_of(text).annotated(:grouping))
 }
 
 test "fragments count as one only by parent, and only if they all have the same one" {

@@ -1,5 +1,10 @@
-// Writes records for tests from a short description, without using the program's own writer.
-import ./record
+// The helpers that tests share. They write records from a short description, without using the
+// program's own writer, and read them back.
+import ./annotations
+import ./coloring { Colored }
+import ./matching
+import ./molecule { Molecule }
+import ./record { Record }
 import ./structure { Structure }
 
 // `atoms` is like "C O:5 Na:3", where a number after a colon fills the charge column. `bonds` is
@@ -28,12 +33,28 @@ pub fn three(number: Int) -> Text { "{number}".pad_start(3) }
 
 pub fn lines_of(text: Str) -> List<[u8]> { text.lines().map(line => line.bytes) }
 
-pub fn structure_of(text: Str) -> Structure {
-  Structure.of(record.read(lines_of(text)).annotated(:stripping))
+pub fn record_of(text: Str) -> Record {
+  from text
+
+  record.read(lines_of(text))
 }
+
+// Returns the molecule as it's compared with the lists.
+pub fn molecule_of(text: Str) -> Molecule {
+  from text
+
+  parsed = record_of(text)
+  annotations.annotated(parsed.tables.molecule, parsed.properties, :stripping)
+}
+
+pub fn structure_of(text: Str) -> Structure { Structure.of(molecule_of(text)) }
 
 pub fn drawn(atoms: Str, bonds: Str = "", properties: Str = "") -> Structure {
   structure_of(draw(atoms, bonds, properties))
+}
+
+pub fn same(left: Structure, right: Structure) -> Bool {
+  matching.matches(left, Colored.of(left), right)
 }
 
 // These two differ, though each atom of one has the same surroundings as an atom of the other.

@@ -1,9 +1,8 @@
-import ./drawing { draw, lines_of }
-import ./tables
+import ./drawing { draw, molecule_of }
 
 test "a fragment's atoms needn't be next to each other" {
   text = draw("C Na O O H C", "6-3 4-5 1-6")
-  molecule = tables.read(lines_of(text)).molecule
+  molecule = molecule_of(text)
   expect first_atoms(molecule) == [0, 1, 0, 3, 3, 0]
   expect of(molecule) == Split { count: 3, fragment_of: [0, 1, 0, 2, 2, 0] }
 }
@@ -11,8 +10,7 @@ test "a fragment's atoms needn't be next to each other" {
 test "charges and bonds follow their atoms" {
   before = draw("Na:3 C O O:5 H N:3", "3-5 4-2 2=6")
   after = draw("C O:5 N:3", "2-1 1=3")
-  expect keep(tables.read(lines_of(before)).molecule, [false, true, false, true, false, true])
-    == tables.read(lines_of(after)).molecule
+  expect keep(molecule_of(before), [false, true, false, true, false, true]) == molecule_of(after)
 }
 
 type Place = Int where 1 <= it <= 7
@@ -22,7 +20,7 @@ test "fragments are numbered by the first atom that a walk along the bonds reach
 ) {
   bonds = Set.of(pairs.filter(((a, b)) => a != b).map(((a, b)) => (min(a, b), max(a, b)))).keys()
   text = draw("C ".repeat(7), bonds.map(((low, high)) => "{high}-{low}").join(" "))
-  molecule = tables.read(lines_of(text)).molecule
+  molecule = molecule_of(text)
   var firsts = List<Size>()
   for at, first in first_atoms(molecule) {
     var reached: List<Int> = [at + 1]

@@ -1,7 +1,5 @@
 import random
-import ./drawing { bicyclopentyl_bonds, decalin_bonds, drawn }
-
-fn same(left: Structure, right: Structure) -> Bool { matches(left, Colored.of(left), right) }
+import ./drawing { bicyclopentyl_bonds, decalin_bonds, drawn, same }
 
 // Every atom is of one kind, so only the bonds tell them apart.
 fn skeleton(size: Int, bonds: [(Int, Int)]) -> Structure {

@@ -1,11 +1,8 @@
-import ./coloring { Colored }
-import ./drawing { draw, drawn, lines_of }
-import ./matching { matches }
-import ./record
+import ./drawing { draw, drawn, molecule_of, same }
 
 fn parent_of(atoms: Str, bonds: Str = "", lines: Str = "") -> Structure {
   text = draw(atoms, bonds, lines)
-  of(record.read(lines_of(text)).annotated(:stripping))
+  of(molecule_of(text))
 }
 
 fn is_own_parent(atoms: Str, bonds: Str = "", lines: Str = "") -> Bool {
@@ -37,8 +34,6 @@ test "an atom keeps its isotope, radical and alias when it gains or loses a prot
   expect parent_of("N", "", "M  CHG  1   1 {charge}\n{line}") == neutral
   expect neutral != parent_of("N")
 }
-
-fn same(left: Structure, right: Structure) -> Bool { matches(left, Colored.of(left), right) }
 
 test "a nitro or nitrate group counts as drawn with charges" {
   nitromethane = drawn("C N:3 O O", "1-2 2=3 2-4")
@@ -106,16 +101,13 @@ test "no hydrogen is implied on a sulfur or selenium with aromatic bonds" {
   expect is_own_parent("S C C", "1-2 2:3")
 
   stated = draw("S C C C C", circled).replace("S   0  0", "S   0  0  0  0  0  4")
-  expect same(
-    of(record.read(lines_of(stated)).annotated(:stripping)),
-    parent_of("S C C C C", plain),
-  )
+  expect same(of(molecule_of(stated)), parent_of("S C C C C", plain))
 }
 
 // No hydrogen is implied on an X, so only the type of the bond from 1 to 2 tells these apart.
 fn with_first_bond(kind: Int, other_bonds: Str, lines: Str = "") -> Structure {
   text = draw("X X X X X X", "1-2 {other_bonds}", lines).replace("  1  2  1", "  1  2  {kind}")
-  of(record.read(lines_of(text)).annotated(:stripping))
+  of(molecule_of(text))
 }
 
 test "only single, double and aromatic bonds in a ring match another type" {

@@ -1,12 +1,11 @@
 import random
-import ./drawing { draw, lines_of, three }
-import ./record
+import ./drawing { draw, record_of, three }
 
 // Returns the property lines that are left of a water with one hydrogen drawn and an ethanol, when
 // the water is removed. Atoms 3 to 5 become 1 to 3, and bonds 2 and 3 become 1 and 2.
 fn without_water(lines: Str) -> Text {
   text = draw("O H C C O", "1-2 3-4 4-5", lines)
-  written = record.read(lines_of(text)).keep([false, false, true, true, true]).text().utf8_lossy()
+  written = record_of(text).keep([false, false, true, true, true]).text().utf8_lossy()
   all = written.lines()
   all[9..all.size - 2].join("\n")
 }
@@ -70,7 +69,7 @@ test "data on a salt's brackets doesn't become data on what's left" {
 
 test "an unknown line passes through, unless it would have to be renumbered" {
   text = draw("C", "", "M  XYZ  1   1   7")
-  expect record.read(lines_of(text)).keep([true]).text() == (text + "$$$$\n").bytes
+  expect record_of(text).keep([true]).text() == (text + "$$$$\n").bytes
   expect without_water("M  XYZ  1   3   7") fails BadRecord { line: 12, problem: :unknown_property }
 }
 

@@ -1,5 +1,4 @@
-import ./drawing { draw, lines_of }
-import ./record
+import ./drawing { draw, molecule_of }
 
 fn sample_list() -> Salts {
   var salts = Salts.new(:as_drawn)
@@ -8,7 +7,7 @@ fn sample_list() -> Salts {
     ("sodium acetate", draw("Na:3 C C O O:5", "2-3 3=4 3-5")),
     ("water again", draw("H O H", "1-2 2-3")),
   ] {
-    salts.add(name, record.read(lines_of(text)).annotated(:stripping))
+    salts.add(name, molecule_of(text))
   }
 
   salts
@@ -16,7 +15,7 @@ fn sample_list() -> Salts {
 
 fn choice(atoms: Str, bonds: Str = "") -> Choice {
   text = draw(atoms, bonds)
-  sample_list().choose(record.read(lines_of(text)).annotated(:stripping))
+  sample_list().choose(molecule_of(text))
 }
 
 test "every copy of a listed fragment is removed" {

@@ -1,7 +1,6 @@
 import random
 import ./comparison { Comparison }
-import ./drawing { draw, drawn, lines_of, structure_of, three }
-import ./record
+import ./drawing { draw, drawn, molecule_of, structure_of, three }
 
 fn hydrogens(structure: Structure) -> List<Int> { structure.atoms.map(atom => Int(atom.hydrogens)) }
 
@@ -72,7 +71,7 @@ test "any of a molecule's implied hydrogens can be drawn without changing it" (s
 }
 
 fn first_hydrogens(comparison: Comparison, text: Str) -> Int {
-  comparison.structure(record.read(lines_of(text)).annotated(:stripping)).atoms[0].hydrogens
+  comparison.structure(molecule_of(text)).atoms[0].hydrogens
 }
 
 // States the first atom's valence.
