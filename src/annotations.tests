@@ -1,5 +1,5 @@
 import random
-import ./drawing { draw, drawn, record_of, same, structure_of, three }
+import ./drawing { draw, drawn, record_of, same, sgroup, sgroup_list, structure_of, three }
 import ./registry { Registry }
 import ./structure { Structure }
 
@@ -41,8 +41,7 @@ test "what only changes the display is ignored" {
 }
 
 test "in stripping, SRU brackets that cut no bond are ignored" {
-  expect drawn("O", "", "M  STY  1   1 SRU\nM  SAL   1  1   1\nM  SMT   1 x")
-    == for_both_purposes("O")
+  expect drawn("O", "", sgroup(1, "SRU", [1], "x")) == for_both_purposes("O")
 }
 
 test "an overridden bond only matches a bond that's overridden in the same way" {
@@ -123,8 +122,8 @@ test "polymers differ by how their units are joined" {
 }
 
 test "a polymer that lists no crossing bonds isn't its monomer" {
-  expect not same(glycol("M  STY  1   1 MON\nM  SAL   1  4   1   2   3   4"), glycol())
-  expect not same(glycol("M  STY  1   1 SRU\nM  SAL   1  3   2   3   4"), glycol())
+  expect not same(glycol(sgroup(1, "MON", [1, 2, 3, 4])), glycol())
+  expect not same(glycol(sgroup(1, "SRU", [2, 3, 4])), glycol())
 }
 
 test "a polymer's own hydrogens may be drawn inside its brackets" {
@@ -173,10 +172,6 @@ fn all_polymers() -> List<Polymer> {
   all
 }
 
-fn listing(tag: Str, sgroup: Int, numbers: [Int]) -> Text {
-  "{tag} {three(sgroup)}{three(numbers.size)}" + numbers.map(each => " {three(each)}").join("")
-}
-
 // Draws it with its atoms, bonds, Sgroups and lines in any order, and any of its hydrogens.
 fn Polymer.drawn(self, edit rng: random.Rng) -> Structure {
   var symbols: List<Str> = ["Si", "C", "N", @end_group, @end_group]
@@ -205,17 +200,17 @@ fn Polymer.drawn(self, edit rng: random.Rng) -> Structure {
   lists_bonds = @end_group == "H" or rng.chance(0.5)
   var lines = List<Text>()
   for at, unit in units {
-    sgroup = at + 1
-    lines.push("M  STY  1 {three(sgroup)} {@style.kind}")
-    lines.push(listing("M  SAL", sgroup, unit.map(atom => numbers[atom])))
-    lines.extend(@style.lines.map(line => line.replace("#", three(sgroup))))
+    number = at + 1
+    held = sgroup(number, @style.kind, unit.map(atom => numbers[atom]))
+    lines.extend(held.lines().map(line => Text(line)))
+    lines.extend(@style.lines.map(line => line.replace("#", three(number))))
     crossing = List
       .filled_by(bonds.size, bond => bond)
       .filter(
         bond => bonds[bond].1 < always_drawn and unit.has(bonds[bond].0) != unit.has(bonds[bond].1)
       )
     if lists_bonds {
-      lines.push(listing("M  SBL", sgroup, crossing.map(bond => bond + 1)))
+      lines.push(sgroup_list("M  SBL", number, crossing.map(bond => bond + 1)))
     }
   }
 

@@ -1,6 +1,6 @@
 import random
 import ./comparison { Comparison }
-import ./drawing { draw, molecule_of, record_of, three }
+import ./drawing { draw, molecule_of, record_of, sgroup, three }
 import ./splitter { Entry }
 
 // Pieces with the same `compound` are one structure, drawn in different ways.
@@ -114,11 +114,6 @@ fn grouped(edit cleaner: Cleaner, text: Str) -> (Int?, Text) {
   (cleaned.group, cleaned.record.text().utf8_lossy().replace("$$$$\n", ""))
 }
 
-fn in_brackets(sgroup: Int, kind: Str, atoms: [Int]) -> Text {
-  "M  STY  1 {three(sgroup)} {kind}\nM  SAL {three(sgroup)}{three(atoms.size)}"
-    + atoms.map(atom => " {three(atom)}").join("")
-}
-
 test "whichever atoms are left in SRU brackets, the record isn't grouped with one that has none" {
   (atoms, bonds) = each(
     ("C O H H H O H Na:3", "1-2 2-3 4-5 6-7"),
@@ -132,7 +127,7 @@ test "whichever atoms are left in SRU brackets, the record isn't grouped with on
   numbers = List.filled_by(atoms.words().count(), at => at + 1)
   for subset in 1..(1 << numbers.size) {
     held = numbers.filter(atom => ((subset >> (atom - 1)) & 1) == 1)
-    (group, written) = grouped(edit cleaner, draw(atoms, bonds, in_brackets(1, "SRU", held)))
+    (group, written) = grouped(edit cleaner, draw(atoms, bonds, sgroup(1, "SRU", held)))
     expect (group != bare) == written.contains("SRU")
     expect grouped(edit cleaner, written).0 == group
   }
@@ -157,8 +152,8 @@ fn draw_bracketed(piece: Piece, brackets: Brackets, water: Water) -> Text {
   (atoms, first) = if water is :dry { (Text(piece.atoms), 1) } else { ("O {piece.atoms}", 2) }
   var held = List.filled_by(piece.atoms.words().count(), at => first + at)
   if water is :in_same_brackets { held.push(1) }
-  var lines = "{in_brackets(1, brackets.kind, held)}\n{brackets.lines}"
-  if water is :in_own_brackets { lines.add("\n{in_brackets(2, "SRU", [1])}\nM  SMT   2 x") }
+  var lines = "{sgroup(1, brackets.kind, held)}\n{brackets.lines}"
+  if water is :in_own_brackets { lines.add("\n{sgroup(2, "SRU", [1], "x")}") }
   draw(atoms, piece.bonds.map(bond => "{first + bond.0}-{first + bond.1}").join(" "), lines)
 }
 
@@ -186,11 +181,11 @@ test "records in brackets that cut no bond are grouped just if what remains of t
 
 test "it doesn't matter that brackets cut a bond in a fragment that was removed" {
   var salts = Salts.new(:as_drawn)
-  resin = draw("* S", "1-2", in_brackets(1, "SRU", [2]))
+  resin = draw("* S", "1-2", sgroup(1, "SRU", [2]))
   salts.add("resin", molecule_of(resin))
   var cleaner = Cleaner.new(salts)
-  alone = draw("N", "", in_brackets(1, "SRU", [1]))
-  for text in [alone, draw("N * S", "2-3", in_brackets(1, "SRU", [1, 3]))] {
+  alone = draw("N", "", sgroup(1, "SRU", [1]))
+  for text in [alone, draw("N * S", "2-3", sgroup(1, "SRU", [1, 3]))] {
     expect grouped(edit cleaner, text) == (some(1), alone)
   }
 }
@@ -199,11 +194,11 @@ test "copies only count as one if their brackets agree" {
   var cleaner = new_cleaner(:by_parent)
   groups = [
     draw("N"),
-    draw("N", "", in_brackets(1, "SRU", [1])),
-    draw("N N:5", "", in_brackets(1, "SRU", [1, 2])),
-    draw("N N", "", "{in_brackets(1, "SRU", [1])}\n{in_brackets(2, "SRU", [2])}"),
-    draw("N N", "", in_brackets(1, "SRU", [1])),
-    draw("N N", "", in_brackets(1, "SRU", [2])),
+    draw("N", "", sgroup(1, "SRU", [1])),
+    draw("N N:5", "", sgroup(1, "SRU", [1, 2])),
+    draw("N N", "", "{sgroup(1, "SRU", [1])}\n{sgroup(2, "SRU", [2])}"),
+    draw("N N", "", sgroup(1, "SRU", [1])),
+    draw("N N", "", sgroup(1, "SRU", [2])),
   ].map(text => grouped(edit cleaner, text).0 else 0)
   expect groups[..] == [1, 2, 2, 2, 3, 3]
 }
@@ -227,10 +222,7 @@ table Marking | sgroups: List<(Str, Str?)>                 | means: Str {
 
 fn Marking.lines(self, atoms: [Int]) -> Text {
   var lines = List<Text>()
-  for at, (kind, label) in @sgroups {
-    lines.push(in_brackets(at + 1, kind, atoms))
-    if label is some(text) { lines.push("M  SMT {three(at + 1)} {text}") }
-  }
+  for at, (kind, label) in @sgroups { lines.push(sgroup(at + 1, kind, atoms, label)) }
 
   lines.join("\n")
 }

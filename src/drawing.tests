@@ -31,6 +31,17 @@ pub fn draw(atoms: Str, bonds: Str = "", properties: Str = "", title: Str = "") 
 
 pub fn three(number: Int) -> Text { "{number}".pad_start(3) }
 
+// Returns the lines that give an Sgroup its type, its atoms and any label.
+pub fn sgroup(number: Int, kind: Str, atoms: [Int], label: Str? = none) -> Text {
+  lines = "M  STY  1 {three(number)} {kind}\n{sgroup_list("M  SAL", number, atoms)}"
+  if label is some(text) { "{lines}\nM  SMT {three(number)} {text}" } else { lines }
+}
+
+// Returns a line such as M  SBL, which lists the numbers of an Sgroup's atoms or bonds.
+pub fn sgroup_list(tag: Str, number: Int, items: [Int]) -> Text {
+  "{tag} {three(number)}{three(items.size)}" + items.map(item => " {three(item)}").join("")
+}
+
 pub fn lines_of(text: Str) -> List<[u8]> { text.lines().map(line => line.bytes) }
 
 pub fn record_of(text: Str) -> Record {

@@ -1,7 +1,7 @@
 // These tests run the real main on a simulated machine.
 import random
 import server/scenarios { CommandResult, read_file, read_file_bytes, run_command, write_file }
-import ./drawing { draw, three }
+import ./drawing { draw, sgroup, three }
 
 fn sdf(records: [Text]) -> Text { records.map(text => text + "$$$$\n").join("") }
 
@@ -393,10 +393,9 @@ test "each removed fragment has all of the list's names for it, and no other" (l
 
 test "a whole monomer in SRU brackets is a polymer, but x H2O is still water" with scenarios {
   with_tool(() => {
-    pvc = "M  STY  1   1 SRU\nM  SAL   1  3   1   2   3\nM  SMT   1 n"
-    wet_pvc = "M  STY  1   1 SRU\nM  SAL   1  1   1\nM  SMT   1 x\n"
-      + "M  STY  1   2 SRU\nM  SAL   2  3   2   3   4\nM  SMT   2 n"
-    wet = "M  STY  1   1 SRU\nM  SAL   1  1   4\nM  SMT   1 x"
+    pvc = sgroup(1, "SRU", [1, 2, 3], "n")
+    wet_pvc = sgroup(1, "SRU", [1], "x") + "\n" + sgroup(2, "SRU", [2, 3, 4], "n")
+    wet = sgroup(1, "SRU", [4], "x")
     catalog = [
       draw("C C Cl", "1=2 2-3", title: "vinyl chloride"),
       draw("C C Cl", "1=2 2-3", pvc, title: "PVC"),
@@ -415,7 +414,7 @@ test "a whole monomer in SRU brackets is a polymer, but x H2O is still water" wi
 
 test "a polymer that's kept whole isn't grouped with its monomer" with scenarios {
   with_tool(() => {
-    peg = "M  STY  1   1 SRU\nM  SAL   1  4   1   2   3   4\nM  SMT   1 n"
+    peg = sgroup(1, "SRU", [1, 2, 3, 4], "n")
     glycol = draw("O C C O", "1-2 2-3 3-4", title: "glycol")
     expect rows_for([glycol, draw("O C C O", "1-2 2-3 3-4", peg, title: "PEG")], [glycol]) == [
       "1,1,c.sdf,1,glycol,,kept whole: every fragment is listed",
@@ -665,7 +664,7 @@ test "with --parent, a record is still written as it was drawn" with scenarios {
 test "with --parent, the table ends in a charge and copies, where there's a group" with scenarios {
   with_tool(() => {
     acrylic = "1=2 2-3 3=4 3-5"
-    brackets = "M  STY  1   1 SRU\nM  SAL   1  5   1   2   3   4   5\nM  SMT   1 n"
+    brackets = sgroup(1, "SRU", [1, 2, 3, 4, 5], "n")
     whole = sdf([
       draw("C N:3 O O:5", "1-2 2=3 2-4", title: "nitromethane"),
       draw("C N O O", "1-2 2=3 2=4", title: "nitromethane uncharged"),
@@ -1149,27 +1148,27 @@ test "an atom line with a space too many is reported, in a catalog or a list" wi
   })
 }
 
-fn abbreviated(label: Str, atom: Int, sgroup: Int = 1) -> Text {
-  number = three(sgroup)
-  "M  STY  1 {number} SUP\nM  SAL {number}  1 {three(atom)}\nM  SMT {number} {label}"
-}
-
 test "Boc isn't Fmoc, though each is only a label on a placeholder atom" with scenarios {
   with_tool(() => {
     (amine, acid) = ("1-2 2-3", "1-2 2=3 2-4")
     carboxyl = "M  STY  1   1 SUP\nM  SAL   1  3   2   3   4\nM  SBL   1  1   1\nM  SMT   1 COOH"
     catalog = [
-      draw("C N *", amine, "{abbreviated("Boc", 3)}\nM  SBL   1  1   2", "Boc"),
-      draw("C N *", amine, "{abbreviated("Fmoc", 3)}\nM  SBL   1  1   2", "Fmoc"),
-      draw("O * N C", "2-3 3-4", "{abbreviated("Boc", 2, 7)}\nM  SBL   7  1   1", "Boc hydrate"),
+      draw("C N *", amine, "{sgroup(1, "SUP", [3], "Boc")}\nM  SBL   1  1   2", "Boc"),
+      draw("C N *", amine, "{sgroup(1, "SUP", [3], "Fmoc")}\nM  SBL   1  1   2", "Fmoc"),
+      draw(
+        "O * N C",
+        "2-3 3-4",
+        "{sgroup(7, "SUP", [2], "Boc")}\nM  SBL   7  1   1",
+        "Boc hydrate",
+      ),
       draw("C N *", amine, title: "no label"),
       draw("C C O O", acid, title: "acetic acid"),
       draw("C C O O", acid, carboxyl, "abbreviated"),
-      draw("C C O O R", acid, abbreviated("TFA", 5), "with TFA"),
-      draw("C C O O R", acid, abbreviated("resin", 5), "with resin"),
+      draw("C C O O R", acid, sgroup(1, "SUP", [5], "TFA"), "with TFA"),
+      draw("C C O O R", acid, sgroup(1, "SUP", [5], "resin"), "with resin"),
     ]
 
-    salts = [water(), draw("R", "", abbreviated("TFA", 1), "trifluoroacetic acid")]
+    salts = [water(), draw("R", "", sgroup(1, "SUP", [1], "TFA"), "trifluoroacetic acid")]
     expect rows_for(catalog, salts) == [
       "1,2,c.sdf,1,Boc,,unchanged",
       "1,2,c.sdf,3,Boc hydrate,water,stripped",
