@@ -3,33 +3,59 @@ import random
 import server/scenarios { CommandResult, read_file, read_file_bytes, run_command, write_file }
 import ./drawing { draw, sgroup, three }
 
-fn sdf(records: [Text]) -> Text { records.map(text => text + "$$$$\n").join("") }
+pub const kept_whole = "kept whole: every fragment is listed"
+pub const solvents_removed = "all salt: solvents removed"
+pub const missing_separator = "the file ends too soon: $$$$ is missing"
 
-fn with_tool(scene: fn()) {
+pub fn sdf(records: [Text]) -> Text { records.map(text => text + "$$$$\n").join("") }
+
+pub fn water() -> Text { draw("O", title: "water") }
+
+pub fn ethanol() -> Text { draw("C C O", "1-2 2-3", title: "ethanol") }
+
+// Runs the scene with a salts.sdf that lists water, sodium and, with no title, hydrogen chloride.
+pub fn with_tool(scene: fn()) {
   scenarios.run(main, autostart: false, files: [], () => {
-    write_file("salts.sdf", sdf([
-      draw("O", title: "water"),
-      draw("Na:3", title: "sodium"),
-      draw("Cl"),
-    ]))
+    write_file("salts.sdf", sdf([water(), draw("Na:3", title: "sodium"), draw("Cl")]))
     scene()
   })
 }
 
-fn run_on(catalog: Str) -> CommandResult {
+// Runs the program on one catalog, with that salts.sdf.
+pub fn run_on(catalog: Str) -> CommandResult {
   write_file("in.sdf", catalog)
   run_command("-s salts.sdf in.sdf")
 }
 
-fn in_group(number: Int) -> Text { "> <SALTSTRIP_GROUP>\n{number}\n\n$$$$\n" }
+// Returns the table's rows, without its header, from a run that skips nothing.
+pub fn rows_for(catalog: [Text], salts: [Text], flags: Str = "") -> List<Text> {
+  write_file("c.sdf", sdf(catalog))
+  write_file("s.sdf", sdf(salts))
+  expect run_command("c.sdf -s s.sdf -g groups.csv {flags}".trim()).exit_code == 0
+  table_text = read_file("groups.csv") else panic("the table is written")
+  table_text.lines()[1..].map(line => Text(line))
+}
 
-fn wrote(summary: Str, stdout: Str = "") -> CommandResult {
+// Like `rows_for`, with a list of solvents too.
+pub fn rows_with_solvents(
+  catalog: [Text],
+  salts: [Text],
+  solvents: [Text],
+  flags: Str = "",
+) -> List<Text> {
+  write_file("v.sdf", sdf(solvents))
+  rows_for(catalog, salts, "--solvents v.sdf {flags}")
+}
+
+// Returns what's written at the end of a record in this group.
+pub fn in_group(number: Int) -> Text { "> <SALTSTRIP_GROUP>\n{number}\n\n$$$$\n" }
+
+// Returns the result of a run that skips nothing.
+pub fn wrote(summary: Str, stdout: Str = "") -> CommandResult {
   CommandResult { stdout, stderr: "saltstrip: wrote {summary}\n" }
 }
 
 const one_unchanged = "1 record in 1 group (0 stripped, 0 all salt)"
-
-fn ethanol() -> Text { draw("C C O", "1-2 2-3", title: "ethanol") }
 
 test "reads one catalog or several" with scenarios {
   with_tool(() => {
@@ -234,7 +260,7 @@ test "an output is never half written, or newer than its table" with scenarios {
 table Sample   | status: Str {
   plain        | "unchanged"
   wet          | "stripped"
-  salt         | "kept whole: every fragment is listed"
+  salt         | kept_whole
   no_atoms     | "no atoms"
   blank        | "skipped: the record ends too soon"
   bad_bond     | "skipped: this bond joins an atom to itself"
@@ -291,21 +317,12 @@ test "every record is either written or named, and has one row" (first: Samples,
   })
 }
 
-// Returns the table's rows, without its header, from a run that skips nothing.
-fn rows_for(catalog: [Text], salts: [Text], flags: Str = "") -> List<Text> {
-  write_file("c.sdf", sdf(catalog))
-  write_file("s.sdf", sdf(salts))
-  expect run_command("c.sdf -s s.sdf -g groups.csv {flags}".trim()).exit_code == 0
-  table_text = read_file("groups.csv") else panic("the table is written")
-  table_text.lines()[1..].map(line => Text(line))
-}
-
 test "the table doesn't choose between stereoisomers on the list" with scenarios {
   with_tool(() => {
     (atoms, bonds) = ("O C O C C C O O", "1-2 2=3 2-4 4=5 5-6 6=7 6-8")
     salts = [
       draw(atoms, bonds, title: "maleic acid"),
-      draw("O", title: "water"),
+      water(),
       draw(atoms, bonds, title: "fumaric acid").replace("0.0000 O", "1.3000 O"),
     ]
 
@@ -324,10 +341,10 @@ test "the table doesn't choose between stereoisomers on the list" with scenarios
 test "a salt's different names are each given once, for each copy of it" with scenarios {
   with_tool(() => {
     salts = [
-      draw("O", title: "water"),
+      water(),
       draw("Cl", title: "HCl"),
       draw("O H H", "1-2 1-3"),
-      draw("O", title: "water"),
+      water(),
       draw("Cl H", "1-2", title: "HCl"),
     ]
 
@@ -403,7 +420,7 @@ test "a whole monomer in SRU brackets is a polymer, but x H2O is still water" wi
       draw("C C Cl O", "1=2 2-3", wet, title: "wet vinyl chloride"),
     ]
 
-    expect rows_for(catalog, [draw("O", title: "water")]) == [
+    expect rows_for(catalog, [water()]) == [
       "1,2,c.sdf,1,vinyl chloride,,unchanged",
       "1,2,c.sdf,4,wet vinyl chloride,water,stripped",
       "2,2,c.sdf,2,PVC,,unchanged",
@@ -416,14 +433,10 @@ test "a polymer that's kept whole isn't grouped with its monomer" with scenarios
   with_tool(() => {
     peg = sgroup(1, "SRU", [1, 2, 3, 4], "n")
     glycol = draw("O C C O", "1-2 2-3 3-4", title: "glycol")
-    expect rows_for([glycol, draw("O C C O", "1-2 2-3 3-4", peg, title: "PEG")], [glycol]) == [
-      "1,1,c.sdf,1,glycol,,kept whole: every fragment is listed",
-      "2,1,c.sdf,2,PEG,,kept whole: every fragment is listed",
-    ]
+    expect rows_for([glycol, draw("O C C O", "1-2 2-3 3-4", peg, title: "PEG")], [glycol])
+      == ["1,1,c.sdf,1,glycol,,{kept_whole}", "2,1,c.sdf,2,PEG,,{kept_whole}"]
   })
 }
-
-const missing_separator = "the file ends too soon: $$$$ is missing"
 
 test "a catalog that stops after a whole part of its second record is cut short" with scenarios {
   with_tool(() => {
@@ -534,7 +547,7 @@ test "with --parent, a ring's drawings are grouped, but not its tautomers" with 
       draw("O C C C C C N", "1=2 2-3 3=4 4-5 5=6 6-7 2-7", title: "2-pyridone"),
     ]
 
-    expect rows_for(catalog, [draw("O", title: "water")], "--parent") == [
+    expect rows_for(catalog, [water()], "--parent") == [
       "1,3,c.sdf,1,o-cresol,,unchanged,0,1",
       "1,3,c.sdf,2,o-cresol shifted,,unchanged,0,1",
       "1,3,c.sdf,3,o-cresol aromatic,,unchanged,0,1",
@@ -571,7 +584,7 @@ test "a fragment is only removed for its parent with --parent" with scenarios {
       draw("Cl:5", title: "chloride"),
       draw("C C C C C C C S O O O", tosic_acid, title: "tosic acid"),
       draw("Cl", title: "hydrogen chloride"),
-      draw("O", title: "water"),
+      water(),
       draw("C C O O", "1-2 2=3 2-4", title: "acetic acid"),
       draw("Na:3", title: "sodium"),
     ]
@@ -581,7 +594,7 @@ test "a fragment is only removed for its parent with --parent" with scenarios {
       "1,2,c.sdf,2,ethylammonium tosylate,tosic acid,stripped,1,1",
       "2,2,c.sdf,3,choline hydroxide,water,stripped,1,1",
       "2,2,c.sdf,4,choline chloride,chloride or hydrogen chloride,stripped,1,1",
-      "3,1,c.sdf,5,sodium acetate,,kept whole: every fragment is listed,0,1",
+      "3,1,c.sdf,5,sodium acetate,,{kept_whole},0,1",
       "4,1,c.sdf,6,ethylamine in D2O,,unchanged,0,1",
     ]
 
@@ -608,13 +621,13 @@ test "with --parent, copies of one parent count as one, but a mixture's don't" w
       draw("C C C O O C N C C C O O", "{acid} 6-7 8-9 9-10 10=11 10-12", title: "methylamine 2:1"),
       draw("Na:3 Na:3 O:5 S O O O:5", "3-4 4=5 4=6 4-7", title: "sodium sulfate"),
       draw("Na:3 O S O O O:5", "2-3 3=4 3=5 3-6", title: "sodium bisulfate"),
-      draw("O", title: "water"),
+      water(),
       draw("O O", title: "two waters"),
     ]
 
     salts = [
       draw("Ca:2", title: "calcium"),
-      draw("O", title: "water"),
+      water(),
       draw("Na:3", title: "sodium"),
       draw("O S O O O", "1-2 2=3 2=4 2-5", title: "sulfuric acid"),
     ]
@@ -626,10 +639,10 @@ test "with --parent, copies of one parent count as one, but a mixture's don't" w
       "2,2,c.sdf,4,methylamine 1:1,,unchanged,0,1",
       "2,2,c.sdf,5,methylammonium 1:1,,unchanged,0,1",
       "3,1,c.sdf,6,methylamine 2:1,,unchanged,0,1",
-      "4,1,c.sdf,7,sodium sulfate,,kept whole: every fragment is listed,0,1",
-      "5,1,c.sdf,8,sodium bisulfate,,kept whole: every fragment is listed,0,1",
-      "6,2,c.sdf,9,water,,kept whole: every fragment is listed,0,1",
-      "6,2,c.sdf,10,two waters,,kept whole: every fragment is listed,0,2",
+      "4,1,c.sdf,7,sodium sulfate,,{kept_whole},0,1",
+      "5,1,c.sdf,8,sodium bisulfate,,{kept_whole},0,1",
+      "6,2,c.sdf,9,water,,{kept_whole},0,1",
+      "6,2,c.sdf,10,two waters,,{kept_whole},0,2",
     ]
   })
 }
@@ -860,21 +873,10 @@ test "--solvents matches that model too, with and without --parent" (
   })
 }
 
-// Like `rows_for`, with a list of solvents too.
-fn rows_with_solvents(
-  catalog: [Text],
-  salts: [Text],
-  solvents: [Text],
-  flags: Str = "",
-) -> List<Text> {
-  write_file("v.sdf", sdf(solvents))
-  rows_for(catalog, salts, "--solvents v.sdf {flags}")
-}
-
 test "a drug loses its solvents too, whose names come after the salt list's" with scenarios {
   with_tool(() => {
     salts = [draw("Cl"), draw("O", title: "H2O"), draw("C C O", "1-2 2-3", title: "ethanol")]
-    solvents = [draw("O", title: "water"), draw("C O", "1-2"), ethanol(), draw("Cl")]
+    solvents = [water(), draw("C O", "1-2"), ethanol(), draw("Cl")]
     catalog = [draw("N"), draw("O N C O O C C Cl", "3-4 5-6 6-7")]
     expect rows_with_solvents(catalog, salts, solvents) == [
       "1,2,c.sdf,1,,,unchanged",
@@ -919,11 +921,6 @@ test "a solvent list doesn't stand in for the salt list, and is never overwritte
     expect read_file("v.sdf") == draw("O")
   })
 }
-
-const kept_whole = "kept whole: every fragment is listed"
-const solvents_removed = "all salt: solvents removed"
-
-fn water() -> Text { draw("O", title: "water") }
 
 fn ions() -> List<Text> {
   [
