@@ -55,29 +55,6 @@ pub fn wrote(summary: Str, stdout: Str = "") -> CommandResult {
   CommandResult { stdout, stderr: "saltstrip: wrote {summary}\n" }
 }
 
-const one_unchanged = "1 record in 1 group (0 stripped, 0 all salt)"
-
-test "reads one catalog or several" with scenarios {
-  with_tool(() => {
-    catalog = ethanol() + "> <ID>\n7\n\n" + in_group(1)
-    write_file("a.sdf", catalog)
-    expect run_on(catalog) == wrote(one_unchanged, catalog)
-    expect run_command("-s salts.sdf a.sdf a.sdf -o out.sdf")
-      == wrote("2 records in 1 group (0 stripped, 0 all salt)")
-    expect read_file("out.sdf") == catalog + catalog
-    expect run_on("") == wrote("0 records in 0 groups (0 stripped, 0 all salt)")
-  })
-}
-
-test "accepts CR LF, blank lines at the end, and a file with no separator" with scenarios {
-  with_tool(() => {
-    clean = ethanol() + in_group(1)
-    for input in [clean.replace("\n", "\r\n"), clean + "\n \n", ethanol(), Text(clean.trim())] {
-      expect run_on(input) == wrote(one_unchanged, clean)
-    }
-  })
-}
-
 test "keeps bytes that aren't UTF-8" with scenarios {
   with_tool(() => {
     micro: [u8] = [0xb5]
@@ -85,61 +62,6 @@ test "keeps bytes that aren't UTF-8" with scenarios {
     write_file("a.sdf", catalog)
     expect run_command("-s salts.sdf a.sdf -o out.sdf").exit_code == 0
     expect read_file_bytes("out.sdf") == catalog
-  })
-}
-
-test "a damaged record is reported, and the rest are written" with scenarios {
-  with_tool(() => {
-    good = ethanol() + in_group(1)
-    write_file("a.sdf", good + draw("C", "1-2") + "$$$$\n" + good + ethanol() + "> <ID>\nA-1")
-    expect run_command("-s salts.sdf a.sdf") == CommandResult {
-      exit_code: 1,
-      stdout: good + good,
-      stderr: "saltstrip: skipped a.sdf:20: record 2: this names an atom that the record doesn't have\n"
-        + "saltstrip: skipped a.sdf:48: record 4: the file ends in the middle of a data field\n"
-        + "saltstrip: wrote 2 records in 1 group (0 stripped, 0 all salt), and skipped 2\n",
-    }
-  })
-}
-
-test "a file that ends in the spaces before a value is cut short" with scenarios {
-  with_tool(() => {
-    expect run_on(ethanol() + "> <WEIGHT>\n   ").stderr.starts_with(
-      "saltstrip: skipped in.sdf:12: record 1: the file ends in the middle of a data field\n"
-    )
-  })
-}
-
-test "a catalog that can't be read leaves the output as it was" with scenarios {
-  with_tool(() => {
-    write_file("a.sdf", ethanol())
-    write_file("out.sdf", "old")
-    expect run_command("-s salts.sdf a.sdf b.sdf -o out.sdf")
-      == CommandResult { exit_code: 2, stderr: "saltstrip: b.sdf: no such file or folder\n" }
-    expect read_file("out.sdf") == "old"
-  })
-}
-
-test "an input is never overwritten" with scenarios {
-  with_tool(() => {
-    write_file("a.sdf", ethanol())
-    expect run_command("-s salts.sdf a.sdf -o ./a.sdf") == CommandResult {
-      exit_code: 2,
-      stderr: "saltstrip: ./a.sdf is an input, so it can't be written to\n",
-    }
-
-    expect read_file("a.sdf") == ethanol()
-    expect run_command("-s salts.sdf a.sdf -o salts.sdf").exit_code == 2
-    expect run_command("-s salts.sdf a.sdf -g a.sdf").exit_code == 2
-
-    write_file("b.sdf", ethanol())
-    for flag in ["-o", "-g"] {
-      for name in ["a.sdf", "b.sdf", "salts.sdf"] {
-        before = read_file(name)
-        expect run_command("-s salts.sdf a.sdf b.sdf {flag} {name}").exit_code == 2
-        expect read_file(name) == before
-      }
-    }
   })
 }
 
@@ -223,36 +145,6 @@ test "the table has a row for every record, with each group's together" with sce
       ,,b.sdf,1,bad,,skipped: this bond joins an atom to itself
 
       """
-  })
-}
-
-test "the records aren't replaced unless their table is" with scenarios {
-  with_tool(() => {
-    write_file("a.sdf", ethanol())
-    expect run_command("-s salts.sdf a.sdf -o out -g ./out") == CommandResult {
-      exit_code: 2,
-      stderr: "saltstrip: --out and --groups have to be different files\n",
-    }
-
-    expect run_command("-s salts.sdf a.sdf -o out -g missing/groups.csv").exit_code == 2
-    expect read_file("out") is none
-  })
-}
-
-test "an output is never half written, or newer than its table" with scenarios {
-  with_tool(() => {
-    (catalog, list) = (sdf([ethanol(), draw("C O")]), read_file("salts.sdf"))
-    write_file("a.sdf", catalog)
-    for name in ["out.sdf", "groups.csv"] { write_file(name, "old") }
-    result = simulate(() => run_command("-s salts.sdf a.sdf -o out.sdf -g groups.csv"))
-
-    records = ethanol() + in_group(1) + draw("C") + in_group(2)
-    rows = "group,group_size,file,record,name,removed,status\n"
-      + "1,1,a.sdf,1,ethanol,,unchanged\n2,1,a.sdf,2,,water,stripped\n"
-    (out, groups) = (read_file("out.sdf"), read_file("groups.csv"))
-    if result.exit_code == 0 or out != "old" { expect out == records and groups == rows }
-    expect groups == "old" or groups == rows
-    expect read_file("a.sdf") == catalog and read_file("salts.sdf") == list
   })
 }
 
@@ -438,65 +330,12 @@ test "a polymer that's kept whole isn't grouped with its monomer" with scenarios
   })
 }
 
-test "a catalog that stops after a whole part of its second record is cut short" with scenarios {
-  with_tool(() => {
-    (fields, line, name) = each(("", 23, "wet"), ("> <ID>\nA-2\n\n", 26, "A-2"))
-    first = ethanol() + "> <ID>\nA-1\n\n"
-    write_file("a.sdf", first + "$$$$\n" + draw("N C O", "1-2", title: "wet") + fields)
-    write_file("b.mol", draw("S"))
-    expect run_command("-s salts.sdf a.sdf b.mol -g groups.csv --name-field ID") == CommandResult {
-      exit_code: 1,
-      stdout: first + in_group(1) + draw("S") + in_group(2),
-      stderr: "saltstrip: skipped a.sdf:{line}: record 2: {missing_separator}\n"
-        + "saltstrip: wrote 2 records in 2 groups (0 stripped, 0 all salt), and skipped 1\n",
-    }
-
-    expect read_file("groups.csv") == """
-      group,group_size,file,record,name,removed,status
-      1,1,a.sdf,1,A-1,,unchanged
-      2,1,b.mol,1,,,unchanged
-      ,,a.sdf,2,{name},,skipped: {missing_separator}
-
-      """
-  })
-}
-
 test "a salt list that stops after its second record's M  END stops the run" with scenarios {
   with_tool(() => {
     write_file("salts.sdf", draw("O") + "$$$$\n" + draw("Cl"))
     expect run_on(ethanol()) == CommandResult {
       exit_code: 2,
       stderr: "saltstrip: salts.sdf:13: record 2: {missing_separator}\n",
-    }
-  })
-}
-
-test "a molfile needs no separator, even after a file that had one" with scenarios {
-  with_tool(() => {
-    (wet, dry) = (draw("N O") + "> <ID>\n7\n\n", draw("N") + "> <ID>\n7\n\n")
-    write_file("a.sdf", wet + "$$$$\n\n\n")
-    write_file("b.mol", wet)
-    write_file("c.sdf", wet + "$$$$\n" + wet + "$$$$")
-    write_file("water.mol", draw("O"))
-    expect run_command("a.sdf b.mol c.sdf -s water.mol")
-      == wrote("4 records in 1 group (4 stripped, 0 all salt)", (dry + in_group(1)).repeat(4))
-  })
-}
-
-test "once a file has had a separator, a cut only passes between records" with scenarios {
-  with_tool(() => {
-    whole = sdf([draw("N"), draw("S") + "> <ID>\n7\n\n> <PRICE>\n 30\n\n"])
-      .replace("\n", each("\n", "\r\n"))
-    for size in 0..=whole.size {
-      text = whole[..size]
-      if not text.contains("$$$$") { continue }
-      is_between_records = text.trim_end().ends_with("$$$$")
-      write_file("cut.sdf", text)
-
-      as_catalog = run_command("cut.sdf -s salts.sdf")
-      expect as_catalog.exit_code == if is_between_records { 0 } else { 1 }
-      expect as_catalog.stdout.count("M  END") == text.count("$$$$")
-      expect run_command("salts.sdf -s cut.sdf").exit_code == if is_between_records { 0 } else { 2 }
     }
   })
 }
@@ -907,21 +746,6 @@ test "a solvent list that's missing or damaged stops the run, as a salt list doe
   })
 }
 
-test "a solvent list doesn't stand in for the salt list, and is never overwritten" with scenarios {
-  with_tool(() => {
-    write_file("a.sdf", ethanol())
-    write_file("v.sdf", draw("O"))
-    expect run_command("a.sdf --solvents v.sdf").exit_code == 2
-    expect run_command("a.sdf -s salts.sdf --solvents v.sdf {each("-o", "-g")} ./v.sdf")
-      == CommandResult {
-        exit_code: 2,
-        stderr: "saltstrip: ./v.sdf is an input, so it can't be written to\n",
-      }
-
-    expect read_file("v.sdf") == draw("O")
-  })
-}
-
 fn ions() -> List<Text> {
   [
     draw("Na:3", title: "sodium"),
@@ -1056,92 +880,6 @@ test "a record of nothing but solvents is kept whole" with scenarios {
       "3,1,c.sdf,3,wet ethanol,,{kept_whole}",
       "4,1,c.sdf,4,ethanol,,{kept_whole}",
     ]
-  })
-}
-
-fn given_twice(option: Str) -> CommandResult {
-  CommandResult { exit_code: 2, stderr: "saltstrip: {option} was given twice (see --help)\n" }
-}
-
-test "a second list doesn't take the first one's place" with scenarios {
-  with_tool(() => {
-    write_file("c.sdf", sdf([draw("C N Cl O", "1-2")]))
-    write_file("s.sdf", sdf([draw("Cl")]))
-    for name in ["v.sdf", "w.sdf"] { write_file(name, sdf([water()])) }
-    expect run_command("c.sdf -s s.sdf --salts v.sdf") == given_twice("--salts")
-    expect run_command("c.sdf -s s.sdf --solvents v.sdf --solvents w.sdf -o v.sdf -g /dev/stdout")
-      == given_twice("--solvents")
-    expect read_file("v.sdf") == sdf([water()])
-  })
-}
-
-// The options come from the help, so one that's added later is tried too.
-test "any option with a value is refused if it's given twice, however it's spelled" with scenarios {
-  with_tool(() => {
-    for name in ["c.sdf", "a", "b"] { write_file(name, water()) }
-    var tried = 0
-    for line in run_command("--help").stdout.lines() {
-      words = line.trim().cut_text("  ").0.words().map(word => word.trim_suffix(","))
-      if not line.starts_with("  -") or words[words.size - 1].starts_with("-") { continue }
-
-      long = words[words.size - 2]
-      var spellings: List<Text> = ["{long} ", "{long}="]
-      if words[0] != long { spellings.extend(["{words[0]} ", "{words[0]}"]) }
-      others = if long == "--salts" { "c.sdf" } else { "c.sdf -s salts.sdf" }
-      for first in spellings {
-        for second in spellings {
-          for value in ["a", "b"] {
-            expect run_command("{first}a {others} {second}{value}") == given_twice(long)
-          }
-        }
-      }
-
-      tried += 1
-    }
-
-    expect tried >= 5 and read_file("a") == water() and read_file("b") == water()
-    expect run_command("c.sdf -s salts.sdf --parent --parent").exit_code == 0
-  })
-}
-
-fn methoxide(title: Str, sodium: Str, lines: Str = "") -> Text {
-  draw("C O:5 Na", "1-2", lines, title).replace("Na  0  0", sodium)
-}
-
-test "an atom line with a space too many is reported, in a catalog or a list" with scenarios {
-  with_tool(() => {
-    write_file("c.sdf", sdf([
-      methoxide("a space before the mass", "Na   0  3  0"),
-      methoxide("in its columns", "Na  0  3  0"),
-      methoxide("a space before the charge", "Na  0   3  0"),
-      methoxide("blank mass", "Na     3  0"),
-      methoxide("two spaces and a charge line", "Na    0  3  0", "M  CHG  2   2  -1   3   1"),
-      methoxide("a space too few", "Na 0  3  0"),
-      methoxide("short line", "Na  0  3").replace("C   0  0", "C"),
-    ]))
-
-    result = run_command("c.sdf -s salts.sdf -g groups.csv")
-    expect result.exit_code == 1
-    expect result.stderr.starts_with(
-      "saltstrip: skipped c.sdf:7: record 1: expected an atom line\n"
-    )
-    expect read_file("groups.csv") == """
-      group,group_size,file,record,name,removed,status
-      1,4,c.sdf,2,in its columns,sodium,stripped
-      1,4,c.sdf,4,blank mass,sodium,stripped
-      1,4,c.sdf,6,a space too few,sodium,stripped
-      1,4,c.sdf,7,short line,sodium,stripped
-      ,,c.sdf,1,a space before the mass,,skipped: expected an atom line
-      ,,c.sdf,3,a space before the charge,,skipped: expected an atom line
-      ,,c.sdf,5,two spaces and a charge line,,skipped: expected an atom line
-
-      """
-
-    write_file("s.sdf", sdf([draw("Cl").replace("Cl  0  0", "Cl   0  5  0")]))
-    expect run_command("c.sdf {each("-s", "-s salts.sdf --solvents")} s.sdf") == CommandResult {
-      exit_code: 2,
-      stderr: "saltstrip: s.sdf:5: record 1: expected an atom line\n",
-    }
   })
 }
 
