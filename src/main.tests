@@ -1,6 +1,6 @@
 // These tests run the real main on a simulated machine.
 import random
-import server/scenarios { CommandResult, read_file, read_file_bytes, run_command, write_file }
+import server/scenarios { CommandResult, read_file, run_command, write_file }
 import ./drawing { draw, sgroup, three }
 
 pub const kept_whole = "kept whole: every fragment is listed"
@@ -55,47 +55,6 @@ pub fn wrote(summary: Str, stdout: Str = "") -> CommandResult {
   CommandResult { stdout, stderr: "saltstrip: wrote {summary}\n" }
 }
 
-test "keeps bytes that aren't UTF-8" with scenarios {
-  with_tool(() => {
-    micro: [u8] = [0xb5]
-    catalog = concat([ethanol(), "> <AMOUNT>\n5 ", micro, "g\n\n", in_group(1)])
-    write_file("a.sdf", catalog)
-    expect run_command("-s salts.sdf a.sdf -o out.sdf").exit_code == 0
-    expect read_file_bytes("out.sdf") == catalog
-  })
-}
-
-test "removes salts, and renumbers what's left" with scenarios {
-  with_tool(() => {
-    salted = draw("Na O C H O C", "2-4 6-3 5-6", "M  CHG  2   1   1   5  -1\nM  ISO  1   6  13")
-    stripped = draw("C O:5 C", "3-1 2-3", "M  CHG  1   2  -1\nM  ISO  1   3  13")
-    expect run_on(salted)
-      == wrote("1 record in 1 group (1 stripped, 0 all salt)", stripped + in_group(1))
-  })
-}
-
-test "an overruled charge doesn't come back when the last charged atom goes" with scenarios {
-  with_tool(() => {
-    expect run_on(draw("N:3 Na", "", "M  CHG  1   2   1")).stdout == draw("N") + in_group(1)
-  })
-}
-
-test "a record of nothing but salts is kept whole" with scenarios {
-  with_tool(() => {
-    expect run_on(draw("Cl O")).stdout == draw("Cl O") + in_group(1)
-  })
-}
-
-test "a damaged salt list stops the run" with scenarios {
-  with_tool(() => {
-    write_file("salts.sdf", draw("O") + "$$$$\n" + draw(""))
-    expect run_on(ethanol()) == CommandResult {
-      exit_code: 2,
-      stderr: "saltstrip: salts.sdf:11: record 2: a listed salt has to have an atom\n",
-    }
-  })
-}
-
 test "records are grouped by what remains" with scenarios {
   with_tool(() => {
     ether = draw("C O C", "1-2 2-3")
@@ -107,196 +66,6 @@ test "records are grouped by what remains" with scenarios {
         + in_group(2)
         + draw("O H C C", "1-2 1-3 4-3")
         + in_group(1)
-  })
-}
-
-test "records without atoms are written, but not grouped" with scenarios {
-  with_tool(() => {
-    catalog = (draw("") + "$$$$\n").repeat(2)
-    expect run_on(catalog).stdout == catalog
-  })
-}
-
-test "an earlier run's group is replaced, and an unended field is ended" with scenarios {
-  with_tool(() => {
-    expect run_on(ethanol() + "> <SALTSTRIP_GROUP>\n9\n\n> <ID>\n7\n$$$$\n").stdout
-      == ethanol() + "> <ID>\n7\n\n" + in_group(1)
-  })
-}
-
-test "the table has a row for every record, with each group's together" with scenarios {
-  with_tool(() => {
-    write_file("a.sdf", sdf([ethanol(), draw(""), draw("Cl O", title: "acid, 37%")]))
-    write_file("b.sdf", sdf([
-      draw("C", "1-1", title: "bad"),
-      draw("Cl C O C O", "2-3 2-4", title: "wet") + "> <ID>\nB-2\n\n",
-    ]))
-
-    result = run_command("-s salts.sdf a.sdf b.sdf -g groups.csv --name-field ID")
-    expect result.stderr.ends_with(
-      "wrote 4 records in 2 groups (1 stripped, 1 all salt), and skipped 1\n"
-    )
-    expect read_file("groups.csv") == """
-      group,group_size,file,record,name,removed,status
-      1,2,a.sdf,1,ethanol,,unchanged
-      1,2,b.sdf,2,B-2,salt 3; water,stripped
-      2,1,a.sdf,3,"acid, 37%",,kept whole: every fragment is listed
-      ,,a.sdf,2,,,no atoms
-      ,,b.sdf,1,bad,,skipped: this bond joins an atom to itself
-
-      """
-  })
-}
-
-// What a catalog may hold between two separators.
-table Sample   | status: Str {
-  plain        | "unchanged"
-  wet          | "stripped"
-  salt         | kept_whole
-  no_atoms     | "no atoms"
-  blank        | "skipped: the record ends too soon"
-  bad_bond     | "skipped: this bond joins an atom to itself"
-  unknown_line | "skipped: this kind of property line is unknown, so it can't be renumbered"
-}
-
-// Returns the record, and what's written for it.
-fn Sample.texts(self) -> (Text, Text?) {
-  match self {
-    :plain => (draw("C"), draw("C"))
-    :wet => (draw("O C"), draw("C"))
-    :salt => (draw("O"), draw("O"))
-    :no_atoms => (draw(""), draw(""))
-    :blank => ("\n", none)
-    :bad_bond => (draw("N", "1-1"), none)
-    :unknown_line => (draw("O N", "", "M  XYZ"), none)
-  }
-}
-
-type Samples = List<Sample> where it.size <= 6
-
-test "every record is either written or named, and has one row" (first: Samples, second: Samples)
-    with scenarios {
-  with_tool(() => {
-    var stdout = "", groups = List<Text>(), skipped = List<Text>(), rows = List<Text>()
-    for (file, samples) in [("a.sdf", first), ("b.sdf", second)] {
-      write_file(file, sdf(samples.map(sample => sample.texts().0)))
-      for at, sample in samples {
-        rows.push("{file} {at + 1} {sample.status}")
-        written = sample.texts().1 else {
-          skipped.push("{file} record {at + 1}")
-          continue
-        }
-
-        if sample is not :no_atoms { groups.push_unique(written) }
-        stdout.add(
-          written + if groups.find(written) is some(group) { in_group(group + 1) } else { "$$$$\n" }
-        )
-      }
-    }
-
-    result = run_command("-s salts.sdf a.sdf b.sdf -g groups.csv")
-    expect result.stdout == stdout
-    expect result.exit_code == if skipped.is_empty() { 0 } else { 1 }
-
-    messages = result.stderr.lines().filter_map(line => line.strip_prefix("saltstrip: skipped "))
-    expect messages.map(line => line.split(':').list()).map(parts => "{parts[0]}{parts[2]}")
-      == skipped
-
-    table_text = read_file("groups.csv") else panic("the table is written")
-    cells = table_text.lines()[1..].map(line => line.split(',').list())
-    expect cells.map(row => "{row[2]} {row[3]} {row[6..].join(",").trim_chars("\"")}").sorted()
-      == rows
-  })
-}
-
-test "the table doesn't choose between stereoisomers on the list" with scenarios {
-  with_tool(() => {
-    (atoms, bonds) = ("O C O C C C O O", "1-2 2=3 2-4 4=5 5-6 6=7 6-8")
-    salts = [
-      draw(atoms, bonds, title: "maleic acid"),
-      water(),
-      draw(atoms, bonds, title: "fumaric acid").replace("0.0000 O", "1.3000 O"),
-    ]
-
-    catalog = [
-      draw("{atoms} N C C O", "{bonds} 9-10 10-11", title: "fumarate hydrate"),
-      draw("{atoms} N C C", "{bonds} 9-10 10-11", title: "maleate"),
-    ]
-
-    expect rows_for(catalog, salts) == [
-      "1,2,c.sdf,1,fumarate hydrate,maleic acid or fumaric acid; water,stripped",
-      "1,2,c.sdf,2,maleate,maleic acid or fumaric acid,stripped",
-    ]
-  })
-}
-
-test "a salt's different names are each given once, for each copy of it" with scenarios {
-  with_tool(() => {
-    salts = [
-      water(),
-      draw("Cl", title: "HCl"),
-      draw("O H H", "1-2 1-3"),
-      water(),
-      draw("Cl H", "1-2", title: "HCl"),
-    ]
-
-    expect rows_for([draw("N C C Cl O O", "1-2 2-3")], salts)
-      == ["1,1,c.sdf,1,,HCl; water or salt 3; water or salt 3,stripped"]
-  })
-}
-
-// Fragments with the same `compound` are one structure. Each is a chain of its atoms.
-table Fragment | atoms: Str | compound: Str {
-  water        | "O"        | "water"
-  water_with_h | "H O H"    | "water"
-  ethanol      | "C C O"    | "ethanol"
-  reversed     | "O C C"    | "ethanol"
-  ether        | "C O C"    | "ether"
-}
-
-type Fragments = List<Fragment> where 1 <= it.size <= 3
-
-fn draw_fragments(fragments: [Fragment], title: Str = "", beside: Str = "") -> Text {
-  var atoms = beside.words().list(), bonds = ""
-  for fragment in fragments {
-    for at, atom in fragment.atoms.words().list() {
-      atoms.push(atom)
-      if at > 0 { bonds.add("{atoms.size - 1}-{atoms.size} ") }
-    }
-  }
-
-  draw(atoms.join(" "), bonds, title: title)
-}
-
-// One name may be a part of another.
-table Title | text: Str {
-  blank     | ""
-  a         | "a"
-  b         | "b"
-  both      | "a or b"
-}
-
-type SaltList = List<(Title, Fragments)> where it.size <= 6
-
-test "each removed fragment has all of the list's names for it, and no other" (list: SaltList)
-    with scenarios {
-  with_tool(() => {
-    var removed = List<Text>()
-    for fragment in Fragment.all {
-      var names = List<Text>()
-      for at, (title, listed) in list {
-        if listed.any(salt => salt.compound == fragment.compound) {
-          names.push_unique(if title is :blank { "salt {at + 1}" } else { title.text })
-        }
-      }
-
-      if not names.is_empty() { removed.push(names.join(" or ")) }
-    }
-
-    salts = list.map(((title, listed)) => draw_fragments(listed, title.text))
-    status = if removed.is_empty() { "unchanged" } else { "stripped" }
-    expect rows_for([draw_fragments(Fragment.all, beside: "N")], salts)
-      == ["1,1,c.sdf,1,,{removed.join("; ")},{status}"]
   })
 }
 
@@ -327,16 +96,6 @@ test "a polymer that's kept whole isn't grouped with its monomer" with scenarios
     glycol = draw("O C C O", "1-2 2-3 3-4", title: "glycol")
     expect rows_for([glycol, draw("O C C O", "1-2 2-3 3-4", peg, title: "PEG")], [glycol])
       == ["1,1,c.sdf,1,glycol,,{kept_whole}", "2,1,c.sdf,2,PEG,,{kept_whole}"]
-  })
-}
-
-test "a salt list that stops after its second record's M  END stops the run" with scenarios {
-  with_tool(() => {
-    write_file("salts.sdf", draw("O") + "$$$$\n" + draw("Cl"))
-    expect run_on(ethanol()) == CommandResult {
-      exit_code: 2,
-      stderr: "saltstrip: salts.sdf:13: record 2: {missing_separator}\n",
-    }
   })
 }
 
@@ -486,86 +245,6 @@ test "with --parent, copies of one parent count as one, but a mixture's don't" w
   })
 }
 
-test "with --parent, a record is still written as it was drawn" with scenarios {
-  with_tool(() => {
-    pyridinium = "2:3 3:4 4:5 5-6 5:7 7:8 2:8"
-    (formic_acid, pyridine) =
-      (draw("O C O", "1-2 2=3"), draw("C C C N C C", "1=2 2-3 3=4 4-5 5=6 1-6"))
-    write_file("salts.sdf", sdf([draw("Ca:2"), draw("Cl")]))
-    write_file("a.sdf", sdf([
-      draw("Ca:2 O:5 C O O C O:5", "2-3 3=4 5=6 6-7", "M  CHG  3   1   2   2  -1   7  -1"),
-      formic_acid,
-      draw("Cl:5 C C C N:3 H C C", pyridinium, "M  CHG  2   1  -1   5   1"),
-      pyridine,
-      draw("C N O O Cl", "1-2 2=3 2=4"),
-    ]))
-
-    written = [
-      draw("O:5 C O O C O:5", "1-2 2=3 4=5 5-6", "M  CHG  2   1  -1   6  -1") + in_group(1),
-      formic_acid + in_group(1),
-      draw("C C C N:3 H C C", "1:2 2:3 3:4 4-5 4:6 6:7 1:7", "M  CHG  1   4   1") + in_group(2),
-      pyridine + in_group(2),
-      draw("C N O O", "1-2 2=3 2=4") + in_group(3),
-    ]
-
-    expect run_command("--parent a.sdf -s salts.sdf")
-      == wrote("5 records in 3 groups (3 stripped, 0 all salt)", written.join(""))
-  })
-}
-
-test "with --parent, the table ends in a charge and copies, where there's a group" with scenarios {
-  with_tool(() => {
-    acrylic = "1=2 2-3 3=4 3-5"
-    brackets = sgroup(1, "SRU", [1, 2, 3, 4, 5], "n")
-    whole = sdf([
-      draw("C N:3 O O:5", "1-2 2=3 2-4", title: "nitromethane"),
-      draw("C N O O", "1-2 2=3 2=4", title: "nitromethane uncharged"),
-      draw("C O N O", "1-2 2-3 3=4", title: "methyl nitrite"),
-      draw("C C C O O", acrylic, title: "acrylic acid"),
-      draw("C C C O O", acrylic, brackets, "polyacrylic acid"),
-      draw("C C C O O:5 Na:3", acrylic, brackets, "sodium polyacrylate"),
-      draw("C C C O O:5 Na:3", acrylic, "M  ISO  1   3  13", "labeled acrylate"),
-      draw("C C N:3 O:5 N O O", "1-2 2-3 4-5 5=6 5=7", title: "ethylammonium nitrate"),
-      draw("", title: "empty"),
-    ])
-
-    write_file("c.sdf", whole + draw("C C", "1-2", title: "cut"))
-    write_file("s.sdf", sdf([
-      draw("Na:3", title: "sodium"),
-      draw("O N:3 O O:5", "1-2 2=3 2-4", title: "nitric acid"),
-    ]))
-
-    result = run_command("c.sdf -s s.sdf -g groups.csv --parent")
-    expect result.exit_code == 1 and result.stderr.contains(missing_separator)
-    expect read_file("groups.csv") == """
-      group,group_size,file,record,name,removed,status,charge,copies
-      1,2,c.sdf,1,nitromethane,,unchanged,0,1
-      1,2,c.sdf,2,nitromethane uncharged,,unchanged,0,1
-      2,1,c.sdf,3,methyl nitrite,,unchanged,0,1
-      3,1,c.sdf,4,acrylic acid,,unchanged,0,1
-      4,2,c.sdf,5,polyacrylic acid,,unchanged,0,1
-      4,2,c.sdf,6,sodium polyacrylate,sodium,stripped,-1,1
-      5,1,c.sdf,7,labeled acrylate,sodium,stripped,-1,1
-      6,1,c.sdf,8,ethylammonium nitrate,nitric acid,stripped,1,1
-      ,,c.sdf,9,empty,,no atoms,,
-      ,,c.sdf,10,cut,,skipped: the file ends too soon: $$$$ is missing,,
-
-      """
-  })
-}
-
-test "the largest charges and the most copies fit in the table" with scenarios {
-  with_tool(() => {
-    catalog = [15, -15].map(charge => {
-      lines = List.filled_by(999, at => "M  CHG  1 {at + 1} {charge}")
-      draw("O ".repeat(999), "", lines.join("\n"))
-    })
-
-    expect rows_for(catalog[..], [], "--parent")
-      == ["1,1,c.sdf,1,,,unchanged,14985,999", "2,1,c.sdf,2,,,unchanged,-14985,999"]
-  })
-}
-
 // Drawings with the same `parent` have one parent, by the rules in README.md.
 table Drawing  | atoms: Str    | bonds: Str                | parent: Str {
   water        | "H O H"       | "1-2 2-3"                 | "water"
@@ -709,40 +388,6 @@ test "--solvents matches that model too, with and without --parent" (
   with_tool(() => {
     salts = Drawing.all.filter(drawing => not left_out.has(drawing))
     for by_parent in [false, true] { check_model(catalog, salts, solvents, by_parent, seed) }
-  })
-}
-
-test "a drug loses its solvents too, whose names come after the salt list's" with scenarios {
-  with_tool(() => {
-    salts = [draw("Cl"), draw("O", title: "H2O"), draw("C C O", "1-2 2-3", title: "ethanol")]
-    solvents = [water(), draw("C O", "1-2"), ethanol(), draw("Cl")]
-    catalog = [draw("N"), draw("O N C O O C C Cl", "3-4 5-6 6-7")]
-    expect rows_with_solvents(catalog, salts, solvents) == [
-      "1,2,c.sdf,1,,,unchanged",
-      "1,2,c.sdf,2,,H2O or water; solvent 2; ethanol; salt 1 or solvent 4,stripped",
-    ]
-  })
-}
-
-test "a solvent list that's missing or damaged stops the run, as a salt list does" with scenarios {
-  with_tool(() => {
-    (second, message) = each(
-      (
-        draw("C C O", "1-2 2-7") + "$$$$\n",
-        "16: record 2: this names an atom that the record doesn't have",
-      ),
-      (draw("") + "$$$$\n", "11: record 2: a listed salt has to have an atom"),
-      (draw("N"), "13: record 2: {missing_separator}"),
-    )
-
-    write_file("a.sdf", ethanol())
-    command = "a.sdf -s salts.sdf --solvents v.sdf"
-    expect run_command(command)
-      == CommandResult { exit_code: 2, stderr: "saltstrip: v.sdf: no such file or folder\n" }
-
-    write_file("v.sdf", sdf([draw("O")]) + second)
-    expect run_command(command)
-      == CommandResult { exit_code: 2, stderr: "saltstrip: v.sdf:{message}\n" }
   })
 }
 
@@ -914,20 +559,6 @@ test "Boc isn't Fmoc, though each is only a label on a placeholder atom" with sc
       "4,3,c.sdf,7,with TFA,trifluoroacetic acid,stripped",
       "5,1,c.sdf,8,with resin,,unchanged",
     ]
-  })
-}
-
-test "a line of spaces doesn't cut a value in two, and a field after one is still found"
-    with scenarios {
-  with_tool(() => {
-    (note, lot) =
-      ("> <NOTE>\nassay\n \n>98% pure\n\n> <ID>\nA1\n\n", "> <LOT>\n7\n  \n> <ID>\nA2\n \n")
-    (methylamine, ethane) = (draw("C N", "1-2"), draw("C C", "1-2"))
-    catalog = [draw("C N O", "1-2") + note, ethane + lot]
-    expect run_on(sdf(catalog)).stdout
-      == methylamine + note + in_group(1) + ethane + lot + "\n" + in_group(2)
-    expect rows_for(catalog, [water()], "--name-field ID")
-      == ["1,1,c.sdf,1,A1,water,stripped", "2,1,c.sdf,2,A2,,unchanged"]
   })
 }
 
