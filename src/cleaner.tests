@@ -1,48 +1,24 @@
 import random
 import ./comparison { Comparison }
-import ./drawing { draw, molecule_of, record_of, sgroup, three }
+import ./drawing { draw, molecule_of, record_of, sgroup }
+import ./mixtures { Mixture, Piece }
 import ./splitter { Entry }
 
-// Pieces with the same `compound` are one structure, drawn in different ways.
-table Piece      | atoms: Str | bonds: List<(Int, Int)>  | compound: Str | is_salt: Bool {
-  ethanol        | "C C O"    | [(0, 1), (1, 2)]         | "ethanol"     | false
-  ethanol_with_h | "H O C C"  | [(0, 1), (2, 1), (3, 2)] | "ethanol"     | false
-  ether          | "C O C"    | [(0, 1), (1, 2)]         | "ether"       | false
-  ethoxide       | "C C O:5"  | [(0, 1), (1, 2)]         | "ethoxide"    | false
-  water          | "O"        | []                       | "water"       | true
-  water_with_h   | "H O H"    | [(0, 1), (1, 2)]         | "water"       | true
-  sodium         | "Na:3"     | []                       | "sodium"      | true
-}
+const tried: List<Piece> = [
+  :ethanol,
+  :ethanol_with_h,
+  :ether,
+  :ethoxide,
+  :water,
+  :water_with_h,
+  :sodium,
+]
 
-type Pieces = List<Piece> where 1 <= it.size <= 4
+type Tried = Piece where tried.has(it)
+type Pieces = List<Tried> where 1 <= it.size <= 4
 
-// `name` says which atom this is, however it's numbered.
-data Drawn { name: (Int, Int), symbol: Str }
-
-// Draws the chosen pieces, with the atoms in the given order, and gives each atom's name as its
-// value.
-fn draw_pieces(pieces: [Piece], order: [Drawn], is_chosen: fn(Piece) -> Bool) -> Text {
-  atoms = order.filter(atom => is_chosen(pieces[atom.name.0]))
-  numbers = Map.of_pairs(List.filled_by(atoms.size, at => (atoms[at].name, at + 1)))
-  var bonds = "", charges = "", lines = List<Text>()
-  for at, piece in pieces {
-    if not is_chosen(piece) { continue }
-    for (first, second) in piece.bonds {
-      bonds.add("{numbers[(at, first)]}-{numbers[(at, second)]} ")
-    }
-  }
-
-  for at, atom in atoms {
-    if atom.symbol.has(':') {
-      charges.add(" {three(at + 1)} {three(if atom.symbol == "O:5" { -1 } else { 1 })}")
-    }
-
-    lines.push("V  {three(at + 1)} {atom.name}")
-  }
-
-  if not charges.is_empty() { lines.insert(0, "M  CHG{three(charges.size / 8)}{charges}") }
-  draw(atoms.map(atom => atom.symbol).join(" "), bonds, lines.join("\n"))
-}
+// Whether it's on `new_cleaner`'s list.
+fn is_salt(piece: Piece) -> Bool { piece.compound is "water" | "sodium" }
 
 fn new_cleaner(comparison: Comparison = :as_drawn) -> Cleaner {
   var salts = Salts.new(comparison)
@@ -61,22 +37,15 @@ fn cleaned_text(edit cleaner: Cleaner, text: [u8]) -> List<u8> {
 test "matches a model that knows what each record was made of" (catalog: List<Pieces>, seed: u32) {
   var cleaner = new_cleaner(), rng = random.new(seed), groups = List<List<Str>>()
   for pieces in catalog {
-    var order = List<Drawn>()
-    for at, piece in pieces {
-      for atom, symbol in piece.atoms.words().list() {
-        order.push(Drawn { name: (at, atom), symbol })
-      }
-    }
-
-    rng.shuffle(edit order)
-    keeps_salts = pieces.all(piece => piece.is_salt)
-    remaining =
-      pieces.filter(piece => keeps_salts or not piece.is_salt).map(piece => piece.compound).sorted()
+    whole = Mixture.of(pieces).shuffled(edit rng)
+    keeps_salts = pieces.all(piece => is_salt(piece))
+    kept = pieces.filter(piece => keeps_salts or not is_salt(piece))
+    remaining = kept.map(piece => piece.compound).sorted()
     groups.push_unique(remaining)
     group = (try groups.find(remaining)) + 1
-    expect cleaned_text(edit cleaner, draw_pieces(pieces, order, _ => true)).utf8_lossy()
-      == draw_pieces(pieces, order, piece => keeps_salts or not piece.is_salt)
-        + "> <SALTSTRIP_GROUP>\n{group}\n\n$$$$\n"
+    stripped = whole.only(kept)
+    expect cleaned_text(edit cleaner, whole.draw(whole.atom_names())).utf8_lossy()
+      == stripped.draw(stripped.atom_names()) + "> <SALTSTRIP_GROUP>\n{group}\n\n$$$$\n"
   }
 }
 
@@ -149,23 +118,24 @@ type Water = dry | loose | in_own_brackets | in_same_brackets
 
 // Draws the whole piece in the brackets. Any water comes first, so that the rest is renumbered.
 fn draw_bracketed(piece: Piece, brackets: Brackets, water: Water) -> Text {
-  (atoms, first) = if water is :dry { (Text(piece.atoms), 1) } else { ("O {piece.atoms}", 2) }
+  pieces: List<Piece> = if water is :dry { [piece] } else { [:water, piece] }
+  first = if water is :dry { 1 } else { 2 }
   var held = List.filled_by(piece.atoms.words().count(), at => first + at)
   if water is :in_same_brackets { held.push(1) }
   var lines = "{sgroup(1, brackets.kind, held)}\n{brackets.lines}"
   if water is :in_own_brackets { lines.add("\n{sgroup(2, "SRU", [1], "x")}") }
-  draw(atoms, piece.bonds.map(bond => "{first + bond.0}-{first + bond.1}").join(" "), lines)
+  Mixture.of(pieces).draw(lines)
 }
 
 test "records in brackets that cut no bond are grouped just if what remains of them agrees" {
   var cleaner = new_cleaner(), groups = List<(Str, Str, Water)>()
-  for piece in Piece.all.filter(piece => piece.compound != "water") {
+  for piece in tried.filter(piece => piece.compound != "water") {
     for brackets in Brackets.all {
       for water in Water.all {
         // Water only stays if it's in MON brackets, or if the rest is a salt that isn't in them.
         remaining: Water = match water {
           :in_same_brackets if brackets is :monomer => water
-          _ if not piece.is_salt or brackets is :monomer => :dry
+          _ if not is_salt(piece) or brackets is :monomer => :dry
           :in_same_brackets if brackets.polymer == "" => :loose
           else => water
         }

@@ -4,6 +4,7 @@ import /src/drawing { draw }
 import /src/main {
   ethanol, missing_separator, rows_for, rows_with_solvents, run_on, sdf, water, with_tool,
 }
+import /src/mixtures { Mixture, Piece }
 
 test "a damaged salt list stops the run" with scenarios {
   with_tool(() => {
@@ -95,28 +96,10 @@ test "a drug loses its solvents too, whose names come after the salt list's" wit
   })
 }
 
-// Fragments with the same `compound` are one structure. Each is a chain of its atoms.
-table Fragment | atoms: Str | compound: Str {
-  water        | "O"        | "water"
-  water_with_h | "H O H"    | "water"
-  ethanol      | "C C O"    | "ethanol"
-  reversed     | "O C C"    | "ethanol"
-  ether        | "C O C"    | "ether"
-}
+const tried: List<Piece> = [:water, :water_with_h, :ethanol, :reversed, :ether]
 
-type Fragments = List<Fragment> where 1 <= it.size <= 3
-
-fn draw_fragments(fragments: [Fragment], title: Str = "", beside: Str = "") -> Text {
-  var atoms = beside.words().list(), bonds = ""
-  for fragment in fragments {
-    for at, atom in fragment.atoms.words().list() {
-      atoms.push(atom)
-      if at > 0 { bonds.add("{atoms.size - 1}-{atoms.size} ") }
-    }
-  }
-
-  draw(atoms.join(" "), bonds, title: title)
-}
+type Tried = Piece where tried.has(it)
+type Pieces = List<Tried> where 1 <= it.size <= 3
 
 // One name may be a part of another.
 table Title | text: Str {
@@ -126,13 +109,13 @@ table Title | text: Str {
   both      | "a or b"
 }
 
-type SaltList = List<(Title, Fragments)> where it.size <= 6
+type SaltList = List<(Title, Pieces)> where it.size <= 6
 
 test "each removed fragment has all of the list's names for it, and no other" (list: SaltList)
     with scenarios {
   with_tool(() => {
     var removed = List<Text>()
-    for fragment in Fragment.all {
+    for fragment in tried {
       var names = List<Text>()
       for at, (title, listed) in list {
         if listed.any(salt => salt.compound == fragment.compound) {
@@ -143,9 +126,9 @@ test "each removed fragment has all of the list's names for it, and no other" (l
       if not names.is_empty() { removed.push(names.join(" or ")) }
     }
 
-    salts = list.map(((title, listed)) => draw_fragments(listed, title.text))
+    salts = list.map(((title, listed)) => Mixture.of(listed).draw(title: title.text))
     status = if removed.is_empty() { "unchanged" } else { "stripped" }
-    expect rows_for([draw_fragments(Fragment.all, beside: "N")], salts)
+    expect rows_for([Mixture.of([Piece.ammonia] + tried).draw()], salts)
       == ["1,1,c.sdf,1,,{removed.join("; ")},{status}"]
   })
 }
