@@ -29,6 +29,13 @@ pub fn draw(atoms: Str, bonds: Str = "", properties: Str = "", title: Str = "") 
   text + "M  END\n"
 }
 
+// States the first atom's valence.
+pub fn with_valence(text: Str, valence: Int) -> Text {
+  var lines = text.lines().map(line => Text(line))
+  lines[4].add("  0  0  0{three(valence)}")
+  lines.join("\n") + "\n"
+}
+
 pub fn three(number: Int) -> Text { "{number}".pad_start(3) }
 
 // Returns the lines that give an Sgroup its type, its atoms and any label.

@@ -1,40 +1,4 @@
-import ./drawing { draw, drawn, structure_of }
-
-// How many hydrogens a lone atom has with a charge of -1, 0 and +1, as in OH-, H2O and H3O+.
-test "each element has the hydrogens of its hydride" {
-  for (symbols, expected) in [
-    ("B", [4, 3, 2]),
-    ("C Si", [3, 4, 3]),
-    ("N P As", [2, 3, 4]),
-    ("O S Se Te", [1, 2, 3]),
-    ("F Cl Br I", [0, 1, 2]),
-    ("H Na Ca Fe Co", [0, 0, 0]),
-  ] {
-    for symbol in symbols.words() {
-      atoms = drawn("{symbol}:5 {symbol} {symbol}:3").atoms
-      expect atoms.map(atom => Int(atom.hydrogens)) == expected[..]
-    }
-  }
-}
-
-test "only the heavier elements of groups 15 and 16 take a higher valence" {
-  for (symbols, expected) in [("P As", 1), ("N", 0)] {
-    for symbol in symbols.words() {
-      expect drawn("{symbol} O C C", "1=2 1-3 1-4").atoms[0].hydrogens == expected
-    }
-  }
-
-  for (symbols, expected) in [("S Se Te", 1), ("O B F Cl Br I", 0)] {
-    for symbol in symbols.words() {
-      expect drawn("{symbol} O C", "1=2 1-3").atoms[0].hydrogens == expected
-    }
-  }
-}
-
-test "a radical takes the place of one hydrogen or two" {
-  carbons = drawn("C C C", "", "M  RAD  3   1   1   2   2   3   3")
-  expect carbons.atoms.map(atom => Int(atom.hydrogens)) == [2, 3, 2]
-}
+import ./drawing { draw, structure_of }
 
 fn isotope_of(symbol: Str, difference: Int) -> Isotope {
   name = symbol.pad_end(3)

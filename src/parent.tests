@@ -1,4 +1,4 @@
-import ./drawing { draw, drawn, molecule_of, same }
+import ./drawing { draw, drawn, molecule_of, same, with_valence }
 
 fn parent_of(atoms: Str, bonds: Str = "", lines: Str = "") -> Structure {
   text = draw(atoms, bonds, lines)
@@ -100,7 +100,7 @@ test "no hydrogen is implied on a sulfur or selenium with aromatic bonds" {
   expect parent_of("C S S", "1:2 3:1").atoms.map(atom => Int(atom.hydrogens)) == [1, 0, 0]
   expect is_own_parent("S C C", "1-2 2:3")
 
-  stated = draw("S C C C C", circled).replace("S   0  0", "S   0  0  0  0  0  4")
+  stated = with_valence(draw("S C C C C", circled), 4)
   expect same(of(molecule_of(stated)), parent_of("S C C C C", plain))
 }
 
