@@ -7,7 +7,7 @@ import /src/main { ethanol, in_group, sdf, water, with_tool }
 test "an input is never overwritten" with scenarios {
   with_tool(() => {
     write_file("a.sdf", ethanol())
-    expect run_command("-s salts.sdf a.sdf -o ./a.sdf") == CommandResult {
+    expect run_command("-s salts.sdf a.sdf {each("-o", "-g")} ./a.sdf") == CommandResult {
       exit_code: 2,
       stderr: "saltstrip: ./a.sdf is an input, so it can't be written to\n",
     }

@@ -1,6 +1,6 @@
 // Which records share a group.
 import server/scenarios
-import /src/drawing { draw, sgroup }
+import /src/drawing { bicyclopentyl_bonds, decalin_bonds, draw, sgroup }
 import /src/main { ethanol, in_group, kept_whole, rows_for, run_on, sdf, water, with_tool }
 
 test "records are grouped by what remains" with scenarios {
@@ -108,6 +108,62 @@ test "Boc isn't Fmoc, though each is only a label on a placeholder atom" with sc
       "4,3,c.sdf,6,abbreviated,,unchanged",
       "4,3,c.sdf,7,with TFA,trifluoroacetic acid,stripped",
       "5,1,c.sdf,8,with resin,,unchanged",
+    ]
+  })
+}
+
+test "an isotope's spellings share a group, but decalin and bicyclopentyl don't" with scenarios {
+  with_tool(() => {
+    carbons = "C ".repeat(10)
+    catalog = [
+      draw("C O", "1-2", "M  ISO  1   1  13", "mass line"),
+      draw("O C", "1-2", title: "mass column").replace("C   0", "C   1"),
+      draw("C O", "1-2", title: "methanol"),
+      draw("C O H", "1-2 2-3", "M  ISO  1   3   2", "hydrogen 2"),
+      draw("C O D", "1-2 2-3", title: "D"),
+      draw(carbons, "1-2 2-3 3-4 4-5 5-6 6-7 7-8 8-9 4-9 9-10 1-10", title: "decalin"),
+      draw(carbons, bicyclopentyl_bonds, title: "bicyclopentyl"),
+      draw("{carbons} O", decalin_bonds, title: "wet decalin"),
+    ]
+
+    expect rows_for(catalog, [water()]) == [
+      "1,2,c.sdf,1,mass line,,unchanged",
+      "1,2,c.sdf,2,mass column,,unchanged",
+      "2,1,c.sdf,3,methanol,,unchanged",
+      "3,2,c.sdf,4,hydrogen 2,,unchanged",
+      "3,2,c.sdf,5,D,,unchanged",
+      "4,2,c.sdf,6,decalin,,unchanged",
+      "4,2,c.sdf,8,wet decalin,water,stripped",
+      "5,1,c.sdf,7,bicyclopentyl,,unchanged",
+    ]
+  })
+}
+
+test "an alias or a polymer's brackets keep water in and a compound apart" with scenarios {
+  with_tool(() => {
+    (either_way, head_to_tail) = ("\nM  SCN  1   1 EU ", "\nM  SCN  1   1 HT ")
+    catalog = [
+      draw("C N", "1-2", title: "methylamine"),
+      draw("C N O", "1-2", "A    3\nH2O", "water with an alias"),
+      draw("C N O", "1-2", sgroup(1, "MON", [3]), "water in MON"),
+      draw("O C N", "2-3", sgroup(1, "GEN", [1]), "water in GEN"),
+      draw("C N", "1-2", sgroup(1, "GEN", [1, 2]), "in GEN"),
+      draw("C N", "1-2", sgroup(1, "MON", [1, 2]), "in MON"),
+      draw("C N", "1-2", sgroup(1, "SRU", [1, 2], "n"), "in SRU"),
+      draw("O C N", "2-3", sgroup(1, "SRU", [1, 2, 3], "n") + either_way, "wet in SRU EU"),
+      draw("C N", "1-2", sgroup(1, "SRU", [1, 2], "n") + head_to_tail, "in SRU HT"),
+    ]
+
+    expect rows_for(catalog, [water()]) == [
+      "1,3,c.sdf,1,methylamine,,unchanged",
+      "1,3,c.sdf,4,water in GEN,water,stripped",
+      "1,3,c.sdf,5,in GEN,,unchanged",
+      "2,1,c.sdf,2,water with an alias,,unchanged",
+      "3,1,c.sdf,3,water in MON,,unchanged",
+      "4,1,c.sdf,6,in MON,,unchanged",
+      "5,2,c.sdf,7,in SRU,,unchanged",
+      "5,2,c.sdf,8,wet in SRU EU,water,stripped",
+      "6,1,c.sdf,9,in SRU HT,,unchanged",
     ]
   })
 }

@@ -1,6 +1,6 @@
 // What --parent removes and groups.
 import server/scenarios
-import /src/drawing { draw }
+import /src/drawing { draw, with_valence }
 import /src/main { kept_whole, rows_for, water, with_tool }
 
 test "with --parent, an acid or a base is grouped with its salts" with scenarios {
@@ -145,6 +145,69 @@ test "with --parent, copies of one parent count as one, but a mixture's don't" w
       "5,1,c.sdf,8,sodium bisulfate,,{kept_whole},0,1",
       "6,2,c.sdf,9,water,,{kept_whole},0,1",
       "6,2,c.sdf,10,two waters,,{kept_whole},0,2",
+    ]
+  })
+}
+
+test "with --parent, implied hydrogens go by rings, valences and bonds of order 0" with scenarios {
+  with_tool(() => {
+    (circled, plain) = ("1:2 2:3 3:4 4:5 1:5", "1-2 2=3 3-4 4=5 1-5")
+    dative = "M  ZBO  1   1   0"
+    catalog = [
+      draw("C:5 C C C C", circled, title: "aromatic anion"),
+      draw("C:5 C C C C", plain, title: "with double bonds"),
+      with_valence(draw("C:5 C C C C", circled, title: "valence 3"), 3),
+      draw("Fe C:5 C C C C", "1-2 2:3 3:4 4:5 5:6 2:6", dative, "on iron"),
+      draw("Fe C:5 H C C C C", "1-2 2-3 2:4 4:5 5:6 6:7 2:7", dative, "on iron with H"),
+      draw("S C C C C", plain, title: "thiophene"),
+      with_valence(draw("S C C C C", circled, title: "valence 4"), 4),
+      draw("Pt S C", "1:2 2-3", dative, "thiol"),
+      draw("Pt S H C", "1:2 2-3 2-4", dative, "thiol with H"),
+      with_valence(draw("S Pt C", "2:1 1-3", dative, "thiol of valence 4"), 4),
+      draw("N:3 C C C C C", "1:2 2:3 3:4 4:5 5:6 1:6", title: "pyridinium"),
+      draw("N C C C C C", "1=2 2-3 3=4 4-5 5=6 1-6", title: "pyridine"),
+    ]
+
+    expect rows_for(catalog, [], "--parent") == [
+      "1,2,c.sdf,1,aromatic anion,,unchanged,-1,1",
+      "1,2,c.sdf,2,with double bonds,,unchanged,-1,1",
+      "2,1,c.sdf,3,valence 3,,unchanged,-1,1",
+      "3,1,c.sdf,4,on iron,,unchanged,-1,1",
+      "4,1,c.sdf,5,on iron with H,,unchanged,-1,1",
+      "5,2,c.sdf,6,thiophene,,unchanged,0,1",
+      "5,2,c.sdf,7,valence 4,,unchanged,0,1",
+      "6,2,c.sdf,8,thiol,,unchanged,0,1",
+      "6,2,c.sdf,9,thiol with H,,unchanged,0,1",
+      "7,1,c.sdf,10,thiol of valence 4,,unchanged,0,1",
+      "8,2,c.sdf,11,pyridinium,,unchanged,1,1",
+      "8,2,c.sdf,12,pyridine,,unchanged,0,1",
+    ]
+  })
+}
+
+// README.md gives each of these as a limit.
+test "with --parent, unlisted ions and capitals stay, and a shared charge isn't moved"
+    with scenarios {
+  with_tool(() => {
+    imidazolium = "4-5 5-6 4-7 7=8 2-8"
+    catalog = [
+      draw("C N", "1-2", title: "methylamine"),
+      draw("C N H:3 Cl:5", "1-2", title: "lone proton"),
+      draw("C N:3 H H H CL:5", "1-2 2-3 2-4 2-5", title: "capitals"),
+      draw("Mg:2 Cl:5 Cl:5", title: "magnesium chloride"),
+      draw("Mg:2 O:5 H O:5 H", "2-3 4-5", title: "magnesium hydroxide"),
+      draw("C N:3 C N C C C C", "1-2 2=3 3-4 {imidazolium}", title: "charge by methyl"),
+      draw("C N C N:3 C C C C", "1-2 2-3 3=4 {imidazolium}", title: "charge by ethyl"),
+    ]
+
+    expect rows_for(catalog, [water(), draw("Cl", title: "hydrogen chloride")], "--parent") == [
+      "1,1,c.sdf,1,methylamine,,unchanged,0,1",
+      "2,1,c.sdf,2,lone proton,hydrogen chloride,stripped,1,1",
+      "3,1,c.sdf,3,capitals,,unchanged,0,1",
+      "4,2,c.sdf,4,magnesium chloride,hydrogen chloride; hydrogen chloride,stripped,2,1",
+      "4,2,c.sdf,5,magnesium hydroxide,water; water,stripped,2,1",
+      "5,1,c.sdf,6,charge by methyl,,unchanged,1,1",
+      "6,1,c.sdf,7,charge by ethyl,,unchanged,1,1",
     ]
   })
 }

@@ -88,3 +88,55 @@ test "a line of spaces doesn't cut a value in two, and a field after one is stil
       == ["1,1,c.sdf,1,A1,water,stripped", "2,1,c.sdf,2,A2,,unchanged"]
   })
 }
+
+test "an alias, a value and an Sgroup follow their atoms, in a file with CR LF" with scenarios {
+  with_tool(() => {
+    before = """
+      A    4
+      NHBoc
+      V    1 wet
+      V    2 first
+      M  STY  2   1 SUP   2 SUP
+      M  SAL   1  1   1
+      M  SMT   1 H2O
+      M  SAL   2  2   2   3
+      M  SBL   2  1   2
+      M  SMT   2 Et
+      """
+    after = """
+      A    3
+      NHBoc
+      V    1 first
+      M  STY  1   2 SUP
+      M  SAL   2  2   1   2
+      M  SBL   2  1   2
+      M  SMT   2 Et
+      """
+    id = "> <ID>\nA-7\n\n"
+    salted = draw("O C C N Cl", "2-3 3-4", before) + "> <SALTSTRIP_GROUP>\n9\n\n" + id
+    expect run_on(sdf([salted]).replace("\n", "\r\n")) == wrote(
+      "1 record in 1 group (1 stripped, 0 all salt)",
+      draw("C C N", "1-2 2-3", after) + id + in_group(1),
+    )
+  })
+}
+
+test "nine charges take two lines, and a radical's line overrules a salt's charge" with scenarios {
+  with_tool(() => {
+    before = "M  CHG  8   2   4   3  -1   4  -1   5  -1   6  -1   7  -1   8  -1   9   1"
+    after = "M  CHG  8   1   4   2  -1   3  -1   4  -1   5  -1   6  -1   7  -1   8   1"
+    radical = "M  RAD  1   1   2"
+    catalog = [
+      draw("O Ti F F F F F F K K", "", "{before}\nM  CHG  1  10   1"),
+      draw("C O:5 Na:3", "1-2", radical),
+    ]
+
+    written = [
+      draw("Ti F:5 F:5 F:5 F:5 F:5 F:5 K:3 K:3", "", "{after}\nM  CHG  1   9   1") + in_group(1),
+      draw("C:4 O Na", "1-2", radical) + in_group(2),
+    ]
+
+    expect run_on(sdf(catalog))
+      == wrote("2 records in 2 groups (1 stripped, 0 all salt)", written.join(""))
+  })
+}

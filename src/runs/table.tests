@@ -140,3 +140,42 @@ test "every record is either written or named, and has one row" (first: Samples,
       == rows
   })
 }
+
+test "--name-field names each record that has the field and could be read" with scenarios {
+  with_tool(() => {
+    unknown = "M  XYZ  1   1   7"
+    v3000 = """
+      new format
+
+
+        0  0  0     0  0            999 V3000
+      M  V30 BEGIN CTAB
+      M  V30 COUNTS 1 0 0 0 0
+      M  V30 BEGIN ATOM
+      M  V30 1 C 0 0 0 0
+      M  V30 END ATOM
+      M  V30 END CTAB
+      M  END
+
+      """
+    write_file("c.sdf", sdf([
+      draw("C N", "1-2", unknown, "dry") + "> <ID>\nA-1, \"fine\"\n\n",
+      draw("C N O", "1-2", unknown, "wet") + "> <ID>\nA-2\n\n",
+      v3000 + "> <ID>\nA-3\n\n",
+      draw("N C O", "1-2", title: "no ID"),
+      draw("C N", "1-2", title: "empty ID") + "> <ID>\n\n\n",
+    ]))
+
+    result = run_command("c.sdf -s salts.sdf -o clean.sdf -g /dev/stdout --name-field ID")
+    expect result.exit_code == 1 and result.stderr.contains("skipped 2")
+    expect result.stdout == """
+      group,group_size,file,record,name,removed,status
+      1,3,c.sdf,1,"A-1, ""fine\""",,unchanged
+      1,3,c.sdf,4,no ID,water,stripped
+      1,3,c.sdf,5,,,unchanged
+      ,,c.sdf,2,A-2,,"skipped: this kind of property line is unknown, so it can't be renumbered"
+      ,,c.sdf,3,new format,,skipped: only V2000 records are supported
+
+      """
+  })
+}
