@@ -11,7 +11,8 @@ from pathlib import Path
 
 SAMPLES = Path(__file__).resolve().parent.parent / "samples"
 ROLES = ["first", "second", "salts", "solvents"]
-COMMAND = '"$PROGRAM" {first} {second} -s {salts} --solvents {solvents} -o out -g table'
+COMMAND = '"$PROGRAM" {first} {second} -s {salts} --solvents {solvents} {outputs}'
+TO_FILES = "-o out -g table"
 
 # The ways to give two inputs the text of solvents.sdf: what comes before the command, and the names.
 ONE_PIPE = [
@@ -31,22 +32,22 @@ READABLE = [
 ]
 
 
-def run(roles, way):
+def run(roles, way, outputs=TO_FILES):
     """Returns the command, its result, and the outputs that it leaves."""
     before, *names = way
     files = dict(zip(ROLES, ["catalog.sdf", "reagents.sdf", "salts.sdf", "solvents.sdf"]))
-    command = f"{before} timeout 30 " + COMMAND.format(**{**files, **dict(zip(roles, names))})
+    command = f"{before} timeout 30 " + COMMAND.format(outputs=outputs, **{**files, **dict(zip(roles, names))})
     with tempfile.TemporaryDirectory() as top:
         folder = Path(top, "work")
         shutil.copytree(SAMPLES, folder)
         result = subprocess.run(["bash", "-c", command], cwd=folder, capture_output=True)
-        outputs = [folder / "out", folder / "table"]
-        return command, result, {file.name: file.read_bytes() for file in outputs if file.exists()}
+        saved = [folder / "out", folder / "table"]
+        return command, result, {file.name: file.read_bytes() for file in saved if file.exists()}
 
 
 for roles in itertools.combinations(ROLES, 2):
-    for way in ONE_PIPE:
-        command, result, outputs = run(roles, way)
+    for way, flags in itertools.product(ONE_PIPE, [TO_FILES, ""]):
+        command, result, outputs = run(roles, way, flags)
         assert result.returncode == 2, f"exit code {result.returncode}: {command}"
         assert b"one pipe" in result.stderr and not result.stdout and not outputs, command
 

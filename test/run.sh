@@ -1,5 +1,6 @@
 #!/bin/sh
 # Tries the built program, $PROGRAM, on the samples and through pipes. It runs in an empty folder.
+# The runs that have to be refused are in inputs.py and outputs.py.
 set -eu
 
 samples=$(dirname "$0")/../samples
@@ -38,57 +39,12 @@ END
 cat clean.sdf | "$PROGRAM" /dev/stdin -s salts.sdf > again.sdf
 diff clean.sdf again.sdf
 
-# A file that's redirected to standard input is an input too.
-code=0
-"$PROGRAM" /dev/stdin -s salts.sdf -o catalog.sdf < catalog.sdf 2> err || code=$?
-[ "$code" = 2 ]
-grep -q 'is an input' err
-
-# So is a file that an output is linked to.
-ln -s catalog.sdf soft
-ln catalog.sdf hard
-for link in soft hard; do
-  for flag in -o -g; do
-    code=0
-    "$PROGRAM" catalog.sdf -s salts.sdf "$flag" "$link" > /dev/null 2> err || code=$?
-    [ "$code" = 2 ]
-    grep -q 'is an input' err
-  done
-done
-cmp catalog.sdf "$samples/catalog.sdf"
-
-# The two outputs can't be one file under two names, even if it doesn't exist yet.
-ln -s new.sdf early
-for outputs in "-o new.sdf -g early" "-o early -g new.sdf"; do
-  code=0
-  "$PROGRAM" catalog.sdf -s salts.sdf $outputs 2> err || code=$?
-  [ "$code" = 2 ]
-  grep -q 'different files' err
-done
-
 # Either output may be a link, a pipe or a device.
+ln -s new.sdf early
 "$PROGRAM" catalog.sdf -s salts.sdf -o early -g /dev/null
 cmp new.sdf clean.sdf
 "$PROGRAM" catalog.sdf -s salts.sdf -o /dev/null -g /dev/stdout --name-field ID | cmp - groups.csv
 
-# Standard output is an output too, wherever the shell sent it.
-code=0
-"$PROGRAM" catalog.sdf -s salts.sdf -g both > both 2> err || code=$?
-[ "$code" = 2 ]
-grep -q 'different files' err
-
-code=0
-"$PROGRAM" catalog.sdf -s salts.sdf >> catalog.sdf 2> err || code=$?
-[ "$code" = 2 ]
-grep -q 'is an input' err
-cmp catalog.sdf "$samples/catalog.sdf"
-
 # An output may be a pipe that has no name, as `>(cmd)` makes.
 "$PROGRAM" salts.sdf -s salts.sdf -o named.sdf -g named.csv
 "$PROGRAM" salts.sdf -s salts.sdf -o named.sdf -g /dev/fd/3 3>&1 > /dev/null | cmp - named.csv
-
-# One pipe can't hold both lists, since the first would leave nothing for the second.
-code=0
-cat salts.sdf | "$PROGRAM" catalog.sdf -s /dev/stdin --solvents /dev/stdin > out 2> err || code=$?
-[ "$code" = 2 ]
-[ ! -s out ]
