@@ -16,6 +16,17 @@ group,group_size,file,record,name,removed,status
 3,1,catalog.sdf,5,C-5,,kept whole: every fragment is listed
 END
 
+# This is README.md's example.
+"$PROGRAM" catalog.sdf --salts salts.sdf --parent --out /dev/null --groups parents.csv
+diff - parents.csv <<'END'
+group,group_size,file,record,name,removed,status,charge,copies
+1,2,catalog.sdf,1,glycine,,unchanged,0,1
+1,2,catalog.sdf,3,glycine hydrochloride hydrate,chloride or hydrogen chloride; water,stripped,0,1
+2,2,catalog.sdf,2,sodium propanoate,sodium,stripped,-1,1
+2,2,catalog.sdf,4,potassium propanoate,potassium,stripped,-1,1
+3,1,catalog.sdf,5,sodium chloride,,kept whole: every fragment is listed,0,1
+END
+
 "$PROGRAM" forms.sdf --salts salts.sdf --out /dev/null --groups forms.csv --parent
 diff - forms.csv <<'END'
 group,group_size,file,record,name,removed,status,charge,copies

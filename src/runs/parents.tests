@@ -211,3 +211,22 @@ test "with --parent, unlisted ions and capitals stay, and a shared charge isn't 
     ]
   })
 }
+
+// README.md warns of this.
+test "with --parent, an undrawn aromatic N-H can make a record another compound" with scenarios {
+  with_tool(() => {
+    atoms = "O C N N C O C C C C C C"
+    circled = "1=2 2:3 3:4 4:5 5=6 5:7 7:8 8:9 9:10 10:11 11:12 7:12 2:12"
+    catalog = [
+      draw(atoms, "1=2 2-3 3=4 4-5 5=6 5-7 7=8 8-9 9=10 10-11 11=12 7-12 2-12", title: "dione"),
+      draw(atoms, circled, title: "phthalhydrazide"),
+      draw("{atoms} H H", "{circled} 3-13 4-14", title: "with its N-H drawn"),
+    ]
+
+    expect rows_for(catalog, [], "--parent") == [
+      "1,2,c.sdf,1,dione,,unchanged,0,1",
+      "1,2,c.sdf,2,phthalhydrazide,,unchanged,0,1",
+      "2,1,c.sdf,3,with its N-H drawn,,unchanged,0,1",
+    ]
+  })
+}
