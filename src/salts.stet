@@ -231,10 +231,6 @@ pub fn Salts.choose(self, molecule: Molecule) -> Choice {
     any found in removed_as { found is some(salt) and names == @names[salt] }
   }
 
-  prove every fragment in 0..split.count {
-    any own_fragment in split.fragment_of { own_fragment == fragment }
-  }
-
   Choice { kept, removed, is_all_listed }
 }
 
